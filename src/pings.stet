@@ -1,0 +1,51 @@
+// The routes that scripts call as they start and finish.
+import error
+import json { Json }
+import server/http { Anyone, Created, NoLimit, Reply, Request, Response }
+import server/rules
+import server/verbs { Verbs }
+import ./state { database, Name, RunKey, RunRow }
+
+pub fn add_routes(edit router: http.Router<()>) { router.write("POST /jobs/:job/start", start) }
+
+// A ping has no body, so that a bare `curl -X POST` can send one.
+data Ping is http.Query { run: Name?, at: Moment? }
+
+data RunReply { run: Text, started_at: Moment, finished_at: Moment? }
+RunReply is Json { writes_null = true }
+
+fn RunReply.of(key: RunKey, row: RunRow) -> RunReply {
+  RunReply { run: key.2, started_at: key.1, finished_at: row.finished_at }
+}
+
+// Reports walk every slot since a job's first run, so one wrong year mustn't make billions of them.
+const max_age = 24h * 366 * 5
+const max_clock_skew = 1m
+
+// Returns the time that a caller gave, or else the present, to the millisecond that replies show.
+fn checked_time(given: Moment?, now: Moment) -> Moment {
+  at = given else now
+  if at > now + max_clock_skew { fail error.bad_request("That time is in the future.") }
+  if at < now - max_age { fail error.bad_request("That time is over five years ago.") }
+  at.round_down(1ms)
+}
+
+fn start(_: Anyone<NoLimit>, request: Request, job: Name, ping: Ping) -> Response {
+  database.write(request, rules.no_caller(), (state, tx) => {
+    at = checked_time(ping.at, tx.now)
+    id: Text = ping.run else tx.new_id()
+
+    if state.runs.find(it => it.id, (job, id)) is some((key, row)) {
+      // If an old id is used for a new run, calling that a retry would lose the run in silence.
+      is_retry = if ping.at is none { row.finished_at is none } else { at == key.1 }
+      if not is_retry {
+        fail error.conflict("Another run has that id.", code: "run_id_taken")
+      }
+
+      return http.json_of(200, RunReply.of(key, row))
+    }
+
+    state.runs.insert((job, at, id), RunRow {})
+    Created(RunReply { run: id, started_at: at, finished_at: none }).respond()
+  })
+}

@@ -1,0 +1,38 @@
+// The stored data, and the rules that every change to it follows. Only pings and pins are stored.
+// Everything else is worked out from them when it's read.
+import server/saved_state { Tx }
+import server/store
+
+const name_bytes =
+  ascii_set_where(c => c is 'a'..='z' | 'A'..='Z' | '0'..='9' | '-' | '_' | '.' | ':')
+
+// The name of a job or the id of a run.
+pub type Name = Text
+  where 1 <= it.size <= 100 and it.bytes.all(byte => name_bytes.has(byte)),
+    "must be 1 to 100 letters, digits, dots, colons, dashes or underscores"
+
+// A run's job, start and id, so that a job's runs are stored in the order that they started.
+pub type RunKey = (Text, Moment, Text)
+
+pub data RunRow { finished_at: Moment? = none }
+
+pub data RunIndexes { id: store.Index<(Text, Text)> }
+
+RunIndexes is store.Indexes<RunKey, RunRow> {
+  fn add_keys(edit self, key: RunKey, _row: RunRow) { @id.add_unique((key.0, key.2)) }
+}
+
+pub type State { pub runs: store.Table<RunKey, RunRow, store.InMemory, RunIndexes> = store.Table() }
+
+pub State is store.Tables
+
+pub const database = saved_state.Database<State>.new()
+
+pub State is saved_state.Stored {
+  fn rules(before: State, after: State, edit tx: Tx) {
+    State { runs } = after
+
+    is_kept = runs.all_changes(before.runs, (_, old_row, _) => old_row is none)
+    tx.guard_rule("a ping is never rewritten", is_kept)
+  }
+}

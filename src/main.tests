@@ -1,11 +1,13 @@
 // These tests run the real server on a simulated network, disk and clock, which starts on Monday
 // 2027-03-01 just after 09:00 UTC.
-import server/scenarios { Reply, anonymous, kill, start }
+import tasks
+import server/scenarios { Reply, anonymous, kill, start, wait }
 
 with scenarios
 
 fn with_server(scene: fn()) { scenarios.run(main, scene) }
 
+fn get(path: Str) -> Reply { anonymous().get(path) }
 fn post(path: Str) -> Reply { anonymous().post(path, "") }
 
 test "a start survives a crash, and its retry isn't a second run" {
@@ -27,5 +29,63 @@ test "a ping with a bad name or time is refused" {
     for query in ["run=a%20b", "at=noon", "at=2027-03-01T09:05:00Z", "at=2020-01-01T00:00:00Z"] {
       expect post("/jobs/backup/start?{query}").status() == 400
     }
+  })
+}
+
+test "a finish with no id goes to the latest unfinished run of its own job" {
+  with_server(() => {
+    for path in ["a/start?run=crashed", "a/start?run=live", "b/start?run=other"] {
+      _ = post("/jobs/{path}")
+      wait(1s)
+    }
+
+    expect post("/jobs/a/finish").text_at("run") == "live"
+    expect post("/jobs/c/finish").status() == 404
+
+    page = get("/jobs/a/runs?limit=1")
+    expect page.text_at("runs.0.run") == "live"
+    rest = get("/jobs/a/runs?from={page.text_at("next")}")
+    expect rest.text_at("runs.0.run") == "crashed" and rest.json_at("runs.0.finished_at") == "null"
+    expect get("/jobs/c/runs").status() == 404
+  })
+}
+
+test "a run finishes once, and not before it starts" {
+  with_server(() => {
+    _ = post("/jobs/a/start?run=1&at=2027-03-01T02:00:00Z")
+    expect post("/jobs/a/finish?run=1&at=2027-03-01T01:00:00Z").status() == 409
+    expect post("/jobs/a/finish?at=2027-03-01T01:00:00Z").status() == 404
+    first = post("/jobs/a/finish?run=1&at=2027-03-01T02:05:00Z")
+    expect first.text_at("finished_at") == "2027-03-01T02:05:00.000Z"
+    expect post("/jobs/a/finish?run=1").body == first.body
+    expect post("/jobs/a/finish?run=1&at=2027-03-01T02:06:00Z").status() == 409
+    expect post("/jobs/a/start?run=1").status() == 409
+  })
+}
+
+test "copies of a ping that arrive together make one run" {
+  with_server(() => {
+    statuses =
+      simulate(only: [], () => tasks.map_index(3, _ => post("/jobs/a/start?run=1").status()))
+    expect statuses.sorted() == [200, 200, 201]
+    expect get("/jobs/a/runs").int_at("runs.size") == 1
+  })
+}
+
+test "finishes that arrive together each finish a run of their own" {
+  with_server(() => {
+    for id in 0..3 { _ = post("/jobs/a/start?run={id}") }
+    ids = simulate(only: [], () => tasks.map_index(3, _ => post("/jobs/a/finish").text_at("run")))
+    expect ids.sorted().join(",") == "0,1,2"
+  })
+}
+
+test "whatever fails, an accepted ping is kept and a retried one is kept once" {
+  with_server(() => {
+    first = simulate(() => post("/jobs/a/start?run=1"))
+    retry = post("/jobs/a/start?run=1")
+    expect retry.status() is 200 | 201
+    if first.end is :status(201) { expect retry.status() == 200 and retry.body == first.body }
+    expect get("/jobs/a/runs").int_at("runs.size") == 1
   })
 }

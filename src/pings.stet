@@ -1,12 +1,16 @@
-// The routes that scripts call as they start and finish.
+// The routes that scripts call as they start and finish, and the list of what they sent.
 import error
 import json { Json }
 import server/http { Anyone, Created, NoLimit, Reply, Request, Response }
 import server/rules
 import server/verbs { Verbs }
-import ./state { database, Name, RunKey, RunRow }
+import ./state { database, Name, RunKey, RunRow, State }
 
-pub fn add_routes(edit router: http.Router<()>) { router.write("POST /jobs/:job/start", start) }
+pub fn add_routes(edit router: http.Router<()>) {
+  router.write("POST /jobs/:job/start", start)
+  router.write("POST /jobs/:job/finish", finish)
+  router.read("GET /jobs/:job/runs", list_runs)
+}
 
 // A ping has no body, so that a bare `curl -X POST` can send one.
 data Ping is http.Query { run: Name?, at: Moment? }
@@ -47,5 +51,53 @@ fn start(_: Anyone<NoLimit>, request: Request, job: Name, ping: Ping) -> Respons
 
     state.runs.insert((job, at, id), RunRow {})
     Created(RunReply { run: id, started_at: at, finished_at: none }).respond()
+  })
+}
+
+// With no id, a finish belongs to the latest unfinished run. If it went to the earliest, one crash
+// would pair every later finish with the wrong start.
+fn run_to_finish(state: State, job: Name, id: Name?, at: Moment) -> (RunKey, RunRow)? {
+  if id is some(given) { return state.runs.find(it => it.id, (job, given)) }
+  unfinished = state.runs.all_by(it => it.unfinished).under(job).through((job, at))
+  unfinished.reversed().limit(1).to_list().first()
+}
+
+fn finish(_: Anyone<NoLimit>, request: Request, job: Name, ping: Ping) -> Response {
+  database.write(request, rules.no_caller(), (state, tx) => {
+    at = checked_time(ping.at, tx.now)
+    (key, row) = run_to_finish(state, job, ping.run, at)
+      else fail error.new(404, "No such run has started.", code: "not_started")
+
+    if row.finished_at is some(finished_at) {
+      if ping.at is not none and at != finished_at {
+        fail error.conflict("That run finished at another time.", code: "already_finished")
+      }
+
+      return http.json_of(200, RunReply.of(key, row))
+    }
+
+    if at < key.1 {
+      fail error.conflict("That's before the run started.", code: "before_start")
+    }
+
+    finished = RunRow { finished_at: at }
+    state.runs.put(key, finished)
+    http.json_of(200, RunReply.of(key, finished))
+  })
+}
+
+pub type PageSize = Int where 1 <= it <= 1000
+
+data WantedRuns is http.Query { from: Text = "", limit: PageSize = 50 }
+
+data RunPage { runs: List<RunReply>, next: Text? }
+RunPage is Json { writes_null = true }
+
+fn list_runs(_: Anyone, request: Request, job: Name, wanted: WantedRuns) -> RunPage {
+  database.read(request, state => {
+    if state.runs.count_under(job) == 0 { fail error.not_found() }
+    latest_first = state.runs.all().under(job).reversed()
+    page = latest_first.page(wanted.from, wanted.limit, (key, row) => some(RunReply.of(key, row)))
+    RunPage { runs: page.items, next: page.next }
   })
 }

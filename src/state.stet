@@ -16,10 +16,16 @@ pub type RunKey = (Text, Moment, Text)
 
 pub data RunRow { finished_at: Moment? = none }
 
-pub data RunIndexes { id: store.Index<(Text, Text)> }
+pub data RunIndexes {
+  id: store.Index<(Text, Text)>,            // by job and id
+  unfinished: store.Index<(Text, Moment)>,  // by job and start
+}
 
 RunIndexes is store.Indexes<RunKey, RunRow> {
-  fn add_keys(edit self, key: RunKey, _row: RunRow) { @id.add_unique((key.0, key.2)) }
+  fn add_keys(edit self, key: RunKey, row: RunRow) {
+    @id.add_unique((key.0, key.2))
+    if row.finished_at is none { @unfinished.add((key.0, key.1)) }
+  }
 }
 
 pub type State { pub runs: store.Table<RunKey, RunRow, store.InMemory, RunIndexes> = store.Table() }
@@ -32,7 +38,19 @@ pub State is saved_state.Stored {
   fn rules(before: State, after: State, edit tx: Tx) {
     State { runs } = after
 
-    is_kept = runs.all_changes(before.runs, (_, old_row, _) => old_row is none)
+    is_kept = runs.all_changes(before.runs, (_, old_row, new_row) => {
+      was = old_row else return true
+      row = new_row else return false
+      was.finished_at is none or was == row
+    })
+
     tx.guard_rule("a ping is never rewritten", is_kept)
+
+    is_in_order = runs.all_changes(before.runs, (key, _, row) => {
+      finished_at = row?.finished_at else return true
+      key.1 <= finished_at
+    })
+
+    tx.guard_rule("no run finishes before it starts", is_in_order)
   }
 }

@@ -1,0 +1,117 @@
+// The kinds of schedule, and the slots in which each expects a run to start.
+import json { Json }
+import time { Date, TimeOfDay }
+import zone { Zone }
+import ./calendar { day, Weekday }
+import ./state { Name }
+
+pub const min_period = 1m
+pub const max_period = day * 366
+
+pub type Period = time.Seconds where min_period <= it <= max_period, "must be 1 minute to 366 days"
+pub type Delay = time.Seconds where 0s <= it <= day, "must be 0 to 86400"
+pub type Tolerance = time.Seconds where 1s <= it <= day / 2, "must be 1 to 43200"
+pub type Times = List<TimeOfDay> where 1 <= it.size <= 1440, "must have 1 to 1440 times"
+pub type Days = List<Weekday> where 1 <= it.size <= 7, "must have 1 to 7 days"
+pub type DaysBefore = Int where 0 <= it <= 27
+
+// An interval counts elapsed time from any one of its slots, so it ignores clock changes.
+pub data Interval { every_seconds: Period, anchor: Moment }
+pub data TimesOfDay { times: Times }
+pub data MonthEnd { days_before: DaysBefore = 0, time: TimeOfDay }
+pub data LastWeekday { time: TimeOfDay }
+pub data DayOfMonth { day: time.Day, time: TimeOfDay }
+pub data AfterJob { job: Name, delay_seconds: Delay }
+
+pub type Pattern =
+  | interval(Interval)
+  | times_of_day(TimesOfDay)
+  | month_end(MonthEnd)
+  | last_weekday(LastWeekday)
+  | day_of_month(DayOfMonth)
+  | after_job(AfterJob)
+
+pub Pattern is Json { tag = :member("kind") }
+
+// A schedule has its pattern's slots from `since` on, but only those that fall on one of `days`.
+pub data Schedule { pattern: Pattern, days: Days, tolerance_seconds: Tolerance, since: Moment }
+pub Schedule is Json
+
+// Returns the job whose finishes the slots follow.
+pub fn Pattern.leader(self) -> Name? {
+  if self is :after_job(after) { after.job } else { none }
+}
+
+// Returns the slots from `from` through `through`, in order. `finishes` are the leader's, if any.
+pub fn Schedule.slots(
+  self,
+  zone: Zone,
+  finishes: [Moment],
+  from: Moment,
+  through: Moment,
+) -> List<Moment> {
+  first = max(from, @since)
+  var slots = @pattern.slots_around(zone, finishes, first, through)
+  slots.retain(slot => first <= slot <= through)
+  if not calendar.every_day.all(weekday => @days.has(weekday)) {
+    slots.retain(slot => @days.has(calendar.weekday_of(calendar.date_at(zone, slot))))
+  }
+
+  slots.sort()
+  slots.dedup()
+  slots
+}
+
+// Returns at least the slots in this span, in any order.
+fn Pattern.slots_around(
+  self,
+  zone: Zone,
+  finishes: [Moment],
+  from: Moment,
+  through: Moment,
+) -> List<Moment> {
+  match self {
+    :interval(interval) => interval.slots(from, through)
+    :times_of_day(daily) => on_dates(zone, from, through, daily.times, _ => true)
+    :month_end(end) => on_dates(
+      zone,
+      from,
+      through,
+      [end.time],
+      date => calendar.days_to_month_end(date) == end.days_before,
+    )
+    :last_weekday(last) =>
+      on_dates(zone, from, through, [last.time], calendar.is_last_weekday_of_month)
+    :day_of_month(monthly) =>
+      on_dates(zone, from, through, [monthly.time], date => date.day == monthly.day)
+    :after_job(after) => finishes.map(finish => finish + after.delay_seconds)
+  }
+}
+
+fn Interval.slots(self, from: Moment, through: Moment) -> List<Moment> {
+  var slots = List<Moment>(), slot = @anchor + (from - @anchor).round_up(@every_seconds)
+  while slot <= through {
+    slots.push(slot)
+    slot += @every_seconds
+  }
+
+  slots
+}
+
+fn on_dates(
+  zone: Zone,
+  from: Moment,
+  through: Moment,
+  times: [TimeOfDay],
+  is_due: fn(Date) -> Bool,
+) -> List<Moment> {
+  var slots = List<Moment>()
+
+  // A time that the clocks skip can be due on the next date, so this begins a day early.
+  for date in calendar.date_at(zone, from - day).through(calendar.date_at(zone, through)) {
+    if not is_due(date) { continue }
+    for time_of_day in times { slots.push(calendar.moment_on(zone, date, time_of_day)) }
+  }
+
+  slots
+}

@@ -1,0 +1,147 @@
+// Sets a job's runs against the slots of its schedule.
+import zone { Zone }
+import ./calendar { is_weekend }
+import ./schedule { Schedule }
+
+// A filled slot has the position of its run among the job's starts. A pending one isn't past yet.
+pub type Outcome = filled(Size) | missed | pending
+
+pub data Slot { due: Moment, outcome: Outcome }
+
+spec fn is_on_time(start: Moment, due: Moment, tolerance: Duration) -> Bool {
+  start - due <= tolerance and due - start <= tolerance
+}
+
+// Whether one of the first `count` slots has this run.
+spec fn is_taken(slots: [Slot], count: Int, run: Int) -> Bool {
+  any i in 0..count { slots.get(i)?.outcome is some(:filled(taken)) and taken == run }
+}
+
+// Gives each slot the earliest run that's on time for it and that no earlier slot has taken.
+pub fn settle(dues: [Moment], starts: [Moment], tolerance: Duration, now: Moment) -> List<Slot> {
+  require dues.is_sorted(), starts.is_sorted()
+  claim result.size == dues.size and every i, slot in result { slot.due == dues[i] }
+
+  // A slot is filled by a run that was on time for it, and no run fills two.
+  claim every slot in result {
+    if slot.outcome is :filled(run) {
+      run < starts.size and is_on_time(starts[run], slot.due, tolerance)
+    }
+  }
+
+  claim every j in 0..result.size {
+    every i in 0..j {
+      if result[i].outcome is :filled(_) { result[i].outcome != result[j].outcome }
+    }
+  }
+
+  // Every past slot is filled or missed, and no slot is missed while there's still time.
+  claim every slot in result {
+    if now - slot.due > tolerance {
+      slot.outcome is not :pending
+    } else {
+      slot.outcome is not :missed
+    }
+  }
+
+  // No false alarm: if a run was on time for a slot that isn't filled, an earlier slot has that
+  // run.
+  claim every j, slot in result {
+    every run, start in starts {
+      if slot.outcome is not :filled(_) and is_on_time(start, slot.due, tolerance) {
+        is_taken(result, j, run)
+      }
+    }
+  }
+
+  var slots = List<Slot>(), next: Size = 0
+  for at, due in dues {
+    invariant slots.size == at and next <= starts.size
+    invariant every slot in slots { if slot.outcome is :filled(run) { run < next } }
+    invariant every run in 0..next {
+      is_taken(slots, at, run) or (at > 0 and dues[at - 1] - starts[run] > tolerance)
+    }
+
+    while next < starts.size and due - starts[next] > tolerance { next += 1 }
+    if next < starts.size and starts[next] - due <= tolerance {
+      slots.push(Slot { due, outcome: :filled(next) })
+      next += 1
+    } else {
+      slots.push(Slot { due, outcome: if now - due > tolerance { :missed } else { :pending } })
+    }
+  }
+
+  slots
+}
+
+// Removes the weekend slots from before the job's first weekend run. They stay removed afterward,
+// so that one run by hand on a Saturday doesn't turn every earlier weekend into missed runs.
+pub fn without_idle_weekends(
+  dues: [Moment],
+  zone: Zone,
+  starts: [Moment],
+  tolerance: Duration,
+) -> List<Moment> {
+  claim if starts.all(start => not is_weekend(zone, start)) {
+    result.all(due => not is_weekend(zone, due))
+  }
+
+  // It excuses nothing else.
+  claim every due in dues {
+    if not is_weekend(zone, due) { result.has(due) }
+  }
+
+  first = starts.first_where(start => is_weekend(zone, start))
+  dues.filter(
+    due => (first is some(start) and start - due <= tolerance) or not is_weekend(zone, due)
+  )
+}
+
+// The starts of the runs that fill no slot. A doubled one was on time for a slot that another
+// filled.
+pub data Extras { doubled: List<Moment> = [], unscheduled: List<Moment> = [] }
+
+pub fn find_extras(slots: [Slot], starts: [Moment], schedule: Schedule) -> Extras {
+  tolerance = schedule.tolerance_seconds
+  var fills_slot = List.filled(starts.size, false)
+  for slot in slots {
+    if slot.outcome is :filled(run) { fills_slot[run] = true }
+  }
+
+  var extras = Extras {}
+  for run, start in starts {
+    if fills_slot[run] or schedule.since - start > tolerance { continue }
+    nearest = slots.partition_point(slot => start - slot.due > tolerance)
+    if slots.get(nearest) is some(slot) and slot.due - start <= tolerance {
+      extras.doubled.push(start)
+    } else {
+      extras.unscheduled.push(start)
+    }
+  }
+
+  extras
+}
+
+// Returns every slot that's expected of the job, as far as any that a run could have filled by now.
+// `finishes` are its leader's, if it has one.
+pub fn audit(
+  schedule: Schedule,
+  zone: Zone,
+  finishes: [Moment],
+  starts: [Moment],
+  now: Moment,
+) -> List<Slot> {
+  require starts.is_sorted()
+
+  // A job that has only run on weekdays is never missing on a weekend.
+  claim if starts.all(start => not is_weekend(zone, start)) {
+    every slot in result {
+      if is_weekend(zone, slot.due) { slot.outcome is not :missed }
+    }
+  }
+
+  tolerance = schedule.tolerance_seconds
+  through = max(now, starts.last() else now) + tolerance
+  dues = schedule.slots(zone, finishes, schedule.since, through)
+  settle(without_idle_weekends(dues, zone, starts, tolerance), starts, tolerance, now)
+}

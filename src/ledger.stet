@@ -14,7 +14,9 @@ spec fn is_on_time(start: Moment, due: Moment, tolerance: Duration) -> Bool {
 
 // Whether one of the first `count` slots has this run.
 spec fn is_taken(slots: [Slot], count: Int, run: Int) -> Bool {
-  any i in 0..count { slots.get(i)?.outcome is some(:filled(taken)) and taken == run }
+  any i in 0..count {
+    slots.get(i)?.outcome is some(:filled(taken)) and taken == run
+  }
 }
 
 // Gives each slot the earliest run that's on time for it and that no earlier slot has taken.
@@ -57,7 +59,10 @@ pub fn settle(dues: [Moment], starts: [Moment], tolerance: Duration, now: Moment
   var slots = List<Slot>(), next: Size = 0
   for at, due in dues {
     invariant slots.size == at and next <= starts.size
-    invariant every slot in slots { if slot.outcome is :filled(run) { run < next } }
+    invariant every slot in slots {
+      if slot.outcome is :filled(run) { run < next }
+    }
+
     invariant every run in 0..next {
       is_taken(slots, at, run) or (at > 0 and dues[at - 1] - starts[run] > tolerance)
     }

@@ -9,10 +9,12 @@ import server/config
 import server/http
 import server/saved_state
 import ./pings
+import ./report
 import ./state { database }
 
 fn add_routes(edit router: http.Router<()>) {
   pings.add_routes(edit router)
+  report.add_routes(edit router)
   router.health("/healthz", () => true)
 }
 

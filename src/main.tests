@@ -89,3 +89,24 @@ test "whatever fails, an accepted ping is kept and a retried one is kept once" {
     expect get("/jobs/a/runs").int_at("runs.size") == 1
   })
 }
+
+test "a report has a job's overlaps and unfinished runs, newest first" {
+  with_server(() => {
+    for hour in 1..=4 {
+      _ = post("/jobs/sync/start?run={hour}&at=2027-03-01T0{hour}:00:00Z")
+    }
+
+    _ = post("/jobs/sync/finish?run=1&at=2027-03-01T03:30:00Z")
+    _ = post("/jobs/backup/start")
+
+    sync = get("/jobs/sync")
+    expect sync.int_at("runs") == 4 and sync.int_at("unfinished.count") == 3
+    expect sync.int_at("overlaps.count") == 2
+    expect sync.text_at("overlaps.latest.0.started_at") == "2027-03-01T03:00:00.000Z"
+    expect get("/jobs/sync?skip=1&limit=1").json_at("unfinished.latest")
+      == `["2027-03-01T03:00:00.000Z"]`
+    expect get("/jobs/sync?skip=9").json_at("unfinished.latest") == "[]"
+    expect get("/jobs").json_at("jobs.1") == sync.body
+    expect get("/jobs/other").status() == 404
+  })
+}

@@ -4,7 +4,7 @@ import json { Json }
 import server/http { Anyone, Created, NoLimit, Reply, Request, Response }
 import server/rules
 import server/verbs { Verbs }
-import ./state { database, Name, RunKey, RunRow, State }
+import ./state { database, max_jobs, Job, Name, RunKey, RunRow, State }
 
 pub fn add_routes(edit router: http.Router<()>) {
   router.write("POST /jobs/:job/start", start)
@@ -47,6 +47,14 @@ fn start(_: Anyone<NoLimit>, request: Request, job: Name, ping: Ping) -> Respons
       }
 
       return http.json_of(200, RunReply.of(key, row))
+    }
+
+    if not state.jobs.has(job) {
+      if state.jobs.size() >= max_jobs {
+        fail error.conflict("There's no room for another job.", code: "too_many_jobs")
+      }
+
+      state.jobs.insert(job, Job {})
     }
 
     state.runs.insert((job, at, id), RunRow {})
@@ -95,7 +103,7 @@ RunPage is Json { writes_null = true }
 
 fn list_runs(_: Anyone, request: Request, job: Name, wanted: WantedRuns) -> RunPage {
   database.read(request, state => {
-    if state.runs.count_under(job) == 0 { fail error.not_found() }
+    if not state.jobs.has(job) { fail error.not_found() }
     latest_first = state.runs.all().under(job).reversed()
     page = latest_first.page(wanted.from, wanted.limit, (key, row) => some(RunReply.of(key, row)))
     RunPage { runs: page.items, next: page.next }

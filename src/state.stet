@@ -2,6 +2,7 @@
 // Everything else is worked out from them when it's read.
 import server/saved_state { Tx }
 import server/store
+import ./history { History, Run }
 
 const name_bytes =
   ascii_set_where(c => c is 'a'..='z' | 'A'..='Z' | '0'..='9' | '-' | '_' | '.' | ':')
@@ -28,15 +29,34 @@ RunIndexes is store.Indexes<RunKey, RunRow> {
   }
 }
 
-pub type State { pub runs: store.Table<RunKey, RunRow, store.InMemory, RunIndexes> = store.Table() }
+pub const max_jobs = 500
+
+pub data Job {}
+
+pub type State {
+  pub jobs: store.Table<Text, Job> = store.Table(),
+  pub runs: store.Table<RunKey, RunRow, store.InMemory, RunIndexes> = store.Table(),
+}
 
 pub State is store.Tables
 
 pub const database = saved_state.Database<State>.new()
 
+pub fn State.histories(self) -> Map<Text, History> {
+  var histories = Map<Text, History>()
+  for job in @jobs.all().keys() {
+    runs = @runs.all()
+      .under(job)
+      .map(row => Run { started_at: row.key().1, finished_at: row.value().finished_at })
+    histories[job] = History(runs)
+  }
+
+  histories
+}
+
 pub State is saved_state.Stored {
   fn rules(before: State, after: State, edit tx: Tx) {
-    State { runs } = after
+    State { jobs, runs } = after
 
     is_kept = runs.all_changes(before.runs, (_, old_row, new_row) => {
       was = old_row else return true
@@ -52,5 +72,13 @@ pub State is saved_state.Stored {
     })
 
     tx.guard_rule("no run finishes before it starts", is_in_order)
+
+    have_jobs = runs.all_changes(before.runs, (key, _, row) => row is none or jobs.has(key.0))
+      and jobs.all_changes(
+        before.jobs,
+        (name, _, job) => job is not none or runs.count_under(name) == 0,
+      )
+
+    tx.guard_rule("every run has its job", have_jobs)
   }
 }

@@ -7,11 +7,17 @@ fn is_allowed(before: State, change: fn(edit State)) -> Bool {
   tx.broken_rule is none
 }
 
+const key: RunKey = ("backup", Moment.epoch(), "1")
+
+fn with_run(finished_at: Moment?) -> State {
+  var state = State {}
+  state.jobs.insert("backup", Job {})
+  state.runs.insert(key, RunRow { finished_at })
+  state
+}
+
 fn may_finish(was: Moment?, finished_at: Moment?) -> Bool {
-  key: RunKey = ("backup", Moment.epoch(), "1")
-  var before = State {}
-  before.runs.insert(key, RunRow { finished_at: was })
-  is_allowed(before, state => state.runs.put(key, RunRow { finished_at }))
+  is_allowed(with_run(was), state => state.runs.put(key, RunRow { finished_at }))
 }
 
 test "a run finishes once, and not before it starts" {
@@ -19,4 +25,9 @@ test "a run finishes once, and not before it starts" {
   expect may_finish(none, started_at)
   expect not may_finish(none, started_at - 1s)
   expect not may_finish(started_at, started_at + 1s) and not may_finish(started_at, none)
+}
+
+test "every run has its job" {
+  expect not is_allowed(State {}, state => state.runs.insert(key, RunRow {}))
+  expect not is_allowed(with_run(none), state => state.jobs.remove("backup"))
 }

@@ -3,6 +3,8 @@ import json { Json }
 
 pub data Run { started_at: Moment, finished_at: Moment? }
 
+pub fn Run.duration(self) -> Duration? { (try @finished_at) - @started_at }
+
 // Each list is in order of time.
 pub type History {
   pub readonly runs: List<Run>,

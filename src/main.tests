@@ -110,3 +110,15 @@ test "a report has a job's overlaps and unfinished runs, newest first" {
     expect get("/jobs/other").status() == 404
   })
 }
+
+test "a job that takes longer than it did is reported as slowing" {
+  with_server(() => {
+    for date in 10..20 {
+      _ = post("/jobs/backup/start?at=2027-02-{date}T02:00:00Z")
+      _ = post("/jobs/backup/finish?at=2027-02-{date}T02:0{if date < 15 { 2 } else { 5 }}:00Z")
+    }
+
+    expect get("/jobs/backup").json_at("duration")
+      == `{"direction":"slowing","earlier_seconds":120,"recent_seconds":300}`
+  })
+}

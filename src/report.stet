@@ -6,6 +6,7 @@ import server/verbs { Verbs }
 import ./history { History, Overlap }
 import ./pings { PageSize }
 import ./state { database, Name }
+import ./trend { trend_of, Trend }
 
 pub fn add_routes(edit router: http.Router<()>) {
   router.read("GET /jobs", list)
@@ -29,6 +30,7 @@ data Report {
   last_start: Moment?,
   overlaps: Findings<Overlap>,
   unfinished: Findings<Moment>,
+  duration: Trend?,
 }
 
 Report is Json { writes_null = true }
@@ -40,6 +42,7 @@ fn report_on(job: Str, history: History, wanted: Wanted) -> Report {
     last_start: history.starts.last(),
     overlaps: wanted.part_of(history.overlaps()),
     unfinished: wanted.part_of(history.unfinished()),
+    duration: trend_of(history),
   }
 }
 

@@ -1,0 +1,16 @@
+// Summaries of lengths of time that a few odd values don't disturb.
+
+// Returns the upper of the two middle values if their number is even.
+pub fn median(values: [Duration]) -> Duration {
+  require not values.is_empty()
+
+  values.sorted()[values.size / 2]
+}
+
+// Returns how far a typical value is from the median.
+pub fn spread(values: [Duration]) -> Duration {
+  require not values.is_empty()
+
+  middle = median(values)
+  median(values.map(value => (value - middle).abs()))
+}

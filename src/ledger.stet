@@ -150,3 +150,23 @@ pub fn audit(
   dues = schedule.slots(zone, finishes, schedule.since, through)
   settle(without_idle_weekends(dues, zone, starts, tolerance), starts, tolerance, now)
 }
+
+// `past` counts the slots that are settled, which are those that are filled or whose time is up.
+pub data Totals { past: Int, filled: Int, missed: Int }
+
+pub fn totals_of(slots: [Slot]) -> Totals {
+  claim result.past == slots.count(slot => slot.outcome is not :pending)
+  claim result.missed == slots.count(slot => slot.outcome is :missed)
+  claim result.past == result.filled + result.missed
+
+  var filled = 0, missed = 0
+  for slot in slots {
+    match slot.outcome {
+      :filled(_) => filled += 1
+      :missed => missed += 1
+      :pending => {}
+    }
+  }
+
+  Totals { past: filled + missed, filled, missed }
+}

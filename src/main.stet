@@ -4,30 +4,37 @@
 import cores
 import settings
 import system
+import tzdata
+import zone { Zone }
 import server/auth
 import server/config
 import server/http
 import server/saved_state
 import ./pings
+import ./pins
 import ./report
 import ./state { database }
 
 fn add_routes(edit router: http.Router<()>) {
   pings.add_routes(edit router)
+  pins.add_routes(edit router)
   report.add_routes(edit router)
   router.health("/healthz", () => true)
 }
 
-// HOSTS lists the names that the server answers to, and DATA is the folder for its data.
+// HOSTS lists the names that the server answers to, and DATA is the folder for its data. TIME_ZONE
+// is where times of day, weekends and month ends are read.
 fn main() {
   system.private_file_modes()  // so that this machine's other users can't read what it saves
   host = settings.host("HOST") else "127.0.0.1"
   port = settings.port("PORT") else 8080
+  zone = settings.parsed("TIME_ZONE", tzdata.load, "a time zone, such as Europe/Berlin")
+    else Zone.new_utc()
   http_config = http.Config { max_body: 65_536 }
 
   // Check the settings first, since opening the data may upgrade it, and that can't be undone.
   http_config.validate(host)
-  with saved_state.Store = database.open() {
+  with saved_state.Store = database.open(), settings.Given = settings.give(zone) {
     cores.each(config.core_count(port), _ => {
       http.serve(
         host,

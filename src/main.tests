@@ -122,3 +122,61 @@ test "a job that takes longer than it did is reported as slowing" {
       == `{"direction":"slowing","earlier_seconds":120,"recent_seconds":300}`
   })
 }
+
+fn pin(job: Str, body: Str) -> Reply { anonymous().put("/jobs/{job}/pin", body) }
+
+fn start_in_february(job: Str, times: [Str]) {
+  for time in times {
+    expect post("/jobs/{job}/start?at=2027-02-{time}:00Z").status() == 201
+  }
+}
+
+const at_two = `{"pattern":{"kind":"times_of_day","times":["02:00"]}}`
+
+test "a job is held to a schedule that's pinned by hand, until it's unpinned" {
+  with_server(() => {
+    start_in_february("backup", ["25T02:01", "27T02:00", "27T02:03", "28T14:00"])
+    expect pin("backup", at_two).int_at("tolerance_seconds") == 900
+    kill()
+    start([])
+
+    backup = get("/jobs/backup")
+    expect backup.text_at("basis") == "pinned"
+    expect backup.json_at("slots") == `{"past":5,"filled":2,"missed":3}`
+    expect backup.json_at("missed.latest")
+      == `["2027-03-01T02:00:00.000Z","2027-02-28T02:00:00.000Z","2027-02-26T02:00:00.000Z"]`
+    expect backup.json_at("doubled.latest") == `["2027-02-27T02:03:00.000Z"]`
+    expect backup.json_at("unscheduled.latest") == `["2027-02-28T14:00:00.000Z"]`
+
+    expect anonymous().delete("/jobs/backup/pin").status() == 204
+    expect get("/jobs/backup").json_at("schedule") == "null"
+  })
+}
+
+test "times of day are read in TIME_ZONE" {
+  scenarios.run(main, settings: ["TIME_ZONE=Asia/Tokyo"], () => {
+    start_in_february("backup", ["27T17:00", "28T17:00"])
+    _ = pin("backup", at_two)
+    expect get("/jobs/backup").json_at("slots") == `{"past":2,"filled":2,"missed":0}`
+  })
+}
+
+test "a pin that makes no sense is refused" {
+  with_server(() => {
+    expect pin("backup", at_two).status() == 404
+    _ = post("/jobs/backup/start")
+    bodies = [
+      `{}`,
+      `{"pattern":{"kind":"times_of_day","times":[]}}`,
+      `{"pattern":{"kind":"times_of_day","times":["02:00","02:00"]}}`,
+      `{"pattern":{"kind":"times_of_day","times":["23:59","00:01"]},"tolerance_seconds":60}`,
+      `{"pattern":{"kind":"interval","every_seconds":0,"anchor":"2027-01-01T00:00:00Z"}}`,
+      `{"pattern":{"kind":"month_end","time":"02:00"},"days":[]}`,
+      `{"pattern":{"kind":"month_end","time":"02:00"},"since":"0001-01-01T00:00:00Z"}`,
+      `{"pattern":{"kind":"after_job","job":"backup","delay_seconds":0}}`,
+      `{"pattern":{"kind":"after_job","job":"other","delay_seconds":0}}`,
+    ]
+
+    for body in bodies { expect pin("backup", body).status() == 400 }
+  })
+}

@@ -27,7 +27,7 @@ const max_age = 24h * 366 * 5
 const max_clock_skew = 1m
 
 // Returns the time that a caller gave, or else the present, to the millisecond that replies show.
-fn checked_time(given: Moment?, now: Moment) -> Moment {
+pub fn checked_time(given: Moment?, now: Moment) -> Moment {
   at = given else now
   if at > now + max_clock_skew { fail error.bad_request("That time is in the future.") }
   if at < now - max_age { fail error.bad_request("That time is over five years ago.") }

@@ -1,10 +1,15 @@
 // What the developer reads about a job, and the routes that show it.
 import error
 import json { Json }
+import settings
+import zone { Zone }
 import server/http { Anyone, Request }
 import server/verbs { Verbs }
-import ./history { History, Overlap }
+import ./board { Board, Verdict }
+import ./history { Overlap }
+import ./ledger { audit, find_extras, totals_of, Extras, Slot, Totals }
 import ./pings { PageSize }
+import ./schedule { Schedule }
 import ./state { database, Name }
 import ./trend { trend_of, Trend }
 
@@ -26,8 +31,14 @@ fn Wanted.part_of<T: Copy>(self, findings: [T]) -> Findings<T> {
 
 data Report {
   job: Text,
+  basis: Text,
+  schedule: Schedule?,
   runs: Int,
   last_start: Moment?,
+  slots: Totals,
+  missed: Findings<Moment>,
+  doubled: Findings<Moment>,
+  unscheduled: Findings<Moment>,
   overlaps: Findings<Overlap>,
   unfinished: Findings<Moment>,
   duration: Trend?,
@@ -35,11 +46,31 @@ data Report {
 
 Report is Json { writes_null = true }
 
-fn report_on(job: Str, history: History, wanted: Wanted) -> Report {
+table basis_of(verdict: Verdict) -> Str {
+  :pinned(_) => "pinned"
+  :unknown   => "unknown"
+}
+
+fn report_on(board: Board, job: Str, now: Moment, wanted: Wanted) -> Report {
+  history = board.history(job)
+  verdict = board.verdict(job)
+  var slots = List<Slot>(), extras = Extras {}
+  if verdict.schedule() is some(schedule) {
+    slots =
+      audit(schedule, board.zone, board.leader_finishes(schedule.pattern), history.starts, now)
+    extras = find_extras(slots, history.starts, schedule)
+  }
+
   Report {
     job,
+    basis: basis_of(verdict),
+    schedule: verdict.schedule(),
     runs: history.runs.size,
     last_start: history.starts.last(),
+    slots: totals_of(slots),
+    missed: wanted.part_of(slots.filter(slot => slot.outcome is :missed).map(slot => slot.due)),
+    doubled: wanted.part_of(extras.doubled),
+    unscheduled: wanted.part_of(extras.unscheduled),
     overlaps: wanted.part_of(history.overlaps()),
     unfinished: wanted.part_of(history.unfinished()),
     duration: trend_of(history),
@@ -49,14 +80,19 @@ fn report_on(job: Str, history: History, wanted: Wanted) -> Report {
 data Reports is Json { jobs: List<Report> }
 
 fn list(_: Anyone, request: Request, wanted: Wanted) -> Reports {
+  zone = settings.Given<Zone>.get()
+  now = Clock.now()
   database.read(request, state => {
-    Reports { jobs: state.histories().map((job, history) => report_on(job, history, wanted)) }
+    board = state.board(zone)
+    Reports { jobs: board.histories.map((job, _) => report_on(board, job, now, wanted)) }
   })
 }
 
 fn show(_: Anyone, request: Request, job: Name, wanted: Wanted) -> Report {
+  zone = settings.Given<Zone>.get()
+  now = Clock.now()
   database.read(request, state => {
-    histories = state.histories()
-    report_on(job, error.found(histories.get(job)), wanted)
+    if not state.jobs.has(job) { fail error.not_found() }
+    report_on(state.board(zone), job, now, wanted)
   })
 }

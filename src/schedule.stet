@@ -4,6 +4,7 @@ import time { Date, TimeOfDay }
 import zone { Zone }
 import ./calendar { day, Weekday }
 import ./state { Name }
+import ./stats { gaps, median }
 
 pub const min_period = 1m
 pub const max_period = day * 366
@@ -40,6 +41,31 @@ pub Schedule is Json
 // Returns the job whose finishes the slots follow.
 pub fn Pattern.leader(self) -> Name? {
   if self is :after_job(after) { after.job } else { none }
+}
+
+// Returns the least time between two slots, or for a follower, the usual time of late.
+pub fn Pattern.spacing(self, finishes: [Moment]) -> Duration {
+  match self {
+    :interval(interval) => interval.every_seconds
+    :times_of_day(daily) => {
+      times =
+        daily.times.map(time_of_day => Moment.from_ms(time_of_day.ms_since_midnight())).sorted()
+      gaps(times + [times[0] + day]).min() else panic("there's at least one time")
+    }
+    :month_end(_) | :last_weekday(_) | :day_of_month(_) => day * 28
+    :after_job(_) => if finishes.size < 2 {
+      day
+    } else {
+      max(median(gaps(finishes.last_items(100))), min_period)
+    }
+  }
+}
+
+// The tolerance for a job that's started by a punctual scheduler.
+pub fn tight_tolerance(spacing: Duration) -> Tolerance {
+  require spacing >= min_period
+
+  min(spacing / 4, (spacing / 12).clamp(1m, 15m)).round_down(1s)
 }
 
 // Returns the slots from `from` through `through`, in order. `finishes` are the leader's, if any.

@@ -1,8 +1,11 @@
 // The stored data, and the rules that every change to it follows. Only pings and pins are stored.
 // Everything else is worked out from them when it's read.
+import zone { Zone }
 import server/saved_state { Tx }
 import server/store
+import ./board { Board }
 import ./history { History, Run }
+import ./schedule { Schedule }
 
 const name_bytes =
   ascii_set_where(c => c is 'a'..='z' | 'A'..='Z' | '0'..='9' | '-' | '_' | '.' | ':')
@@ -31,7 +34,7 @@ RunIndexes is store.Indexes<RunKey, RunRow> {
 
 pub const max_jobs = 500
 
-pub data Job {}
+pub data Job { pin: Schedule? = none }
 
 pub type State {
   pub jobs: store.Table<Text, Job> = store.Table(),
@@ -42,16 +45,17 @@ pub State is store.Tables
 
 pub const database = saved_state.Database<State>.new()
 
-pub fn State.histories(self) -> Map<Text, History> {
-  var histories = Map<Text, History>()
-  for job in @jobs.all().keys() {
+pub fn State.board(self, zone: Zone) -> Board {
+  var histories = Map<Text, History>(), pins = Map<Text, Schedule>()
+  for (job, stored) in @jobs.all().to_list() {
+    if stored.pin is some(pin) { pins[job] = pin }
     runs = @runs.all()
       .under(job)
       .map(row => Run { started_at: row.key().1, finished_at: row.value().finished_at })
     histories[job] = History(runs)
   }
 
-  histories
+  Board { zone, histories, pins }
 }
 
 pub State is saved_state.Stored {
@@ -80,5 +84,10 @@ pub State is saved_state.Stored {
       )
 
     tx.guard_rule("every run has its job", have_jobs)
+
+    pins_are_kept = runs.all_changes(before.runs, (_, _, _) => false)
+      or jobs.all_changes(before.jobs, (_, was, job) => was?.pin == job?.pin)
+
+    tx.guard_rule("a ping never changes a pin", pins_are_kept)
   }
 }

@@ -1,4 +1,6 @@
 // Each test breaks a rule on purpose, so that it's noticed if the rule is weakened or removed.
+import time
+import ./schedule
 
 fn is_allowed(before: State, change: fn(edit State)) -> Bool {
   var after = copy before, tx = saved_state.fake_tx("", Moment.epoch())
@@ -30,4 +32,21 @@ test "a run finishes once, and not before it starts" {
 test "every run has its job" {
   expect not is_allowed(State {}, state => state.runs.insert(key, RunRow {}))
   expect not is_allowed(with_run(none), state => state.jobs.remove("backup"))
+}
+
+test "a ping never changes a pin" {
+  var pinned = with_run(none)
+  pin = Schedule {
+    pattern: :day_of_month(schedule.DayOfMonth { day: 1, time: time.time_of_day(key.1) }),
+    days: [:mon],
+    tolerance_seconds: 1m,
+    since: key.1,
+  }
+
+  pinned.jobs.put("backup", Job { pin })
+  expect is_allowed(pinned, state => state.jobs.put("backup", Job {}))
+  expect not is_allowed(pinned, state => {
+    state.runs.put(key, RunRow { finished_at: key.1 })
+    state.jobs.put("backup", Job {})
+  })
 }

@@ -14,3 +14,8 @@ pub fn spread(values: [Duration]) -> Duration {
   middle = median(values)
   median(values.map(value => (value - middle).abs()))
 }
+
+// Returns the time from each moment to the next.
+pub fn gaps(moments: [Moment]) -> List<Duration> {
+  List.filled_by(max(moments.size - 1, 0), at => moments[at + 1] - moments[at])
+}

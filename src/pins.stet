@@ -1,0 +1,79 @@
+// The routes that pin and unpin a job's schedule.
+import error
+import json { Json }
+import settings
+import zone { Zone }
+import server/http { Anyone, NoLimit, Request, Response }
+import server/rules
+import server/verbs { Verbs }
+import ./board { Board }
+import ./calendar
+import ./pings { checked_time }
+import ./schedule { min_period, tight_tolerance, Days, Pattern, Schedule, Tolerance }
+import ./state { database, Name }
+
+pub fn add_routes(edit router: http.Router<()>) {
+  router.write("PUT /jobs/:job/pin", pin_given)
+  router.write("DELETE /jobs/:job/pin", unpin)
+}
+
+data GivenPin is Json {
+  pattern: Pattern,
+  days: Days = calendar.every_day,
+  tolerance_seconds: Tolerance?,
+  since: Moment?,
+}
+
+fn unknown_leader() -> error.Error {
+  error.bad_request("A job can only follow another job that has run.", code: "unknown_leader")
+}
+
+fn GivenPin.schedule_for(self, board: Board, job: Str, now: Moment) -> Schedule {
+  first_start = error.found(board.histories.get(job)?.starts.first())
+  if @pattern.leader() is some(leader) and (leader == job or not board.histories.has(leader)) {
+    fail unknown_leader()
+  }
+
+  spacing = @pattern.spacing(board.leader_finishes(@pattern))
+  if spacing < min_period {
+    fail error.bad_request("Times must be at least a minute apart.")
+  }
+
+  // If the windows of two slots met, the run for the second could hide that the first was missed.
+  tolerance = @tolerance_seconds else tight_tolerance(spacing)
+  if tolerance * 2 >= spacing {
+    fail error.bad_request("The tolerance must be under half of the time between slots.")
+  }
+
+  since = if @since is none { first_start - tolerance } else { checked_time(@since, now) }
+  Schedule { pattern: @pattern, days: @days, tolerance_seconds: tolerance, since }
+}
+
+fn pin_given(_: Anyone<NoLimit>, request: Request, job: Name, given: GivenPin) -> Response {
+  zone = settings.Given<Zone>.get()
+  now = Clock.now()
+  save(
+    request,
+    job,
+    database.read(request, state => given.schedule_for(state.board(zone), job, now)),
+  )
+}
+
+// The schedule comes from an earlier read, since other writers would have to wait for that work.
+fn save(request: Request, job: Name, schedule: Schedule) -> Response {
+  database.write(request, rules.no_caller(), (state, _) => {
+    if schedule.pattern.leader() is some(leader) and not state.jobs.has(leader) {
+      fail unknown_leader()
+    }
+
+    if not state.jobs.update(job, row => { row.pin = schedule }) { fail error.not_found() }
+    http.json_of(200, schedule)
+  })
+}
+
+fn unpin(_: Anyone<NoLimit>, request: Request, job: Name) -> Response {
+  database.write(request, rules.no_caller(), (state, _) => {
+    if not state.jobs.update(job, row => { row.pin = none }) { fail error.not_found() }
+    http.empty(204)
+  })
+}

@@ -1,16 +1,18 @@
 // All the jobs at one moment, and the schedule that each is held to.
 import zone { Zone }
+import ./fit { min_repetitions }
 import ./history { History }
+import ./learn { learn, repetitions }
 import ./schedule { Pattern, Schedule }
 
 pub data Board { zone: Zone, histories: Map<Text, History>, pins: Map<Text, Schedule> }
 
-pub type Verdict = pinned(Schedule) | unknown
+pub type Verdict = pinned(Schedule) | learned(Schedule) | too_few_runs | irregular
 
 pub fn Verdict.schedule(self) -> Schedule? {
   match self {
-    :pinned(schedule) => schedule
-    :unknown => none
+    :pinned(schedule) | :learned(schedule) => schedule
+    :too_few_runs | :irregular => none
   }
 }
 
@@ -27,6 +29,20 @@ pub fn Board.verdict(self, job: Str) -> Verdict {
   // A pin is the job's schedule, whatever its history.
   claim if @pins.get(job) is some(pin) { result == :pinned(pin) }
 
+  // No schedule is claimed from too few repetitions.
+  claim if result is :learned(schedule) {
+    @history(job).starts.size >= 5
+      and repetitions(schedule, @zone, @leader_finishes(schedule.pattern), @history(job).starts)
+        >= 5
+  }
+
   if @pins.get(job) is some(pin) { return :pinned(pin) }
-  :unknown
+  starts = @history(job).starts
+  if starts.size < min_repetitions { return :too_few_runs }
+  schedule = learn(@zone, starts) else return :irregular
+  if repetitions(schedule, @zone, @leader_finishes(schedule.pattern), starts) < min_repetitions {
+    return :too_few_runs
+  }
+
+  :learned(schedule)
 }

@@ -79,27 +79,24 @@ pub fn settle(dues: [Moment], starts: [Moment], tolerance: Duration, now: Moment
   slots
 }
 
-// Removes the weekend slots from before the job's first weekend run. They stay removed afterward,
-// so that one run by hand on a Saturday doesn't turn every earlier weekend into missed runs.
-pub fn without_idle_weekends(
-  dues: [Moment],
-  zone: Zone,
-  starts: [Moment],
-  tolerance: Duration,
-) -> List<Moment> {
+// Removes the unfilled weekend slots from before the job's first weekend run. They stay removed
+// afterward, so that one run by hand on a Saturday doesn't turn every earlier weekend into misses.
+fn without_idle_weekends(slots: [Slot], zone: Zone, starts: [Moment]) -> List<Slot> {
   claim if starts.all(start => not is_weekend(zone, start)) {
-    result.all(due => not is_weekend(zone, due))
+    every slot in result { slot.outcome is :filled(_) or not is_weekend(zone, slot.due) }
   }
 
   // It excuses nothing else.
-  claim every due in dues {
-    if not is_weekend(zone, due) { result.has(due) }
+  claim every slot in slots {
+    if slot.outcome is :filled(_) or not is_weekend(zone, slot.due) { result.has(slot) }
   }
 
   first = starts.first_where(start => is_weekend(zone, start))
-  dues.filter(
-    due => (first is some(start) and start - due <= tolerance) or not is_weekend(zone, due)
-  )
+  slots.filter(slot => {
+    slot.outcome is :filled(_)
+      or (first is some(start) and start <= slot.due)
+      or not is_weekend(zone, slot.due)
+  })
 }
 
 // The starts of the runs that fill no slot. A doubled one was on time for a slot that another
@@ -148,7 +145,7 @@ pub fn audit(
   tolerance = schedule.tolerance_seconds
   through = max(now, starts.last() else now) + tolerance
   dues = schedule.slots(zone, finishes, schedule.since, through)
-  settle(without_idle_weekends(dues, zone, starts, tolerance), starts, tolerance, now)
+  without_idle_weekends(settle(dues, starts, tolerance, now), zone, starts)
 }
 
 // `past` counts the slots that are settled, which are those that are filled or whose time is up.

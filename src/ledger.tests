@@ -54,3 +54,9 @@ test "the weekend is the local one" {
   expect is_weekend(utc(), week[0])
   expect missed_days(auckland, week, at("2027-01-11 00:00")) == "Mon 11"
 }
+
+test "a run just into Monday still fills a slot at the end of Sunday" {
+  starts = [at("2027-01-04 00:01")]
+  slots = audit(every_interval(1h, at("2027-01-03 23:59")), utc(), [], starts, starts[0])
+  expect slots.map(slot => slot.outcome) == [:filled(0)]
+}

@@ -180,3 +180,19 @@ test "a pin that makes no sense is refused" {
     for body in bodies { expect pin("backup", body).status() == 400 }
   })
 }
+
+test "a job that falls silent keeps the schedule that was learned, and is missed" {
+  with_server(() => {
+    for hour in 0..5 {
+      if hour > 0 { expect get("/jobs/sync").text_at("basis") == "too_few_runs" }
+      _ = post("/jobs/sync/start")
+      wait(1h)
+    }
+
+    wait(150m)
+    sync = get("/jobs/sync")
+    expect sync.text_at("basis") == "learned"
+      and sync.int_at("schedule.pattern.every_seconds") == 3600
+    expect sync.json_at("slots") == `{"past":8,"filled":5,"missed":3}`
+  })
+}

@@ -47,8 +47,10 @@ data Report {
 Report is Json { writes_null = true }
 
 table basis_of(verdict: Verdict) -> Str {
-  :pinned(_) => "pinned"
-  :unknown   => "unknown"
+  :pinned(_)    => "pinned"
+  :learned(_)   => "learned"
+  :too_few_runs => "too_few_runs"
+  :irregular    => "irregular"
 }
 
 fn report_on(board: Board, job: Str, now: Moment, wanted: Wanted) -> Report {

@@ -15,7 +15,65 @@ pub fn spread(values: [Duration]) -> Duration {
   median(values.map(value => (value - middle).abs()))
 }
 
+// Like `spread`, but every value counts, which makes it steadier when there are few.
+pub fn mean_deviation(values: [Duration]) -> Duration {
+  if values.is_empty() { return 0s }
+  middle = median(values)
+  var total = 0s
+  for value in values { total += (value - middle).abs() }
+  total / values.size
+}
+
 // Returns the time from each moment to the next.
 pub fn gaps(moments: [Moment]) -> List<Duration> {
   List.filled_by(max(moments.size - 1, 0), at => moments[at + 1] - moments[at])
+}
+
+pub fn round_to(value: Duration, unit: Duration) -> Duration {
+  require unit > 0s
+
+  (value + unit / 2).round_down(unit)
+}
+
+pub data Peak { center: Duration, count: Int }
+
+const min_peak = 3
+
+// Finds where values bunch up on a circle, such as the times of day. Values and centers are from 0
+// up to `cycle`. A value is in a bunch if enough others are within `width` of it.
+pub fn peaks(values: [Duration], cycle: Duration, width: Duration) -> List<Peak> {
+  line = unrolled(values, cycle)
+  crowds = line.map(value => {
+    line.partition_point(other => other <= value + width)
+      - line.partition_point(other => other < value - width)
+  })
+
+  enough = max(min_peak, (crowds.max() else return []) / 3)
+  var bunches = List<List<Duration>>(), previous: Duration? = none
+  for at, value in line {
+    if crowds[at] < enough { continue }
+    if not (previous is some(last) and value - last <= width) { bunches.push([]) }
+    bunches[bunches.size - 1].push(value)
+    previous = value
+  }
+
+  bunches.map(bunch => {
+    center = median(bunch)
+    Peak { center: center - center.round_down(cycle), count: bunch.size }
+  })
+}
+
+// Cuts the circle at its widest gap, so that a bunch around midnight stays whole.
+fn unrolled(values: [Duration], cycle: Duration) -> List<Duration> {
+  sorted = values.sorted()
+  last = sorted.last() else return []
+  var cut = 0, widest = sorted[0] + cycle - last
+  for at in 1..sorted.size {
+    if sorted[at] - sorted[at - 1] > widest {
+      cut = at
+      widest = sorted[at] - sorted[at - 1]
+    }
+  }
+
+  sorted[cut..] + sorted[..cut].map(value => value + cycle)
 }

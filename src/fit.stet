@@ -1,0 +1,85 @@
+// How well a schedule explains some runs, and how simple it is.
+import ./ledger { find_extras, Slot }
+import ./schedule { Schedule }
+import ./stats { mean_deviation }
+
+pub const min_repetitions = 5
+
+// A few runs can land near some pattern's slots by chance, so it takes more if they aren't
+// punctual.
+const min_ragged_repetitions = 12
+
+pub data Fit {
+  schedule: Schedule,
+  filled: Int,
+  doubled: Int,
+  unscheduled: Int,
+  outages: List<Int>,  // the length of each stretch of missed slots
+  jitter: Duration,    // how much the lateness of the runs varies
+}
+
+pub fn Fit.new(schedule: Schedule, slots: [Slot], starts: [Moment]) -> Fit {
+  var outages = List<Int>(), lateness = List<Duration>(), missed = 0
+  for slot in slots {
+    if slot.outcome is :missed { missed += 1 }
+    :filled(run) = slot.outcome else continue
+    lateness.push(starts[run] - slot.due)
+    if missed > 0 { outages.push(replace(edit missed, 0)) }
+  }
+
+  if missed > 0 { outages.push(missed) }
+  extras = find_extras(slots, starts, schedule)
+  Fit {
+    schedule,
+    filled: lateness.size,
+    doubled: extras.doubled.size,
+    unscheduled: extras.unscheduled.size,
+    outages,
+    jitter: mean_deviation(lateness),
+  }
+}
+
+// An outage has one cause however long it lasts, so it costs 1 more each time that it doubles.
+fn outage_cost(length: Int) -> Int {
+  var cost = 0, left = length
+  while left > 0 {
+    cost += 1
+    left /= 2
+  }
+
+  cost
+}
+
+pub fn Fit.errors(self) -> Int { @doubled + @unscheduled + @outages.sum(outage_cost) }
+
+// A run at the wrong time says more against a schedule than a missing one does. The longest outage
+// counts as a single miss, since a job doesn't lose its schedule by being broken for a while.
+pub fn Fit.explains(self, spacing: Duration) -> Bool {
+  needed = if @jitter <= max(spacing / 50, 2s) { min_repetitions } else { min_ragged_repetitions }
+  excused = if @outages.max() is some(longest) { outage_cost(longest) - 1 } else { 0 }
+  @filled >= needed and 3 * @unscheduled + 2 * (@outages.sum(outage_cost) - excused) <= @filled
+}
+
+pub fn is_much_sharper(jitter: Duration, than: Duration) -> Bool { (jitter + 1s) * 3 < than }
+
+// A pattern that's slightly off can stay within its tolerance for a while, but it's no explanation
+// if another predicts the same runs far more closely. Returns the rest, best first.
+pub fn ranked(fits: [Fit]) -> List<Fit> {
+  fits
+    .filter(
+      fit => not fits.any(
+        other => other.errors() <= fit.errors() and is_much_sharper(other.jitter, fit.jitter)
+      )
+    )
+    .sorted_by(fit => fit.cost())
+}
+
+// The lowest cost wins. It's in units of one error, so a schedule that's more complex than another
+// has to earn that by explaining more.
+fn Fit.cost(self) -> Int { complexity(@schedule) + @errors() }
+
+fn complexity(schedule: Schedule) -> Int {
+  :interval(interval) = schedule.pattern else panic("only intervals are guessed")
+  period = interval.every_seconds
+  if period.round_down(1m) == period { 5 } else if period.round_down(1s) == period { 6 } else { 8 }
+}

@@ -1,0 +1,79 @@
+import random
+import ./ledger { Totals }
+import ./samples { at, cron, utc }
+import ./schedule { Interval }
+
+const monday = at("2027-01-04 00:00")
+
+fn repeating(period: Duration, count: Int, from: Moment = monday) -> List<Moment> {
+  List.filled_by(count, run => from + period * run)
+}
+
+fn delayed(starts: [Moment], most: Duration, seed: u64 = 1) -> List<Moment> {
+  var rng = random.new(seed), late = List<Moment>()
+  for start in starts { late.push(start + 1ms * rng.below(most.ms())) }
+  late.sorted()
+}
+
+fn learned(starts: [Moment], zone: Zone = utc()) -> Schedule {
+  learn(zone, starts) else panic("no schedule was learned")
+}
+
+fn period_of(starts: [Moment]) -> Duration? {
+  if learned(starts).pattern is :interval(interval) { interval.every_seconds } else { none }
+}
+
+fn totals(starts: [Moment], zone: Zone = utc()) -> Totals {
+  totals_of(audit(learned(starts, zone), zone, [], starts, starts[starts.size - 1]))
+}
+
+test "an interval is learned from five runs, and not from four" (seed: u64) {
+  period = each(1m, 5m, 59m, 1h, 90m, 6h, 36h, day * 14)
+  starts = delayed(repeating(period, 5), 1s, seed)
+  expect period_of(starts) == period
+  expect learn(utc(), starts[..4]) is none
+}
+
+test "a period that isn't round is measured" {
+  starts = delayed(repeating(3_607_300ms, 500), 5s)
+  expect period_of(starts) is some(period) and (period - 3_607_300ms).abs() < 20ms
+  expect totals(starts) == Totals { past: 500, filled: 500, missed: 0 }
+}
+
+test "missed, extra and doubled runs don't hide an interval" {
+  var starts = delayed(repeating(1h, 40), 20s)
+  for run in [31, 20, 19, 7] { starts.remove(run) }
+  starts = (starts + [monday + 150m, monday + 241m]).sorted()
+  expect period_of(starts) == 1h and totals(starts) == Totals { past: 40, filled: 36, missed: 4 }
+
+  twice = (repeating(1h, 20) + repeating(1h, 20, from: monday + 2m)).sorted()
+  expect totals(twice).missed == 0
+}
+
+test "a long outage is counted, and leaves the schedule as it was" {
+  starts = repeating(1h, 10) + repeating(1h, 1, from: monday + 100h)
+  expect totals(starts) == Totals { past: 101, filled: 11, missed: 90 }
+}
+
+test "a new schedule isn't held against the runs from before it" {
+  change = monday + day * 30 + 20m
+  starts = repeating(each(3h, day), 20) + repeating(1h, 100, from: change)
+  expect learned(starts).since == change and totals(starts).missed == 0
+}
+
+test "a trial run long ago isn't the start of the schedule" {
+  expect totals([monday - 1000h - 25m] + repeating(1h, 30)).missed == 0
+}
+
+test "runs at random times are seldom given a schedule" {
+  count = each(5, 8, 13, 40)
+  mean = each(10m, 3h, day)
+  fooled = List
+    .filled_by(100, seed => delayed(List.filled(count, monday), mean * count, u64(seed)))
+    .count(starts => learn(utc(), starts) is not none)
+  expect fooled <= 2
+}
+
+test "runs at one instant have no schedule" {
+  expect learn(utc(), List.filled(20, monday)) is none and learn(utc(), []) is none
+}

@@ -1,7 +1,9 @@
 // How well a schedule explains some runs, and how simple it is.
+import time { TimeOfDay }
+import ./calendar { every_day, weekdays }
 import ./ledger { find_extras, Slot }
 import ./schedule { Schedule }
-import ./stats { mean_deviation }
+import ./stats { gaps, mean_deviation }
 
 pub const min_repetitions = 5
 
@@ -79,7 +81,26 @@ pub fn ranked(fits: [Fit]) -> List<Fit> {
 fn Fit.cost(self) -> Int { complexity(@schedule) + @errors() }
 
 fn complexity(schedule: Schedule) -> Int {
-  :interval(interval) = schedule.pattern else panic("only intervals are guessed")
-  period = interval.every_seconds
-  if period.round_down(1m) == period { 5 } else if period.round_down(1s) == period { 6 } else { 8 }
+  days = if schedule.days == every_day { 0 } else if schedule.days == weekdays { 1 } else { 2 }
+  days + match schedule.pattern {
+    :times_of_day(daily) => 2 * min(daily.times.size, 1 + 2 * even_stretches(daily.times))
+    :interval(interval) => {
+      period = interval.every_seconds
+      if period.round_down(1m) == period {
+        5
+      } else if period.round_down(1s) == period {
+        6
+      } else {
+        8
+      }
+    }
+    else => panic("no other kind is guessed")
+  }
+}
+
+// Evenly spaced times, such as each hour from 9 to 17, are no harder to state than three times.
+fn even_stretches(times: [TimeOfDay]) -> Int {
+  var steps = gaps(times.map(time_of_day => Moment.from_ms(time_of_day.ms_since_midnight())))
+  steps.dedup()
+  steps.size
 }

@@ -1,14 +1,22 @@
 // Proposes patterns that might explain some starts. A bad guess only costs time, since each is
 // judged by how well it fits.
-import ./calendar { day }
-import ./schedule { min_period, tight_tolerance, Interval, Pattern, Period }
+import time { TimeOfDay }
+import zone { Zone }
+import ./calendar { date_at, day, weekday_of, Weekday }
+import ./ledger { Slot }
+import ./schedule { min_period, tight_tolerance, Interval, Pattern, Period, Times, TimesOfDay }
 import ./stats { gaps, peaks, round_to, spread }
 
 // `starts` are in order. Of two guesses that are otherwise as good, the earlier is better.
-pub fn clock_patterns(starts: [Moment]) -> List<Pattern> {
+pub fn clock_patterns(zone: Zone, starts: [Moment]) -> List<Pattern> {
   between = gaps(starts).filter(gap => gap >= min_period / 2).sorted()
+  clock_times = starts.map(start => 1ms * zone.to_local(start).time.ms_since_midnight())
   var patterns = List<Pattern>()
   for gap in typical_gaps(between) {
+    if Times.of(usual_times(clock_times, gap)) is some(times) {
+      patterns.push_unique(:times_of_day(TimesOfDay { times }))
+    }
+
     for period in periods_near(gap, between, starts) {
       if interval_of(period, starts) is some(pattern) { patterns.push_unique(pattern) }
     }
@@ -61,6 +69,34 @@ fn measured_period(gap: Duration, starts: [Moment]) -> Duration? {
   if count == 0 { none } else { round_to(total / count, 1ms) }
 }
 
+// `clock_times` are how long after midnight each run started.
+fn usual_times(clock_times: [Duration], gap: Duration) -> List<TimeOfDay> {
+  width = tight_tolerance(max(gap, min_period))
+  peaks(clock_times, day, width)
+    .map(peak => TimeOfDay.from_ms_since_midnight(tidied(peak.center, width).ms() % day.ms()))
+    .sorted()
+}
+
+// Returns the days of the week on which at least half of the slots were filled, in two weeks or
+// more.
+pub fn usual_days(zone: Zone, slots: [Slot]) -> List<Weekday> {
+  var lead = [0; 7], dates: List<Set<Int>> = List.filled(7, Set<Int>())
+  for slot in slots {
+    date = date_at(zone, slot.due)
+    weekday = Int(weekday_of(date))
+    match slot.outcome {
+      :filled(_) => {
+        lead[weekday] += 1
+        dates[weekday].add(date.day_number())
+      }
+      :missed => lead[weekday] -= 1
+      :pending => {}
+    }
+  }
+
+  Weekday.all.filter(weekday => lead[Int(weekday)] >= 0 and dates[Int(weekday)].size >= 2)
+}
+
 fn interval_of(period: Period, starts: [Moment]) -> Pattern? {
   first = try starts.first()
   width = tight_tolerance(period)
@@ -74,7 +110,7 @@ fn interval_of(period: Period, starts: [Moment]) -> Pattern? {
 
 // Schedulers start jobs on the minute, so a time is moved there if that hardly uses up its
 // tolerance.
-fn tidied(time: Duration, tolerance: Duration) -> Duration {
-  minute = round_to(time, 1m)
-  if (minute - time).abs() <= tolerance / 3 { minute } else { round_to(time, 1s) }
+fn tidied(exact: Duration, tolerance: Duration) -> Duration {
+  minute = round_to(exact, 1m)
+  if (minute - exact).abs() <= tolerance / 3 { minute } else { round_to(exact, 1s) }
 }

@@ -1,10 +1,10 @@
 // Picks the simplest schedule that explains a job's history. Nothing here knows the present time,
 // so a job that falls silent keeps its schedule.
 import zone { Zone }
-import ./calendar { day }
+import ./calendar { day, every_day, weekdays }
 import ./fit { min_repetitions, ranked, Fit }
-import ./guesses { clock_patterns }
-import ./ledger { audit, find_extras, settle, totals_of }
+import ./guesses { clock_patterns, usual_days }
+import ./ledger { audit, find_extras, settle, totals_of, Slot }
 import ./schedule { min_period, tight_tolerance, Pattern, Schedule }
 
 // A schedule is learned from the latest runs: enough to see a pattern, and for a frequent job,
@@ -29,35 +29,69 @@ pub fn learn(zone: Zone, starts: [Moment]) -> Schedule? {
   // If nothing explains the runs, the schedule may have changed, so this tries the later half.
   loop {
     window = starts.last_items(count)
-    fits = clock_patterns(window).filter_map(pattern => fit_of(pattern, zone, window))
-    if ranked(fits).first() is some(best) { return backdated(best.schedule, zone, [], starts) }
-
+    fits = ranked(clock_patterns(zone, window).flat_map(pattern => fits_of(pattern, zone, window)))
+    if not fits.is_empty() { return longest_standing(fits, zone, starts) }
     if count <= smallest_window { return none }
     count = max(count / 2, smallest_window)
   }
 }
 
-// Returns none unless the pattern explains the runs.
-fn fit_of(pattern: Pattern, zone: Zone, window: [Moment]) -> Fit? {
-  first = try window.first()
-  last = try window.last()
+// Returns the schedules with this pattern that explain the runs.
+fn fits_of(pattern: Pattern, zone: Zone, window: [Moment]) -> List<Fit> {
+  first = window[0]
+  last = window[window.size - 1]
   spacing = pattern.spacing([])
 
   // It isn't worth listing the slots of a pattern that has far more of them than there are runs.
-  if spacing < min_period or (last - first) / spacing > 20 * window.size + 10_000 { return none }
+  if spacing < min_period or (last - first) / spacing > 20 * window.size + 10_000 { return [] }
 
   tolerance = tight_tolerance(spacing)
-  schedule = Schedule {
+  daily = Schedule {
     pattern,
-    days: calendar.every_day,
+    days: every_day,
     tolerance_seconds: tolerance,
     since: first - tolerance,
   }
 
-  slots =
-    settle(schedule.slots(zone, [], schedule.since, last + tolerance), window, tolerance, last)
-  fit = Fit(schedule, slots, window)
-  if fit.explains(spacing) { fit } else { none }
+  slots = slots_in(window, daily, zone)
+  var fits: List<Fit> = [Fit(daily, slots, window)]
+  if not fits[0].outages.is_empty() {
+    for days in [weekdays, usual_days(zone, slots)] {
+      if days.is_empty() or fits.any(fit => fit.schedule.days == days) { continue }
+      schedule = Schedule { ..daily, days }
+      fits.push(Fit(schedule, slots_in(window, schedule, zone), window))
+    }
+  }
+
+  fits.filter(fit => fit.explains(spacing))
+}
+
+// Unlike `audit`, this excuses no weekends, so a schedule has to say if it leaves them out.
+fn slots_in(window: [Moment], schedule: Schedule, zone: Zone) -> List<Slot> {
+  last = window[window.size - 1]
+  tolerance = schedule.tolerance_seconds
+  settle(schedule.slots(zone, [], schedule.since, last + tolerance), window, tolerance, last)
+}
+
+// Some schedules, such as every six hours and four times a day, only differ when the clocks change.
+// So the best fit gives way to one that's as good for the latest runs and explains more of the
+// rest.
+fn longest_standing(fits: [Fit], zone: Zone, starts: [Moment]) -> Schedule? {
+  best = try backdated(fits[0].schedule, zone, [], starts)
+  earlier_runs = starts.partition_point(start => best.since - start > best.tolerance_seconds)
+  if earlier_runs < min_repetitions { return best }
+
+  to_beat = repetitions(best, zone, [], starts) + min_repetitions
+  for fit in fits[1..] {
+    if fit.errors() > fits[0].errors() or fit.schedule.tolerance_seconds > best.tolerance_seconds {
+      continue
+    }
+
+    rival = backdated(fit.schedule, zone, [], starts) else continue
+    if repetitions(rival, zone, [], starts) >= to_beat { return rival }
+  }
+
+  best
 }
 
 // How much the earlier history has to say against a schedule to show that the job had another then.

@@ -1,6 +1,6 @@
 import random
 import ./ledger { Totals }
-import ./samples { at, cron, utc }
+import ./samples { at, cron, utc, zone_named }
 import ./schedule { Interval }
 
 const monday = at("2027-01-04 00:00")
@@ -76,4 +76,67 @@ test "runs at random times are seldom given a schedule" {
 
 test "runs at one instant have no schedule" {
   expect learn(utc(), List.filled(20, monday)) is none and learn(utc(), []) is none
+}
+
+// Learns from the runs of a crontab line, and checks the prediction against the runs that follow.
+fn predicts(
+  line: Str,
+  history: Duration,
+  ahead: Duration,
+  zone: Zone,
+  most_late: Duration = 4s,
+) -> Bool {
+  now = monday + history
+  schedule = learned(delayed(cron(line, zone, monday, now), most_late), zone)
+  predicted = schedule.slots(zone, [], now + 30s, now + ahead + 30s)
+  predicted == cron(line, zone, now + 30s, now + ahead + 30s)
+}
+
+test "daily and weekly patterns are learned, and hold through clock changes" {
+  zone = zone_named(each("UTC", "Europe/Berlin", "Pacific/Auckland"))
+  line = each(
+    "30 2 * * *",
+    "0 0 * * *",
+    "0 9 * * 1-5",
+    "0 0 * * 1-5",
+    "15 6 * * 1,3,5",
+    "0 4 * * 0",
+    "0 22 * * 1-6",
+    "0 9,17 * * 1-5",
+    "0,20 9 * * *",
+    "0 6-22 * * *",
+    "*/15 9-17 * * 1-5",
+  )
+  expect predicts(line, day * 42, day * 100, zone)
+}
+
+test "a frequent job that rests at night or on weekends is learned" {
+  expect predicts(each("*/10 * * * 1-5", "* 9-10 * * *"), day * 9, day * 7, utc())
+}
+
+test "one weekend is enough to show that a job runs on weekdays" {
+  expect learned(cron("0 9 * * 1-5", utc(), monday + day * 2, monday + day * 9)).days == weekdays
+}
+
+test "two misses on the same weekday are still misses" {
+  starts =
+    repeating(day, 21).filter(start => start != monday + day * 2 and start != monday + day * 9)
+  expect totals(starts) == Totals { past: 21, filled: 19, missed: 2 }
+}
+
+test "a clock change shows whether a job follows the clock or elapsed time" {
+  berlin = zone_named("Europe/Berlin")
+  end = at("2027-05-15 00:00")
+  by_clock = cron("0 */6 * * *", berlin, monday, end)
+  expect learned(by_clock, berlin).pattern is :times_of_day(_)
+  expect totals(by_clock, berlin).filled == by_clock.size
+
+  by_utc = cron("0 4 * * *", utc(), monday, end + day * 60)
+  expect learned(by_utc, berlin).pattern is :interval(_)
+  expect totals(by_utc, berlin).filled == by_utc.size
+}
+
+test "a job that's moved to another time is relearned" {
+  change = monday + day * 100 + 1h
+  expect learned(repeating(day, 100) + repeating(day, 16, from: change)).since == change
 }

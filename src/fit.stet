@@ -94,7 +94,8 @@ fn complexity(schedule: Schedule) -> Int {
         8
       }
     }
-    else => panic("no other kind is guessed")
+    :month_end(_) | :last_weekday(_) | :day_of_month(_) => 3
+    :after_job(_) => 6
   }
 }
 

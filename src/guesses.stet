@@ -2,10 +2,13 @@
 // judged by how well it fits.
 import time { TimeOfDay }
 import zone { Zone }
-import ./calendar { date_at, day, weekday_of, Weekday }
+import ./calendar { date_at, day, days_to_month_end, is_weekend, weekday_of, Weekday }
 import ./ledger { Slot }
-import ./schedule { min_period, tight_tolerance, Interval, Pattern, Period, Times, TimesOfDay }
-import ./stats { gaps, peaks, round_to, spread }
+import ./schedule {
+  min_period, tight_tolerance, DayOfMonth, DaysBefore, Interval, LastWeekday, MonthEnd, Pattern,
+  Period, Times, TimesOfDay,
+}
+import ./stats { commonest, gaps, peaks, round_to, spread }
 
 // `starts` are in order. Of two guesses that are otherwise as good, the earlier is better.
 pub fn clock_patterns(zone: Zone, starts: [Moment]) -> List<Pattern> {
@@ -15,6 +18,12 @@ pub fn clock_patterns(zone: Zone, starts: [Moment]) -> List<Pattern> {
   for gap in typical_gaps(between) {
     if Times.of(usual_times(clock_times, gap)) is some(times) {
       patterns.push_unique(:times_of_day(TimesOfDay { times }))
+    }
+
+    if gap >= day * 20 {
+      for pattern in monthly_patterns(zone, starts, usual_times(clock_times, gap)) {
+        patterns.push_unique(pattern)
+      }
     }
 
     for period in periods_near(gap, between, starts) {
@@ -75,6 +84,27 @@ fn usual_times(clock_times: [Duration], gap: Duration) -> List<TimeOfDay> {
   peaks(clock_times, day, width)
     .map(peak => TimeOfDay.from_ms_since_midnight(tidied(peak.center, width).ms() % day.ms()))
     .sorted()
+}
+
+fn monthly_patterns(zone: Zone, starts: [Moment], times: [TimeOfDay]) -> List<Pattern> {
+  var patterns = List<Pattern>()
+  for time in times {
+    // A run that's due near midnight can start on the date before or after.
+    dates = starts.map(start => date_at(zone, start + 12h - 1ms * time.ms_since_midnight()))
+
+    // The last day and the last weekday can agree for months. The second suits a job that has never
+    // run on a weekend, and otherwise the first is simpler.
+    last_weekday: Pattern = :last_weekday(LastWeekday { time })
+    if not starts.any(start => is_weekend(zone, start)) { patterns.push(last_weekday) }
+    if DaysBefore.of(commonest(dates.map(days_to_month_end))) is some(days_before) {
+      patterns.push(:month_end(MonthEnd { days_before, time }))
+    }
+
+    patterns.push_unique(last_weekday)
+    patterns.push(:day_of_month(DayOfMonth { day: commonest(dates.map(date => date.day)), time }))
+  }
+
+  patterns
 }
 
 // Returns the days of the week on which at least half of the slots were filled, in two weeks or

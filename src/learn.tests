@@ -140,3 +140,25 @@ test "a job that's moved to another time is relearned" {
   change = monday + day * 100 + 1h
   expect learned(repeating(day, 100) + repeating(day, 16, from: change)).since == change
 }
+
+test "month ends and days of the month are learned" {
+  zone = zone_named(each("UTC", "America/New_York"))
+  line = each("0 23 L * *", "0 0 L * *", "0 0 1 * *", "30 6 15 * *", "0 12 30 * *")
+  expect predicts(line, day * 250, day * 800, zone)
+}
+
+fn starts_on(dates: [Str]) -> List<Moment> { dates.map(date => at("2027-{date} 18:00")) }
+
+test "the last weekday and a day before the month's end are learned, but not from four months" {
+  last_weekdays = starts_on(["01-29", "02-26", "03-31", "04-30", "05-31"])
+  expect learned(last_weekdays).pattern is :last_weekday(_)
+  expect learn(utc(), last_weekdays[..4]) is none
+
+  early = starts_on(["01-29", "02-26", "03-29", "04-28", "05-29"])
+  expect learned(early).pattern is :month_end(end) and end.days_before == 2
+}
+
+test "month ends that were all weekdays are taken for the last weekday" {
+  starts = cron("0 18 L * *", utc(), at("2026-06-01 00:00"), at("2026-10-01 00:00"))
+  expect learned([at("2026-04-30 18:00")] + starts).pattern is :last_weekday(_)
+}

@@ -24,6 +24,14 @@ pub fn mean_deviation(values: [Duration]) -> Duration {
   total / values.size
 }
 
+pub fn commonest(values: [Int]) -> Int {
+  require not values.is_empty()
+
+  var counts = Map<Int, Int>()
+  for value in values { counts.increment(value) }
+  values.max_by(value => counts[value]) else panic("there's at least one value")
+}
+
 // Returns the time from each moment to the next.
 pub fn gaps(moments: [Moment]) -> List<Duration> {
   List.filled_by(max(moments.size - 1, 0), at => moments[at + 1] - moments[at])

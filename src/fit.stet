@@ -2,7 +2,7 @@
 import time { TimeOfDay }
 import ./calendar { every_day, weekdays }
 import ./ledger { find_extras, Slot }
-import ./schedule { Schedule }
+import ./schedule { Schedule, Slack }
 import ./stats { gaps, mean_deviation }
 
 pub const min_repetitions = 5
@@ -13,14 +13,16 @@ const min_ragged_repetitions = 12
 
 pub data Fit {
   schedule: Schedule,
+  slack: Slack,
   filled: Int,
   doubled: Int,
   unscheduled: Int,
   outages: List<Int>,  // the length of each stretch of missed slots
   jitter: Duration,    // how much the lateness of the runs varies
+  wander: Duration,    // how much it changes from one run to the next
 }
 
-pub fn Fit.new(schedule: Schedule, slots: [Slot], starts: [Moment]) -> Fit {
+pub fn Fit.new(schedule: Schedule, slack: Slack, slots: [Slot], starts: [Moment]) -> Fit {
   var outages = List<Int>(), lateness = List<Duration>(), missed = 0
   for slot in slots {
     if slot.outcome is :missed { missed += 1 }
@@ -33,12 +35,26 @@ pub fn Fit.new(schedule: Schedule, slots: [Slot], starts: [Moment]) -> Fit {
   extras = find_extras(slots, starts, schedule)
   Fit {
     schedule,
+    slack,
     filled: lateness.size,
     doubled: extras.doubled.size,
     unscheduled: extras.unscheduled.size,
     outages,
     jitter: mean_deviation(lateness),
+    wander: wander_of(lateness),
   }
+}
+
+// Leaves out the largest change, since a single one is a move to another time.
+fn wander_of(lateness: [Duration]) -> Duration {
+  var total = 0s, largest = 0s
+  for at in 1..lateness.size {
+    change = (lateness[at] - lateness[at - 1]).abs()
+    total += change
+    largest = max(largest, change)
+  }
+
+  (total - largest) / max(lateness.size - 2, 1)
 }
 
 // An outage has one cause however long it lasts, so it costs 1 more each time that it doubles.
@@ -57,6 +73,9 @@ pub fn Fit.errors(self) -> Int { @doubled + @unscheduled + @outages.sum(outage_c
 // A run at the wrong time says more against a schedule than a missing one does. The longest outage
 // counts as a single miss, since a job doesn't lose its schedule by being broken for a while.
 pub fn Fit.explains(self, spacing: Duration) -> Bool {
+  // Slack is for starts that wander, and mustn't paper over a job that was moved.
+  if @slack is :loose and @wander < Slack.tight.tolerance(spacing) / 2 { return false }
+
   needed = if @jitter <= max(spacing / 50, 2s) { min_repetitions } else { min_ragged_repetitions }
   excused = if @outages.max() is some(longest) { outage_cost(longest) - 1 } else { 0 }
   @filled >= needed and 3 * @unscheduled + 2 * (@outages.sum(outage_cost) - excused) <= @filled
@@ -78,7 +97,11 @@ pub fn ranked(fits: [Fit]) -> List<Fit> {
 
 // The lowest cost wins. It's in units of one error, so a schedule that's more complex than another
 // has to earn that by explaining more.
-fn Fit.cost(self) -> Int { complexity(@schedule) + @errors() }
+fn Fit.cost(self) -> Int {
+  // Slack blunts every slot, so it has to be needed by a good share of the runs.
+  bluntness = if @slack is :loose { 4 + @filled / 10 } else { 0 }
+  complexity(@schedule) + bluntness + @errors()
+}
 
 fn complexity(schedule: Schedule) -> Int {
   days = if schedule.days == every_day { 0 } else if schedule.days == weekdays { 1 } else { 2 }

@@ -5,29 +5,29 @@ import zone { Zone }
 import ./calendar { date_at, day, days_to_month_end, is_weekend, weekday_of, Weekday }
 import ./ledger { Slot }
 import ./schedule {
-  min_period, tight_tolerance, DayOfMonth, DaysBefore, Interval, LastWeekday, MonthEnd, Pattern,
-  Period, Times, TimesOfDay,
+  min_period, DayOfMonth, DaysBefore, Interval, LastWeekday, MonthEnd, Pattern, Period, Slack,
+  Times, TimesOfDay,
 }
 import ./stats { commonest, gaps, peaks, round_to, spread }
 
 // `starts` are in order. Of two guesses that are otherwise as good, the earlier is better.
-pub fn clock_patterns(zone: Zone, starts: [Moment]) -> List<Pattern> {
+pub fn clock_patterns(zone: Zone, starts: [Moment], slack: Slack) -> List<Pattern> {
   between = gaps(starts).filter(gap => gap >= min_period / 2).sorted()
   clock_times = starts.map(start => 1ms * zone.to_local(start).time.ms_since_midnight())
   var patterns = List<Pattern>()
   for gap in typical_gaps(between) {
-    if Times.of(usual_times(clock_times, gap)) is some(times) {
+    if Times.of(usual_times(clock_times, gap, slack)) is some(times) {
       patterns.push_unique(:times_of_day(TimesOfDay { times }))
     }
 
     if gap >= day * 20 {
-      for pattern in monthly_patterns(zone, starts, usual_times(clock_times, gap)) {
+      for pattern in monthly_patterns(zone, starts, usual_times(clock_times, gap, slack)) {
         patterns.push_unique(pattern)
       }
     }
 
     for period in periods_near(gap, between, starts) {
-      if interval_of(period, starts) is some(pattern) { patterns.push_unique(pattern) }
+      if interval_of(period, starts, slack) is some(pattern) { patterns.push_unique(pattern) }
     }
   }
 
@@ -79,8 +79,8 @@ fn measured_period(gap: Duration, starts: [Moment]) -> Duration? {
 }
 
 // `clock_times` are how long after midnight each run started.
-fn usual_times(clock_times: [Duration], gap: Duration) -> List<TimeOfDay> {
-  width = tight_tolerance(max(gap, min_period))
+fn usual_times(clock_times: [Duration], gap: Duration, slack: Slack) -> List<TimeOfDay> {
+  width = slack.tolerance(max(gap, min_period))
   peaks(clock_times, day, width)
     .map(peak => TimeOfDay.from_ms_since_midnight(tidied(peak.center, width).ms() % day.ms()))
     .sorted()
@@ -127,9 +127,9 @@ pub fn usual_days(zone: Zone, slots: [Slot]) -> List<Weekday> {
   Weekday.all.filter(weekday => lead[Int(weekday)] >= 0 and dates[Int(weekday)].size >= 2)
 }
 
-fn interval_of(period: Period, starts: [Moment]) -> Pattern? {
+fn interval_of(period: Period, starts: [Moment], slack: Slack) -> Pattern? {
   first = try starts.first()
-  width = tight_tolerance(period)
+  width = slack.tolerance(period)
   phases = starts.map(start => (start - first) - (start - first).round_down(period))
   peak = try peaks(phases, period, width).max_by(peak => peak.count)
   exact = first + peak.center - Moment.epoch()

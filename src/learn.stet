@@ -5,7 +5,7 @@ import ./calendar { day, every_day, weekdays }
 import ./fit { min_repetitions, ranked, Fit }
 import ./guesses { clock_patterns, usual_days }
 import ./ledger { audit, find_extras, settle, totals_of, Slot }
-import ./schedule { min_period, tight_tolerance, Pattern, Schedule }
+import ./schedule { min_period, Pattern, Schedule, Slack }
 
 // A schedule is learned from the latest runs: enough to see a pattern, and for a frequent job,
 // enough to see three of each weekday.
@@ -29,15 +29,29 @@ pub fn learn(zone: Zone, starts: [Moment]) -> Schedule? {
   // If nothing explains the runs, the schedule may have changed, so this tries the later half.
   loop {
     window = starts.last_items(count)
-    fits = ranked(clock_patterns(zone, window).flat_map(pattern => fits_of(pattern, zone, window)))
+    fits = clock_fits(zone, window)
     if not fits.is_empty() { return longest_standing(fits, zone, starts) }
     if count <= smallest_window { return none }
     count = max(count / 2, smallest_window)
   }
 }
 
+// Returns the schedules by the clock or the calendar that explain the runs, best first.
+fn clock_fits(zone: Zone, window: [Moment]) -> List<Fit> {
+  var fits = List<Fit>()
+  for slack in Slack.all {
+    for pattern in clock_patterns(zone, window, slack) {
+      fits.append(fits_of(pattern, slack, zone, window))
+    }
+
+    if fits.any(fit => fit.errors() == 0) { break }
+  }
+
+  ranked(fits)
+}
+
 // Returns the schedules with this pattern that explain the runs.
-fn fits_of(pattern: Pattern, zone: Zone, window: [Moment]) -> List<Fit> {
+fn fits_of(pattern: Pattern, slack: Slack, zone: Zone, window: [Moment]) -> List<Fit> {
   first = window[0]
   last = window[window.size - 1]
   spacing = pattern.spacing([])
@@ -45,7 +59,7 @@ fn fits_of(pattern: Pattern, zone: Zone, window: [Moment]) -> List<Fit> {
   // It isn't worth listing the slots of a pattern that has far more of them than there are runs.
   if spacing < min_period or (last - first) / spacing > 20 * window.size + 10_000 { return [] }
 
-  tolerance = tight_tolerance(spacing)
+  tolerance = slack.tolerance(spacing)
   daily = Schedule {
     pattern,
     days: every_day,
@@ -54,12 +68,12 @@ fn fits_of(pattern: Pattern, zone: Zone, window: [Moment]) -> List<Fit> {
   }
 
   slots = slots_in(window, daily, zone)
-  var fits: List<Fit> = [Fit(daily, slots, window)]
+  var fits: List<Fit> = [Fit(daily, slack, slots, window)]
   if not fits[0].outages.is_empty() {
     for days in [weekdays, usual_days(zone, slots)] {
       if days.is_empty() or fits.any(fit => fit.schedule.days == days) { continue }
       schedule = Schedule { ..daily, days }
-      fits.push(Fit(schedule, slots_in(window, schedule, zone), window))
+      fits.push(Fit(schedule, slack, slots_in(window, schedule, zone), window))
     }
   }
 

@@ -162,3 +162,15 @@ test "month ends that were all weekdays are taken for the last weekday" {
   starts = cron("0 18 L * *", utc(), at("2026-06-01 00:00"), at("2026-10-01 00:00"))
   expect learned([at("2026-04-30 18:00")] + starts).pattern is :last_weekday(_)
 }
+
+test "a job whose starts wander is given more slack" (seed: u64) {
+  (period, most_late) = each((day, 90m), (1h, 20m))
+  starts = delayed(repeating(period, 60), most_late, seed)
+  expect totals(starts) == Totals { past: 60, filled: 60, missed: 0 }
+}
+
+test "a punctual job that's late twice isn't given more slack" {
+  var starts = repeating(day, 30)
+  for run in [10, 20] { starts[run] += 40m }
+  expect learned(starts).tolerance_seconds == 15m and totals(starts).missed == 2
+}

@@ -9,7 +9,7 @@ import server/verbs { Verbs }
 import ./board { Board }
 import ./calendar
 import ./pings { checked_time }
-import ./schedule { min_period, tight_tolerance, Days, Pattern, Schedule, Tolerance }
+import ./schedule { min_period, Days, Pattern, Schedule, Slack, Tolerance }
 import ./state { database, Name }
 
 pub fn add_routes(edit router: http.Router<()>) {
@@ -40,7 +40,7 @@ fn GivenPin.schedule_for(self, board: Board, job: Str, now: Moment) -> Schedule 
   }
 
   // If the windows of two slots met, the run for the second could hide that the first was missed.
-  tolerance = @tolerance_seconds else tight_tolerance(spacing)
+  tolerance = @tolerance_seconds else Slack.tight.tolerance(spacing)
   if tolerance * 2 >= spacing {
     fail error.bad_request("The tolerance must be under half of the time between slots.")
   }

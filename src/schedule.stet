@@ -61,11 +61,21 @@ pub fn Pattern.spacing(self, finishes: [Moment]) -> Duration {
   }
 }
 
-// The tolerance for a job that's started by a punctual scheduler.
-pub fn tight_tolerance(spacing: Duration) -> Tolerance {
+// Tight suits a punctual scheduler, and loose suits starts that wander, as on a busy queue.
+pub type Slack = tight | loose
+
+pub fn Slack.tolerance(self, spacing: Duration) -> Tolerance {
   require spacing >= min_period
 
-  min(spacing / 4, (spacing / 12).clamp(1m, 15m)).round_down(1s)
+  // No run can be on time for two slots that are `spacing` apart.
+  claim result * 2 < spacing
+
+  most = match self {
+    :tight => (spacing / 12).clamp(1m, 15m)
+    :loose => 2h
+  }
+
+  min(spacing / 4, most).round_down(1s)
 }
 
 // Returns the slots from `from` through `through`, in order. `finishes` are the leader's, if any.

@@ -1,6 +1,7 @@
 // All the jobs at one moment, and the schedule that each is held to.
 import zone { Zone }
 import ./fit { min_repetitions }
+import ./guesses { Leader }
 import ./history { History }
 import ./learn { learn, repetitions }
 import ./schedule { Pattern, Schedule }
@@ -25,6 +26,17 @@ pub fn Board.leader_finishes(self, pattern: Pattern) -> [Moment] {
   if pattern is :after_job(after) { @history(after.job).finishes } else { [] }
 }
 
+fn Board.leaders_for(self, job: Str) -> List<Leader> {
+  var leaders = List<Leader>()
+  for other, history in @histories {
+    if other != job {
+      leaders.push(Leader { job: other, finishes: history.finishes })
+    }
+  }
+
+  leaders
+}
+
 pub fn Board.verdict(self, job: Str) -> Verdict {
   // A pin is the job's schedule, whatever its history.
   claim if @pins.get(job) is some(pin) { result == :pinned(pin) }
@@ -39,7 +51,7 @@ pub fn Board.verdict(self, job: Str) -> Verdict {
   if @pins.get(job) is some(pin) { return :pinned(pin) }
   starts = @history(job).starts
   if starts.size < min_repetitions { return :too_few_runs }
-  schedule = learn(@zone, starts) else return :irregular
+  schedule = learn(@zone, starts, @leaders_for(job)) else return :irregular
   if repetitions(schedule, @zone, @leader_finishes(schedule.pattern), starts) < min_repetitions {
     return :too_few_runs
   }

@@ -5,10 +5,11 @@ import zone { Zone }
 import ./calendar { date_at, day, days_to_month_end, is_weekend, weekday_of, Weekday }
 import ./ledger { Slot }
 import ./schedule {
-  min_period, DayOfMonth, DaysBefore, Interval, LastWeekday, MonthEnd, Pattern, Period, Slack,
-  Times, TimesOfDay,
+  min_period, AfterJob, DayOfMonth, DaysBefore, Delay, Interval, LastWeekday, MonthEnd, Pattern,
+  Period, Slack, Times, TimesOfDay,
 }
-import ./stats { commonest, gaps, peaks, round_to, spread }
+import ./state { Name }
+import ./stats { commonest, gaps, median, peaks, round_to, spread }
 
 // `starts` are in order. Of two guesses that are otherwise as good, the earlier is better.
 pub fn clock_patterns(zone: Zone, starts: [Moment], slack: Slack) -> List<Pattern> {
@@ -143,4 +144,19 @@ fn interval_of(period: Period, starts: [Moment], slack: Slack) -> Pattern? {
 fn tidied(exact: Duration, tolerance: Duration) -> Duration {
   minute = round_to(exact, 1m)
   if (minute - exact).abs() <= tolerance / 3 { minute } else { round_to(exact, 1s) }
+}
+
+// Another job, which this one might follow. Its finishes are in order.
+pub data Leader { job: Str, finishes: [Moment] }
+
+// Returns the usual delay after the leader, unless that varies by more than `max_spread`. Every
+// pair of jobs comes through here, so it only looks at the latest runs.
+pub fn delay_after(leader: Leader, starts: [Moment], max_spread: Duration) -> AfterJob? {
+  delays = starts.last_items(20).filter_map(start => {
+    finished = leader.finishes.partition_point(finish => finish <= start)
+    start - try leader.finishes.get(finished - 1)
+  })
+
+  if delays.is_empty() or spread(delays) > max_spread { return none }
+  AfterJob { job: Name(leader.job), delay_seconds: try Delay.of(round_to(median(delays), 1s)) }
 }

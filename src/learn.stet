@@ -2,10 +2,10 @@
 // so a job that falls silent keeps its schedule.
 import zone { Zone }
 import ./calendar { day, every_day, weekdays }
-import ./fit { min_repetitions, ranked, Fit }
-import ./guesses { clock_patterns, usual_days }
+import ./fit { is_much_sharper, min_repetitions, ranked, Fit }
+import ./guesses { clock_patterns, delay_after, usual_days, Leader }
 import ./ledger { audit, find_extras, settle, totals_of, Slot }
-import ./schedule { min_period, Pattern, Schedule, Slack }
+import ./schedule { min_period, AfterJob, Pattern, Schedule, Slack }
 
 // A schedule is learned from the latest runs: enough to see a pattern, and for a frequent job,
 // enough to see three of each weekday.
@@ -21,7 +21,7 @@ pub fn repetitions(schedule: Schedule, zone: Zone, finishes: [Moment], starts: [
 }
 
 // `starts` are in order.
-pub fn learn(zone: Zone, starts: [Moment]) -> Schedule? {
+pub fn learn(zone: Zone, starts: [Moment], leaders: [Leader] = []) -> Schedule? {
   last = try starts.last()
   in_span = starts.size - starts.partition_point(start => last - start > usual_span)
   var count = min(starts.size, in_span.clamp(usual_window, largest_window))
@@ -30,6 +30,10 @@ pub fn learn(zone: Zone, starts: [Moment]) -> Schedule? {
   loop {
     window = starts.last_items(count)
     fits = clock_fits(zone, window)
+    if best_follower(zone, window, leaders, fits.first()?.jitter) is some((schedule, leader)) {
+      return backdated(schedule, zone, leaders[leader].finishes, starts)
+    }
+
     if not fits.is_empty() { return longest_standing(fits, zone, starts) }
     if count <= smallest_window { return none }
     count = max(count / 2, smallest_window)
@@ -41,7 +45,7 @@ fn clock_fits(zone: Zone, window: [Moment]) -> List<Fit> {
   var fits = List<Fit>()
   for slack in Slack.all {
     for pattern in clock_patterns(zone, window, slack) {
-      fits.append(fits_of(pattern, slack, zone, window))
+      fits.append(fits_of(pattern, slack, zone, [], window))
     }
 
     if fits.any(fit => fit.errors() == 0) { break }
@@ -50,11 +54,48 @@ fn clock_fits(zone: Zone, window: [Moment]) -> List<Fit> {
   ranked(fits)
 }
 
+// Returns the best schedule that follows another job, and that job's position. It has to predict
+// the starts far more closely than the clock does. Fewer misses aren't enough, or two jobs on a
+// machine that goes down would each be said to follow the other, and neither would be missed.
+fn best_follower(
+  zone: Zone,
+  window: [Moment],
+  leaders: [Leader],
+  clock_jitter: Duration?,
+) -> (Schedule, Int)? {
+  if clock_jitter is some(jitter) and not is_much_sharper(0s, jitter) { return none }
+  max_spread = if clock_jitter is some(jitter) { jitter / 2 } else { Slack.tight.tolerance(day) }
+
+  var guesses = List<(AfterJob, Int)>()
+  for position, leader in leaders {
+    if delay_after(leader, window, max_spread) is some(after) { guesses.push((after, position)) }
+  }
+
+  // In a chain of jobs, each is put after the nearest.
+  guesses.sort_by(((after, _)) => after.delay_seconds)
+  var fits = guesses.flat_map(((after, position)) => {
+    finishes = leaders[position].finishes
+    from = finishes.partition_point(finish => window[0] - finish > day * 2)
+    to = finishes.partition_point(finish => finish <= window[window.size - 1])
+    fits_of(:after_job(after), :tight, zone, finishes[from..to], window)
+  })
+
+  if clock_jitter is some(jitter) { fits.retain(fit => is_much_sharper(fit.jitter, jitter)) }
+  best = (try ranked(fits).first()).schedule
+  (best, try leaders.find_where(leader => best.pattern.leader() is some(job) and job == leader.job))
+}
+
 // Returns the schedules with this pattern that explain the runs.
-fn fits_of(pattern: Pattern, slack: Slack, zone: Zone, window: [Moment]) -> List<Fit> {
+fn fits_of(
+  pattern: Pattern,
+  slack: Slack,
+  zone: Zone,
+  finishes: [Moment],
+  window: [Moment],
+) -> List<Fit> {
   first = window[0]
   last = window[window.size - 1]
-  spacing = pattern.spacing([])
+  spacing = pattern.spacing(finishes)
 
   // It isn't worth listing the slots of a pattern that has far more of them than there are runs.
   if spacing < min_period or (last - first) / spacing > 20 * window.size + 10_000 { return [] }
@@ -67,13 +108,13 @@ fn fits_of(pattern: Pattern, slack: Slack, zone: Zone, window: [Moment]) -> List
     since: first - tolerance,
   }
 
-  slots = slots_in(window, daily, zone)
+  slots = slots_in(window, daily, zone, finishes)
   var fits: List<Fit> = [Fit(daily, slack, slots, window)]
   if not fits[0].outages.is_empty() {
     for days in [weekdays, usual_days(zone, slots)] {
       if days.is_empty() or fits.any(fit => fit.schedule.days == days) { continue }
       schedule = Schedule { ..daily, days }
-      fits.push(Fit(schedule, slack, slots_in(window, schedule, zone), window))
+      fits.push(Fit(schedule, slack, slots_in(window, schedule, zone, finishes), window))
     }
   }
 
@@ -81,10 +122,10 @@ fn fits_of(pattern: Pattern, slack: Slack, zone: Zone, window: [Moment]) -> List
 }
 
 // Unlike `audit`, this excuses no weekends, so a schedule has to say if it leaves them out.
-fn slots_in(window: [Moment], schedule: Schedule, zone: Zone) -> List<Slot> {
+fn slots_in(window: [Moment], schedule: Schedule, zone: Zone, finishes: [Moment]) -> List<Slot> {
   last = window[window.size - 1]
   tolerance = schedule.tolerance_seconds
-  settle(schedule.slots(zone, [], schedule.since, last + tolerance), window, tolerance, last)
+  settle(schedule.slots(zone, finishes, schedule.since, last + tolerance), window, tolerance, last)
 }
 
 // Some schedules, such as every six hours and four times a day, only differ when the clocks change.

@@ -1,4 +1,5 @@
 import random
+import time
 import ./ledger { Totals }
 import ./samples { at, cron, utc, zone_named }
 import ./schedule { Interval }
@@ -173,4 +174,42 @@ test "a punctual job that's late twice isn't given more slack" {
   var starts = repeating(day, 30)
   for run in [10, 20] { starts[run] += 40m }
   expect learned(starts).tolerance_seconds == 15m and totals(starts).missed == 2
+}
+
+fn later(moments: [Moment], delay: Duration) -> List<Moment> {
+  moments.map(moment => moment + delay)
+}
+
+fn follows(starts: [Moment], leaders: [Leader]) -> Text? {
+  :after_job(after) = (try learn(utc(), starts, leaders)).pattern else return none
+  "{after.job} by {after.delay_seconds}"
+}
+
+test "a job follows the finishes of another, however that one is timed" {
+  dump = delayed(repeating(day, 12), each(5m, 1h, 20h))
+  other = delayed(repeating(day, 12), 1h, seed: 2)
+  leaders = [Leader { job: "other", finishes: other }, Leader { job: "dump", finishes: dump }]
+  expect follows(later(dump, 10m), leaders) == "dump by 600s"
+  expect follows(later(dump[..4], 10m), leaders) is none
+}
+
+test "in a chain, a job follows the nearest" {
+  dump = delayed(repeating(day, 12), 3h)
+  pack = later(dump, 5m)
+  leaders = [Leader { job: "dump", finishes: dump }, Leader { job: "pack", finishes: pack }]
+  expect follows(later(pack, 30s), leaders) == "pack by 30s"
+}
+
+test "a job can follow another on weekdays only" {
+  dump = delayed(repeating(day, 21), 3h)
+  starts = later(dump, 1m).filter(start => time.date(start).weekday() <= 5)
+  expect learn(utc(), starts, [Leader { job: "dump", finishes: dump }])?.days == weekdays
+}
+
+test "two jobs on the clock don't follow each other, even if they're missed together" {
+  nights = repeating(day, 10) + repeating(day, 10, from: monday + day * 14)
+  dump = delayed(later(nights, 10m), 2s)
+  starts = delayed(later(nights, 1h), each(1s, 1m), seed: 2)
+  expect learn(utc(), starts, [Leader { job: "dump", finishes: dump }])?.pattern
+    is some(:times_of_day(_))
 }

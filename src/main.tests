@@ -196,3 +196,27 @@ test "a job that falls silent keeps the schedule that was learned, and is missed
     expect sync.json_at("slots") == `{"past":8,"filled":5,"missed":3}`
   })
 }
+
+// Five nights of a dump that takes a varying time, and an upload a minute after each.
+fn dump_and_upload() {
+  for at, minutes in [10, 41, 23, 55, 17] {
+    night = "2027-02-{24 + at}T02"
+    _ = post("/jobs/dump/start?at={night}:00:00Z")
+    _ = post("/jobs/dump/finish?at={night}:{minutes}:00Z")
+    _ = post("/jobs/upload/start?at={night}:{minutes + 1}:00Z")
+  }
+}
+
+test "a follower is missed only once its leader has finished" {
+  with_server(() => {
+    dump_and_upload()
+    upload = get("/jobs/upload")
+    expect upload.json_at("schedule.pattern")
+      == `{"kind":"after_job","job":"dump","delay_seconds":60}`
+    expect upload.int_at("slots.missed") == 0 and get("/jobs/dump").int_at("slots.missed") == 1
+
+    _ = post("/jobs/dump/start?at=2027-03-01T07:00:00Z")
+    _ = post("/jobs/dump/finish?at=2027-03-01T07:30:00Z")
+    expect get("/jobs/upload").json_at("missed.latest") == `["2027-03-01T07:31:00.000Z"]`
+  })
+}

@@ -220,3 +220,30 @@ test "a follower is missed only once its leader has finished" {
     expect get("/jobs/upload").json_at("missed.latest") == `["2027-03-01T07:31:00.000Z"]`
   })
 }
+
+test "failures reshape a learned schedule, but not one that was pinned" {
+  with_server(() => {
+    expect post("/jobs/pinned/pin").status() == 404
+    for date in 10..15 {
+      if date > 10 {
+        expect post("/jobs/pinned/pin").text_at("error") == "no_schedule"
+      }
+
+      for job in ["pinned", "free"] { start_in_february(job, ["{date}T02:00"]) }
+    }
+
+    saved = post("/jobs/pinned/pin")
+    expect saved.body == get("/jobs/free").json_at("schedule")
+
+    // Both jobs now run only every other day, and at the wrong time.
+    for date in 16..=28 by 2 {
+      for job in ["pinned", "free"] { start_in_february(job, ["{date}T05:00"]) }
+    }
+
+    expect get("/jobs/free").json_at("schedule") != saved.body
+    expect post("/jobs/pinned/pin").body == saved.body
+    pinned = get("/jobs/pinned")
+    expect pinned.json_at("schedule") == saved.body
+    expect pinned.json_at("slots") == `{"past":20,"filled":5,"missed":15}`
+  })
+}

@@ -10,9 +10,10 @@ import ./board { Board }
 import ./calendar
 import ./pings { checked_time }
 import ./schedule { min_period, Days, Pattern, Schedule, Slack, Tolerance }
-import ./state { database, Name }
+import ./state { database, Name, State }
 
 pub fn add_routes(edit router: http.Router<()>) {
+  router.write("POST /jobs/:job/pin", pin_learned)
   router.write("PUT /jobs/:job/pin", pin_given)
   router.write("DELETE /jobs/:job/pin", unpin)
 }
@@ -49,26 +50,33 @@ fn GivenPin.schedule_for(self, board: Board, job: Str, now: Moment) -> Schedule 
   Schedule { pattern: @pattern, days: @days, tolerance_seconds: tolerance, since }
 }
 
+// Both ways of pinning work out the schedule in a read, so that pings needn't wait for that.
 fn pin_given(_: Anyone<NoLimit>, request: Request, job: Name, given: GivenPin) -> Response {
   zone = settings.Given<Zone>.get()
   now = Clock.now()
-  save(
-    request,
-    job,
-    database.read(request, state => given.schedule_for(state.board(zone), job, now)),
-  )
+  schedule = database.read(request, state => given.schedule_for(state.board(zone), job, now))
+  database.write(request, rules.no_caller(), (state, _) => save(edit state, job, schedule))
 }
 
-// The schedule comes from an earlier read, since other writers would have to wait for that work.
-fn save(request: Request, job: Name, schedule: Schedule) -> Response {
-  database.write(request, rules.no_caller(), (state, _) => {
-    if schedule.pattern.leader() is some(leader) and not state.jobs.has(leader) {
-      fail unknown_leader()
-    }
-
-    if not state.jobs.update(job, row => { row.pin = schedule }) { fail error.not_found() }
-    http.json_of(200, schedule)
+// A job that's already pinned keeps its pin, so a retry can't swap it for a newer guess.
+fn pin_learned(_: Anyone<NoLimit>, request: Request, job: Name) -> Response {
+  zone = settings.Given<Zone>.get()
+  schedule = database.read(request, state => {
+    if not state.jobs.has(job) { fail error.not_found() }
+    state.board(zone).verdict(job).schedule()
+      else fail error.conflict("No schedule has been learned.", code: "no_schedule")
   })
+
+  database.write(request, rules.no_caller(), (state, _) => {
+    pin = state.jobs.get(job)?.pin else schedule
+    save(edit state, job, pin)
+  })
+}
+
+fn save(edit state: State, job: Name, pin: Schedule) -> Response {
+  if pin.pattern.leader() is some(leader) and not state.jobs.has(leader) { fail unknown_leader() }
+  if not state.jobs.update(job, row => { row.pin = pin }) { fail error.not_found() }
+  http.json_of(200, pin)
 }
 
 fn unpin(_: Anyone<NoLimit>, request: Request, job: Name) -> Response {

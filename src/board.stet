@@ -58,3 +58,16 @@ pub fn Board.verdict(self, job: Str) -> Verdict {
 
   :learned(schedule)
 }
+
+// Returns the verdicts on these jobs, and on all that they follow.
+pub fn Board.verdicts(self, jobs: [Text]) -> Map<Text, Verdict> {
+  var verdicts = Map<Text, Verdict>(), waiting = jobs.reversed()
+  while waiting.pop() is some(job) {
+    if verdicts.has(job) { continue }
+    verdict = @verdict(job)
+    if verdict.schedule()?.pattern.leader() is some(leader) { waiting.push(leader) }
+    verdicts[job] = verdict
+  }
+
+  verdicts
+}

@@ -124,14 +124,15 @@ pub fn find_extras(slots: [Slot], starts: [Moment], schedule: Schedule) -> Extra
   extras
 }
 
-// Returns every slot that's expected of the job, as far as any that a run could have filled by now.
-// `finishes` are its leader's, if it has one.
+// Returns every slot that's expected of the job, as far as any that a run could have filled by now,
+// and then `ahead` further. `finishes` are its leader's, if it has one.
 pub fn audit(
   schedule: Schedule,
   zone: Zone,
   finishes: [Moment],
   starts: [Moment],
   now: Moment,
+  ahead: Duration = 0s,
 ) -> List<Slot> {
   require starts.is_sorted()
 
@@ -143,7 +144,7 @@ pub fn audit(
   }
 
   tolerance = schedule.tolerance_seconds
-  through = max(now, starts.last() else now) + tolerance
+  through = max(now, starts.last() else now) + tolerance + ahead
   dues = schedule.slots(zone, finishes, schedule.since, through)
   without_idle_weekends(settle(dues, starts, tolerance, now), zone, starts)
 }

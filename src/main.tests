@@ -215,6 +215,8 @@ test "a follower is missed only once its leader has finished" {
       == `{"kind":"after_job","job":"dump","delay_seconds":60}`
     expect upload.int_at("slots.missed") == 0 and get("/jobs/dump").int_at("slots.missed") == 1
 
+    expect upload.text_at("next_start") == "2027-03-02T02:24:00.000Z"
+
     _ = post("/jobs/dump/start?at=2027-03-01T07:00:00Z")
     _ = post("/jobs/dump/finish?at=2027-03-01T07:30:00Z")
     expect get("/jobs/upload").json_at("missed.latest") == `["2027-03-01T07:31:00.000Z"]`

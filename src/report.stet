@@ -6,6 +6,7 @@ import zone { Zone }
 import server/http { Anyone, Request }
 import server/verbs { Verbs }
 import ./board { Board, Verdict }
+import ./forecast { next_start }
 import ./history { Overlap }
 import ./ledger { audit, find_extras, totals_of, Extras, Slot, Totals }
 import ./pings { PageSize }
@@ -35,6 +36,7 @@ data Report {
   schedule: Schedule?,
   runs: Int,
   last_start: Moment?,
+  next_start: Moment?,
   slots: Totals,
   missed: Findings<Moment>,
   doubled: Findings<Moment>,
@@ -53,9 +55,15 @@ table basis_of(verdict: Verdict) -> Str {
   :irregular    => "irregular"
 }
 
-fn report_on(board: Board, job: Str, now: Moment, wanted: Wanted) -> Report {
+fn report_on(
+  board: Board,
+  verdicts: Map<Text, Verdict>,
+  job: Str,
+  now: Moment,
+  wanted: Wanted,
+) -> Report {
   history = board.history(job)
-  verdict = board.verdict(job)
+  verdict = verdicts[job]
   var slots = List<Slot>(), extras = Extras {}
   if verdict.schedule() is some(schedule) {
     slots =
@@ -69,6 +77,7 @@ fn report_on(board: Board, job: Str, now: Moment, wanted: Wanted) -> Report {
     schedule: verdict.schedule(),
     runs: history.runs.size,
     last_start: history.starts.last(),
+    next_start: next_start(board, verdicts, job, now),
     slots: totals_of(slots),
     missed: wanted.part_of(slots.filter(slot => slot.outcome is :missed).map(slot => slot.due)),
     doubled: wanted.part_of(extras.doubled),
@@ -86,7 +95,9 @@ fn list(_: Anyone, request: Request, wanted: Wanted) -> Reports {
   now = Clock.now()
   database.read(request, state => {
     board = state.board(zone)
-    Reports { jobs: board.histories.map((job, _) => report_on(board, job, now, wanted)) }
+    jobs = board.histories.keys()
+    verdicts = board.verdicts(jobs)
+    Reports { jobs: jobs.map(job => report_on(board, verdicts, job, now, wanted)) }
   })
 }
 
@@ -95,6 +106,7 @@ fn show(_: Anyone, request: Request, job: Name, wanted: Wanted) -> Report {
   now = Clock.now()
   database.read(request, state => {
     if not state.jobs.has(job) { fail error.not_found() }
-    report_on(state.board(zone), job, now, wanted)
+    board = state.board(zone)
+    report_on(board, board.verdicts([job]), job, now, wanted)
   })
 }

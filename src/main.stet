@@ -10,6 +10,7 @@ import server/auth
 import server/config
 import server/http
 import server/saved_state
+import ./deletion
 import ./pings
 import ./pins
 import ./report
@@ -19,6 +20,7 @@ fn add_routes(edit router: http.Router<()>) {
   pings.add_routes(edit router)
   pins.add_routes(edit router)
   report.add_routes(edit router)
+  deletion.add_routes(edit router)
   router.health("/healthz", () => true)
 }
 
@@ -35,6 +37,7 @@ fn main() {
   // Check the settings first, since opening the data may upgrade it, and that can't be undone.
   http_config.validate(host)
   with saved_state.Store = database.open(), settings.Given = settings.give(zone) {
+    deletion.resume() catch e { Log.line("couldn't finish deleting a job: {e}") }
     cores.each(config.core_count(port), _ => {
       http.serve(
         host,

@@ -249,3 +249,46 @@ test "failures reshape a learned schedule, but not one that was pinned" {
     expect pinned.json_at("slots") == `{"past":20,"filled":5,"missed":15}`
   })
 }
+
+fn delete(path: Str) -> Reply { anonymous().delete(path) }
+
+test "a job can be deleted, unless another is pinned to follow it" {
+  with_server(() => {
+    dump_and_upload()
+    _ = post("/jobs/upload/pin")
+    expect delete("/jobs/dump").text_at("error") == "has_follower"
+    _ = delete("/jobs/upload/pin")
+    expect delete("/jobs/dump").status() == 204
+    expect delete("/jobs/dump").status() == 404 and get("/jobs").int_at("jobs.size") == 1
+
+    _ = post("/jobs/dump/start")
+    expect get("/jobs/dump").int_at("runs") == 1
+  })
+}
+
+test "when a leader is deleted as its follower is pinned, only one of the two happens" {
+  with_server(() => {
+    for job in ["dump", "upload"] { _ = post("/jobs/{job}/start") }
+    body = `{"pattern":{"kind":"after_job","job":"dump","delay_seconds":60}}`
+    statuses = simulate(only: [], () => tasks.map_index(2, i => {
+      if i == 0 { pin("upload", body).status() } else { delete("/jobs/dump").status() }
+    }))
+
+    expect statuses == [200, 409] or statuses == [400, 204]
+    expect get("/jobs").status() == 200
+  })
+}
+
+test "whatever fails, a job is deleted whole or not at all" {
+  with_server(() => {
+    start_in_february("backup", ["27T02:00", "28T02:00"])
+    reply = simulate(() => delete("/jobs/backup"))
+    kill()
+    start([])
+
+    is_gone = get("/jobs/backup").status() == 404
+    if reply.end is :status(204) { expect is_gone }
+    expect post("/jobs/backup/start").status() == 201
+    expect get("/jobs/backup").int_at("runs") == if is_gone { 1 } else { 3 }
+  })
+}

@@ -38,6 +38,9 @@ fn start(_: Anyone<NoLimit>, request: Request, job: Name, ping: Ping) -> Respons
   database.write(request, rules.no_caller(), (state, tx) => {
     at = checked_time(ping.at, tx.now)
     id: Text = ping.run else tx.new_id()
+    if state.jobs.has(job) and not state.has_job(job) {
+      fail error.conflict("That job is still being deleted.", code: "being_deleted")
+    }
 
     if state.runs.find(it => it.id, (job, id)) is some((key, row)) {
       // If an old id is used for a new run, calling that a retry would lose the run in silence.
@@ -65,6 +68,7 @@ fn start(_: Anyone<NoLimit>, request: Request, job: Name, ping: Ping) -> Respons
 // With no id, a finish belongs to the latest unfinished run. If it went to the earliest, one crash
 // would pair every later finish with the wrong start.
 fn run_to_finish(state: State, job: Name, id: Name?, at: Moment) -> (RunKey, RunRow)? {
+  if not state.has_job(job) { return none }
   if id is some(given) { return state.runs.find(it => it.id, (job, given)) }
   unfinished = state.runs.all_by(it => it.unfinished).under(job).through((job, at))
   unfinished.reversed().limit(1).to_list().first()
@@ -103,7 +107,7 @@ RunPage is Json { writes_null = true }
 
 fn list_runs(_: Anyone, request: Request, job: Name, wanted: WantedRuns) -> RunPage {
   database.read(request, state => {
-    if not state.jobs.has(job) { fail error.not_found() }
+    if not state.has_job(job) { fail error.not_found() }
     latest_first = state.runs.all().under(job).reversed()
     page = latest_first.page(wanted.from, wanted.limit, (key, row) => some(RunReply.of(key, row)))
     RunPage { runs: page.items, next: page.next }

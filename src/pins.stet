@@ -62,7 +62,7 @@ fn pin_given(_: Anyone<NoLimit>, request: Request, job: Name, given: GivenPin) -
 fn pin_learned(_: Anyone<NoLimit>, request: Request, job: Name) -> Response {
   zone = settings.Given<Zone>.get()
   schedule = database.read(request, state => {
-    if not state.jobs.has(job) { fail error.not_found() }
+    if not state.has_job(job) { fail error.not_found() }
     state.board(zone).verdict(job).schedule()
       else fail error.conflict("No schedule has been learned.", code: "no_schedule")
   })
@@ -74,14 +74,19 @@ fn pin_learned(_: Anyone<NoLimit>, request: Request, job: Name) -> Response {
 }
 
 fn save(edit state: State, job: Name, pin: Schedule) -> Response {
-  if pin.pattern.leader() is some(leader) and not state.jobs.has(leader) { fail unknown_leader() }
-  if not state.jobs.update(job, row => { row.pin = pin }) { fail error.not_found() }
+  if pin.pattern.leader() is some(leader) and not state.has_job(leader) { fail unknown_leader() }
+  set_pin(edit state, job, pin)
   http.json_of(200, pin)
 }
 
 fn unpin(_: Anyone<NoLimit>, request: Request, job: Name) -> Response {
   database.write(request, rules.no_caller(), (state, _) => {
-    if not state.jobs.update(job, row => { row.pin = none }) { fail error.not_found() }
+    set_pin(edit state, job, none)
     http.empty(204)
   })
+}
+
+fn set_pin(edit state: State, job: Name, pin: Schedule?) {
+  if not state.has_job(job) { fail error.not_found() }
+  _ = state.jobs.update(job, row => { row.pin = pin })
 }

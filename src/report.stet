@@ -105,7 +105,7 @@ fn show(_: Anyone, request: Request, job: Name, wanted: Wanted) -> Report {
   zone = settings.Given<Zone>.get()
   now = Clock.now()
   database.read(request, state => {
-    if not state.jobs.has(job) { fail error.not_found() }
+    if not state.has_job(job) { fail error.not_found() }
     board = state.board(zone)
     report_on(board, board.verdicts([job]), job, now, wanted)
   })

@@ -34,7 +34,7 @@ RunIndexes is store.Indexes<RunKey, RunRow> {
 
 pub const max_jobs = 500
 
-pub data Job { pin: Schedule? = none }
+pub data Job { pin: Schedule? = none, is_deleted: Bool = false }
 
 pub type State {
   pub jobs: store.Table<Text, Job> = store.Table(),
@@ -45,9 +45,18 @@ pub State is store.Tables
 
 pub const database = saved_state.Database<State>.new()
 
+pub fn State.has_job(self, name: Str) -> Bool { @jobs.get(name)?.is_deleted == false }
+
+pub fn State.is_pinned_leader(self, name: Str) -> Bool {
+  @jobs.all()
+    .values()
+    .any(job => not job.is_deleted and job.pin?.pattern.leader() is some(leader) and leader == name)
+}
+
 pub fn State.board(self, zone: Zone) -> Board {
   var histories = Map<Text, History>(), pins = Map<Text, Schedule>()
   for (job, stored) in @jobs.all().to_list() {
+    if stored.is_deleted { continue }
     if stored.pin is some(pin) { pins[job] = pin }
     runs = @runs.all()
       .under(job)
@@ -62,13 +71,13 @@ pub State is saved_state.Stored {
   fn rules(before: State, after: State, edit tx: Tx) {
     State { jobs, runs } = after
 
-    is_kept = runs.all_changes(before.runs, (_, old_row, new_row) => {
+    is_kept = runs.all_changes(before.runs, (key, old_row, new_row) => {
       was = old_row else return true
-      row = new_row else return false
+      row = new_row else return before.jobs.get(key.0)?.is_deleted == true
       was.finished_at is none or was == row
     })
 
-    tx.guard_rule("a ping is never rewritten", is_kept)
+    tx.guard_rule("a ping is never rewritten, and goes only with its job", is_kept)
 
     is_in_order = runs.all_changes(before.runs, (key, _, row) => {
       finished_at = row?.finished_at else return true
@@ -89,5 +98,12 @@ pub State is saved_state.Stored {
       or jobs.all_changes(before.jobs, (_, was, job) => was?.pin == job?.pin)
 
     tx.guard_rule("a ping never changes a pin", pins_are_kept)
+
+    have_leaders = jobs.all_changes(before.jobs, (name, _, job) => {
+      if not after.has_job(name) { return not after.is_pinned_leader(name) }
+      after.has_job(job?.pin?.pattern.leader() else return true)
+    })
+
+    tx.guard_rule("a pin only follows a job that exists", have_leaders)
   }
 }

@@ -50,3 +50,21 @@ test "a ping never changes a pin" {
     state.jobs.put("backup", Job {})
   })
 }
+
+test "a run goes only once its job has been deleted" {
+  var state = with_run(none)
+  expect not is_allowed(state, after => after.runs.remove(key))
+  state.jobs.put("backup", Job { is_deleted: true })
+  expect is_allowed(state, after => after.runs.remove(key))
+}
+
+test "a pin only follows a job that exists" {
+  pattern: schedule.Pattern = :after_job(schedule.AfterJob { job: "backup", delay_seconds: 0s })
+  follower = Job { pin: Schedule { pattern, days: [:mon], tolerance_seconds: 1m, since: key.1 } }
+  expect not is_allowed(State {}, after => after.jobs.put("upload", follower))
+
+  var state = with_run(none)
+  expect is_allowed(state, after => after.jobs.put("upload", follower))
+  state.jobs.put("upload", follower)
+  expect not is_allowed(state, after => after.jobs.put("backup", Job { is_deleted: true }))
+}

@@ -1,0 +1,46 @@
+// Deleting a job. It's marked first, which hides it at once, and then its runs go a batch at a
+// time.
+import error
+import server/http { Anyone, NoLimit, Request, Response }
+import server/rules
+import server/verbs { Verbs }
+import ./state { database, Name, State }
+
+pub fn add_routes(edit router: http.Router<()>) { router.write("DELETE /jobs/:job", delete) }
+
+fn delete(_: Anyone<NoLimit>, request: Request, job: Name) -> Response {
+  response = database.write(request, rules.no_caller(), (state, _) => {
+    if state.is_pinned_leader(job) {
+      fail error.conflict("Another job is pinned to follow it.", code: "has_follower")
+    }
+
+    if not state.jobs.update(job, row => { row.is_deleted = true }) { fail error.not_found() }
+    http.empty(204)
+  })
+
+  purge(job)
+  response
+}
+
+// Other writers wait for a change, so one removes no more runs than this.
+const batch_size = 5000
+
+fn purge(job: Text) {
+  while database.change(rules.no_caller(), (state, _) => purge_some(edit state, job, batch_size)) {}
+}
+
+// Returns whether there may be more to remove.
+fn purge_some(edit state: State, job: Text, limit: Int) -> Bool {
+  if state.jobs.get(job)?.is_deleted != true { return false }
+  keys = state.runs.all().under(job).limit(limit).keys()
+  for key in keys { state.runs.remove(key) }
+  if keys.is_empty() { state.jobs.remove(job) }
+  not keys.is_empty()
+}
+
+// Finishes the deletions that a crash cut short, so that their names can be used again.
+pub fn resume() {
+  for (name, job) in database.state().jobs.all().to_list() {
+    if job.is_deleted { purge(name) }
+  }
+}

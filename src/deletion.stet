@@ -23,7 +23,7 @@ fn delete(_: Anyone<NoLimit>, request: Request, job: Name) -> Response {
 }
 
 // Other writers wait for a change, so one removes no more runs than this.
-const batch_size = 5000
+const batch_size = 2000
 
 fn purge(job: Text) {
   while database.change(rules.no_caller(), (state, _) => purge_some(edit state, job, batch_size)) {}

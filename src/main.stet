@@ -18,9 +18,14 @@ import ./state { database }
 
 fn add_routes(edit router: http.Router<()>) {
   pings.add_routes(edit router)
-  pins.add_routes(edit router)
-  report.add_routes(edit router)
-  deletion.add_routes(edit router)
+
+  // These go through whole histories, which can have millions of runs.
+  router.with(http.Options { memory: 2 << 30, cpu: 30s, time_limit: 5m }, group => {
+    pins.add_routes(edit group)
+    report.add_routes(edit group)
+    deletion.add_routes(edit group)
+  })
+
   router.health("/healthz", () => true)
 }
 

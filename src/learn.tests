@@ -213,3 +213,41 @@ test "two jobs on the clock don't follow each other, even if they're missed toge
   expect learn(utc(), starts, [Leader { job: "dump", finishes: dump }])?.pattern
     is some(:times_of_day(_))
 }
+
+test "an unreliable job's misses are exactly the runs that it skipped" (seed: u64) {
+  berlin = zone_named("Europe/Berlin")
+  (line, days) =
+    each(("7 * * * *", 4), ("30 3 * * *", 120), ("0 9 * * 1-5", 120), ("0 8,20 * * *", 60))
+  due = cron(line, berlin, monday, monday + day * days)
+
+  // It skips one run in fifteen, at no steady rhythm, and is twice started by hand.
+  var rng = random.new(seed), ran = List<Moment>(), skipped = List<Moment>()
+  for position, group in due.chunks(15) {
+    skip = if position == 0 or group.size < 15 { none } else { group[rng.below(14)] }
+    for slot in group {
+      if slot == skip { skipped.push(slot) } else { ran.push(slot) }
+    }
+  }
+
+  by_hand = [due[rng.below(due.size - 1)] + 25m, due[rng.below(due.size - 1)] + 35m]
+  starts = (delayed(ran, 20s, seed) + by_hand).sorted()
+  schedule = learned(starts, berlin)
+  slots = audit(schedule, berlin, [], starts, starts[starts.size - 1])
+  expect slots.filter(slot => slot.outcome is :missed).map(slot => slot.due) == skipped
+  expect find_extras(slots, starts, schedule).unscheduled == by_hand.sorted()
+}
+
+type Offset = Int where 0 <= it <= 400
+
+test "whatever the history, a learned schedule is valid and has five filled slots" (
+  offsets: List<Offset>,
+) {
+  unit = each(1s, 1m, 7h, day)
+  starts = offsets.map(offset => monday + unit * offset).sorted()
+  leaders = [Leader { job: "other", finishes: later(starts, -1s) }]
+  zone = zone_named("America/Santiago")
+  for given in [leaders[..0], leaders[..]] {
+    schedule = learn(zone, starts, given) else continue
+    expect repetitions(schedule, zone, leaders[0].finishes, starts) >= 5
+  }
+}

@@ -32,10 +32,13 @@ fn purge(job: Text) {
 // Returns whether there may be more to remove.
 fn purge_some(edit state: State, job: Text, limit: Int) -> Bool {
   if state.jobs.get(job)?.is_deleted != true { return false }
-  keys = state.runs.all().under(job).limit(limit).keys()
-  for key in keys { state.runs.remove(key) }
-  if keys.is_empty() { state.jobs.remove(job) }
-  not keys.is_empty()
+  if state.runs.count_under(job) == 0 {
+    state.jobs.remove(job)
+    return false
+  }
+
+  _ = state.runs.remove_range(:under(job), limit)
+  true
 }
 
 // Finishes the deletions that a crash cut short, so that their names can be used again.

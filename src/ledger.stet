@@ -136,6 +136,21 @@ pub fn audit(
 ) -> List<Slot> {
   require starts.is_sorted()
 
+  // Leaving out idle weekends spoils nothing that `settle` promises.
+  claim every a in result {
+    every b in result {
+      if a.outcome is :filled(_) and a.outcome == b.outcome { a.due == b.due }
+    }
+  }
+
+  claim every slot in result {
+    if now - slot.due > schedule.tolerance_seconds {
+      slot.outcome is not :pending
+    } else {
+      slot.outcome is not :missed
+    }
+  }
+
   // A job that has only run on weekdays is never missing on a weekend.
   claim if starts.all(start => not is_weekend(zone, start)) {
     every slot in result {

@@ -77,7 +77,8 @@ pub State is saved_state.Stored {
       was.finished_at is none or was == row
     })
 
-    tx.guard_rule("a ping is never rewritten, and goes only with its job", is_kept)
+    kept_pings = tx.keeps_rule("a ping is never rewritten, and goes only with its job", is_kept)
+    proved require kept_pings
 
     is_in_order = runs.all_changes(before.runs, (key, _, row) => {
       finished_at = row?.finished_at else return true
@@ -97,7 +98,8 @@ pub State is saved_state.Stored {
     pins_are_kept = runs.all_changes(before.runs, (_, _, _) => false)
       or jobs.all_changes(before.jobs, (_, was, job) => was?.pin == job?.pin)
 
-    tx.guard_rule("a ping never changes a pin", pins_are_kept)
+    kept_pins = tx.keeps_rule("a ping never changes a pin", pins_are_kept)
+    proved require kept_pins
 
     have_leaders = jobs.all_changes(before.jobs, (name, _, job) => {
       if not after.has_job(name) { return not after.is_pinned_leader(name) }

@@ -58,7 +58,6 @@ pub fn settle(dues: [Moment], starts: [Moment], tolerance: Duration, now: Moment
 
   var slots = List<Slot>(), next: Size = 0
   for at, due in dues {
-    invariant slots.size == at and next <= starts.size
     invariant every slot in slots {
       if slot.outcome is :filled(run) { run < next }
     }

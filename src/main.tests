@@ -292,3 +292,12 @@ test "whatever fails, a job is deleted whole or not at all" {
     expect get("/jobs/backup").int_at("runs") == if is_gone { 1 } else { 3 }
   })
 }
+
+test "a finish whose start was lost doesn't go to a run that crashed days ago" {
+  with_server(() => {
+    start_in_february("backup", ["20T02:00", "21T02:00"])
+    expect post("/jobs/backup/finish?at=2027-02-23T02:00:00Z").status() == 200
+    expect post("/jobs/backup/finish?at=2027-02-24T02:00:00Z").status() == 404
+    expect get("/jobs/backup").int_at("overlaps.count") == 0
+  })
+}

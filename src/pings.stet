@@ -71,7 +71,11 @@ fn run_to_finish(state: State, job: Name, id: Name?, at: Moment) -> (RunKey, Run
   if not state.has_job(job) { return none }
   if id is some(given) { return state.runs.find(it => it.id, (job, given)) }
   unfinished = state.runs.all_by(it => it.unfinished).under(job).through((job, at))
-  unfinished.reversed().limit(1).to_list().first()
+  (key, row) = try unfinished.reversed().limit(1).to_list().first()
+
+  // If this finish's own start was lost, an old crash would otherwise overlap every run since.
+  is_superseded = state.runs.all().under(job).after(key).through((job, at)).count() > 0
+  if is_superseded and at - key.1 > 24h { none } else { (key, row) }
 }
 
 fn finish(_: Anyone<NoLimit>, request: Request, job: Name, ping: Ping) -> Response {

@@ -18,3 +18,47 @@
 5. A job that has only ever run on weekdays is never reported missing on a weekend.
 6. A schedule that I pinned stays as it is until I change it, whatever the job does.
 7. A ping that was accepted is never lost or rewritten, unless I delete its job.
+
+## Other rules
+
+### Pings
+- A job's name or a run's id is 1 to 100 letters, digits, dots, colons, dashes or underscores.
+- There can be 500 jobs. Runs are kept, in memory, until their job is deleted.
+- A time that's given may be up to five years ago, or a minute ahead.
+- A start that repeats an id is a retry if it gives the same time, or gives none and that run is
+  unfinished. Otherwise it gets 409. Starts with no id are always separate runs.
+- A finish with no id goes to the latest unfinished run, unless that's over a day old and another has
+  started since. A finish with no run to go to gets 404.
+- A job can't be deleted while another is pinned to follow it.
+
+### Learning
+- A schedule is learned from the latest 60 runs, or the latest 22 days of runs if that's more. If
+  nothing explains those, fewer are tried, down to ten. Silence alone never changes a schedule.
+- A schedule explains the runs if it has three filled slots for each unscheduled run, and about two
+  for each missed slot. An outage counts for much less than its length.
+- Starts that aren't punctual take twelve repetitions. Each time of day has to be seen three times.
+- Slots are at least a minute apart, apart from a follower's. An interval is at most 366 days, and a
+  delay at most a day.
+- The tolerance is a twelfth of the time between slots, from 1 to 15 minutes. If starts wander, it's up
+  to two hours. A learned one is never over a quarter of the time between slots.
+- A job is said to follow another only if the clock doesn't explain it, or predicts it far less closely.
+- Month ends that were all weekdays are read as the last weekday, if the job has never run on a weekend.
+- Slots count from the first that was filled. If the job clearly kept another schedule at first, they
+  count from the change, and what came before isn't judged.
+
+### Reports
+- A run that's later than the tolerance is unscheduled, and its slot is missed.
+- A follower has no slot unless its leader finishes, so only the leader is missed if both stop. Its
+  next start is an estimate until then.
+- Unfilled weekend slots from before a job's first weekend run stay excused after it.
+- As in cron, a time that the clocks skip is due when they jump, and one that they repeat is due once.
+  A day that a month doesn't have is skipped.
+- Nothing overlaps a run until that run has finished, since it may have crashed.
+- A trend takes ten finished runs. The median of the latest five has to differ from the earlier median
+  by over a quarter, over a second, and well over the job's usual variation.
+
+### Pins
+- Pinning the learned schedule leaves an existing pin as it is. Pinning by hand replaces it.
+- A pin by hand needs one run and no repetitions, and counts from the first run unless it says otherwise.
+  Its tolerance has to be under half of the time between slots.
+- A pin's times of day are read in the current `TIME_ZONE`, so changing that moves them.

@@ -1,3 +1,96 @@
 # cadence
 
-An HTTP service that learns when background jobs run, from the pings that they send.
+An HTTP service that learns when your background jobs run. Each script sends a ping as it starts and
+finishes. The service picks the simplest schedule that explains them, and reports missed, doubled,
+overlapping and slowing runs, and the next expected start.
+
+## Running it
+
+    stet build
+    TIME_ZONE=Europe/Berlin tmp/main
+
+It listens on 127.0.0.1:8080 (`HOST`, `PORT`) and keeps its data in data/ (`DATA`). Times of day,
+weekends and month ends are read in `TIME_ZONE`, which is UTC unless you set it. **Nobody signs in,**
+so anyone who can reach it can read and change everything. Keep it on a private network.
+
+In a script:
+
+    run=$(date +%s)-$$
+    curl -X POST "127.0.0.1:8080/jobs/report/start?run=$run"
+    # … the work …
+    curl -X POST "127.0.0.1:8080/jobs/report/finish?run=$run"
+
+To see it learn at once, send ten nights of history with one left out, and then pin the result:
+
+    for ago in 10 9 8 7 6 5 4 2 1; do
+      curl -X POST "127.0.0.1:8080/jobs/backup/start?at=$(date -u -d "-$ago days" +%F)T02:00:00Z"
+    done
+    curl 127.0.0.1:8080/jobs/backup
+    curl -X POST 127.0.0.1:8080/jobs/backup/pin
+
+If you know a schedule already, pin it by hand:
+
+    curl -X PUT 127.0.0.1:8080/jobs/report/pin \
+      --json '{"pattern": {"kind": "times_of_day", "times": ["09:00"]}, "days": ["mon", "thu"]}'
+
+## Routes
+
+| Route | What it does |
+|-|-|
+| `POST /jobs/:job/start` | Records a start, and creates the job if it's new |
+| `POST /jobs/:job/finish` | Records a finish |
+| `GET /jobs`, `GET /jobs/:job` | Reports on every job, or on one. `limit` (10) and `skip` page each list of findings |
+| `GET /jobs/:job/runs` | Lists runs, newest first. Pass a page's `next` as `from` |
+| `POST /jobs/:job/pin` | Pins the schedule that was learned |
+| `PUT /jobs/:job/pin` | Pins a `pattern`, with optional `days`, `tolerance_seconds` and `since` |
+| `DELETE /jobs/:job/pin` | Goes back to learning |
+| `DELETE /jobs/:job` | Deletes a job and its history |
+
+A ping may have `run`, an id that pairs a finish with its start and makes a retry harmless, and `at`,
+an RFC 3339 time to use in place of the present (write a `+` as `%2B`).
+
+| A report's field | What it says |
+|-|-|
+| `basis` | `learned` or `pinned`, or why there's no schedule: `too_few_runs` or `irregular` |
+| `schedule` | A `pattern`, whose slots count from `since`, on `days`, give or take `tolerance_seconds` |
+| `runs`, `last_start`, `next_start` | How many runs there were, the latest, and the next that's expected |
+| `slots` | How many slots are `past`, and how many of those were `filled` and `missed` |
+| `missed` | Slots in which no run started |
+| `doubled` | Runs that were on time for a slot that another run had filled |
+| `unscheduled` | Runs that were on time for no slot |
+| `overlaps` | Runs that started before an earlier one finished |
+| `unfinished` | Runs with no finish, which are still going or have crashed |
+| `duration` | `slowing`, `steady` or `speeding_up`, with the earlier and the recent length of a run |
+
+| A pattern's `kind` | Its other fields |
+|-|-|
+| `interval` | `every_seconds`, and `anchor`, the time of any one slot |
+| `times_of_day` | `times` |
+| `month_end` | `time`, and `days_before` the last day (0) |
+| `last_weekday` | `time`, on the month's last Monday to Friday |
+| `day_of_month` | `time` and `day` |
+| `after_job` | `job`, and `delay_seconds` after each of its finishes |
+
+NOTES.md has the finer rules and the limits.
+
+## What's proved, and what's tested
+
+Proved:
+- A run fills at most one slot, and only one that it was on time for.
+- Of the slots that a schedule lists, each past one is filled or missed, unless it's an excused
+  weekend slot. None is missed while there's still time, and `filled` and `missed` add up to `past`.
+  Listing the slots is only tested, against cron where cron has the same schedule.
+- When runs are matched to slots, a slot that had a run on time is filled, unless an earlier slot took
+  that run.
+- A job that has only started on weekdays has no missed slot on a weekend. Telling which local day a
+  time falls on is only tested.
+- A job with a pin is held to that pin, whatever its history, and no ping changes a stored pin.
+  Loading the pin from the store is only tested.
+- No route rewrites a stored ping, or removes one before its job is deleted.
+
+Checked on every call: a learned schedule has at least five filled slots. Checked on every write: no
+run finishes before it starts, and a pin only follows a job that exists.
+
+Only tested: which schedule is learned and from when, doubled and unscheduled runs, overlaps, trends,
+the next start, turning all this into a report, and what survives crashes, disk faults and callers
+that act together. test/run.py runs the built server with 500 jobs.

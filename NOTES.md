@@ -52,7 +52,8 @@
   next start is an estimate until then.
 - Unfilled weekend slots from before a job's first weekend run stay excused after it.
 - As in cron, a time that the clocks skip is due when they jump, and one that they repeat is due once.
-  A day that a month doesn't have is skipped.
+  A skipped time keeps its own day of the week, even if the jump passes midnight. A day that a month
+  doesn't have is skipped.
 - Nothing overlaps a run until that run has finished, since it may have crashed.
 - A trend takes ten finished runs. The median of the latest five has to differ from the earlier median
   by over a quarter, over a second, and well over the job's usual variation.

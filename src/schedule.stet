@@ -87,41 +87,35 @@ pub fn Schedule.slots(
   through: Moment,
 ) -> List<Moment> {
   first = max(from, @since)
-  var slots = @pattern.slots_around(zone, finishes, first, through)
+  var slots = @slots_around(zone, finishes, first, through)
   slots.retain(slot => first <= slot <= through)
-  if not calendar.every_day.all(weekday => @days.has(weekday)) {
-    slots.retain(slot => @days.has(calendar.weekday_of(calendar.date_at(zone, slot))))
-  }
-
   slots.sort()
   slots.dedup()
   slots
 }
 
 // Returns at least the slots in this span, in any order.
-fn Pattern.slots_around(
+fn Schedule.slots_around(
   self,
   zone: Zone,
   finishes: [Moment],
   from: Moment,
   through: Moment,
 ) -> List<Moment> {
-  match self {
-    :interval(interval) => interval.slots(from, through)
-    :times_of_day(daily) => on_dates(zone, from, through, daily.times, _ => true)
-    :month_end(end) => on_dates(
-      zone,
-      from,
-      through,
-      [end.time],
-      date => calendar.days_to_month_end(date) == end.days_before,
-    )
-    :last_weekday(last) =>
-      on_dates(zone, from, through, [last.time], calendar.is_last_weekday_of_month)
-    :day_of_month(monthly) =>
-      on_dates(zone, from, through, [monthly.time], date => date.day == monthly.day)
-    :after_job(after) => finishes.map(finish => finish + after.delay_seconds)
+  match @pattern {
+    :interval(interval) => on_days(zone, @days, interval.slots(from, through))
+    :after_job(after) => on_days(zone, @days, finishes.map(finish => finish + after.delay_seconds))
+    :times_of_day(_) | :month_end(_) | :last_weekday(_) | :day_of_month(_) =>
+      @calendar_slots(zone, from, through)
   }
+}
+
+fn on_days(zone: Zone, days: [Weekday], take slots: List<Moment>) -> List<Moment> {
+  if not calendar.every_day.all(weekday => days.has(weekday)) {
+    slots.retain(slot => days.has(calendar.weekday_of(calendar.date_at(zone, slot))))
+  }
+
+  slots
 }
 
 fn Interval.slots(self, from: Moment, through: Moment) -> List<Moment> {
@@ -134,20 +128,26 @@ fn Interval.slots(self, from: Moment, through: Moment) -> List<Moment> {
   slots
 }
 
-fn on_dates(
-  zone: Zone,
-  from: Moment,
-  through: Moment,
-  times: [TimeOfDay],
-  is_due: fn(Date) -> Bool,
-) -> List<Moment> {
+// A time that the clocks skip can be due on the next date. It's still its own date that has to be
+// one of `days`, and this begins a day early to find it.
+fn Schedule.calendar_slots(self, zone: Zone, from: Moment, through: Moment) -> List<Moment> {
   var slots = List<Moment>()
-
-  // A time that the clocks skip can be due on the next date, so this begins a day early.
   for date in calendar.date_at(zone, from - day).through(calendar.date_at(zone, through)) {
-    if not is_due(date) { continue }
-    for time_of_day in times { slots.push(calendar.moment_on(zone, date, time_of_day)) }
+    if not @days.has(calendar.weekday_of(date)) { continue }
+    for time_of_day in @pattern.times_on(date) {
+      slots.push(calendar.moment_on(zone, date, time_of_day))
+    }
   }
 
   slots
+}
+
+fn Pattern.times_on(self, date: Date) -> List<TimeOfDay> {
+  match self {
+    :times_of_day(daily) => daily.times
+    :month_end(end) if calendar.days_to_month_end(date) == end.days_before => [end.time]
+    :last_weekday(last) if calendar.is_last_weekday_of_month(date) => [last.time]
+    :day_of_month(monthly) if date.day == monthly.day => [monthly.time]
+    else => []
+  }
 }

@@ -50,3 +50,13 @@ test "a follower has a slot after each finish of its leader, on its own days" {
   expect schedule.slots(utc(), finishes, Moment.epoch(), at("2027-02-01 00:00"))
     == [at("2027-01-08 02:10"), at("2027-01-11 00:05")]
 }
+
+test "a time that the clocks skip into the next day still belongs to its own day" {
+  // Here the clocks go from 23:00 on Saturday 27 March to 00:00 on Sunday.
+  nuuk = zone_named("America/Nuuk")
+  from = at("2027-03-20 12:00")
+  through = at("2027-04-05 12:00")
+  (weekday, line) = each((Weekday.sat, "30 23 * * 6"), (Weekday.sun, "30 23 * * 0"))
+  schedule = schedule_of(`{"kind":"times_of_day","times":["23:30"]}`, [weekday])
+  expect schedule.slots(nuuk, [], from, through) == cron(line, nuuk, from, through)
+}

@@ -62,3 +62,12 @@ pub fn moment_on(zone: Zone, date: Date, time_of_day: TimeOfDay) -> Moment {
     :skipped(earlier, _) => zone.next_change(earlier) else panic("only a change skips a time")
   }
 }
+
+// Whether the zone's clocks are never more than a day from UTC, as is so of every real zone.
+pub spec fn is_near_utc(zone: Zone) -> Bool {
+  every date: Date {
+    every time_of_day: TimeOfDay {
+      (moment_on(zone, date, time_of_day) - date.at(time_of_day)).abs() <= day
+    }
+  }
+}

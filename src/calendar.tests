@@ -27,3 +27,21 @@ test "in every zone, a time that the clocks skip is due when they jump" {
 
   expect jumps > 1000
 }
+
+// The proof that no slot is left out assumes this, as `is_near_utc`.
+test "no zone's clocks are more than a day from UTC" {
+  for name in tzdata.names() {
+    place = zone_named(name)
+    var walls = ["0000-01-01 00:00", "9999-12-31 23:59"].map(text => utc().to_local(at(text)))
+    var last = at("1800-01-01 00:00")
+    while place.next_change(last) is some(change) and change < at("2040-01-01 00:00") {
+      last = change
+      after = place.to_local(change)
+      walls.extend([place.to_local(change - 1ms), after.plus(-1ms) else after, after])
+    }
+
+    for wall in walls {
+      expect (moment_on(place, wall.date, wall.time) - wall.date.at(wall.time)).abs() <= day
+    }
+  }
+}

@@ -8,8 +8,16 @@ pub type Outcome = filled(Size) | missed | pending
 
 pub data Slot { due: Moment, outcome: Outcome }
 
-spec fn is_on_time(start: Moment, due: Moment, tolerance: Duration) -> Bool {
+pub spec fn is_on_time(start: Moment, due: Moment, tolerance: Duration) -> Bool {
   start - due <= tolerance and due - start <= tolerance
+}
+
+spec fn Slot.is_filled_by(self, run: Int) -> Bool { @outcome is :filled(taken) and taken == run }
+
+spec fn are_in_order(slots: [Slot]) -> Bool {
+  every j in 0..slots.size {
+    every i in 0..j { slots[i].due < slots[j].due }
+  }
 }
 
 // Whether one of the first `count` slots has this run.
@@ -78,17 +86,23 @@ pub fn settle(dues: [Moment], starts: [Moment], tolerance: Duration, now: Moment
   slots
 }
 
+// Whether this is on a weekend, and the job had never started on a weekend by then.
+pub spec fn is_idle_weekend(zone: Zone, starts: [Moment], due: Moment) -> Bool {
+  is_weekend(zone, due) and every start in starts { due < start or not is_weekend(zone, start) }
+}
+
 // Removes the unfilled weekend slots from before the job's first weekend run. They stay removed
 // afterward, so that one run by hand on a Saturday doesn't turn every earlier weekend into misses.
 fn without_idle_weekends(slots: [Slot], zone: Zone, starts: [Moment]) -> List<Slot> {
+  proved require starts.is_sorted()
   claim if starts.all(start => not is_weekend(zone, start)) {
     every slot in result { slot.outcome is :filled(_) or not is_weekend(zone, slot.due) }
   }
 
-  // It excuses nothing else.
-  claim every slot in slots {
-    if slot.outcome is :filled(_) or not is_weekend(zone, slot.due) { result.has(slot) }
-  }
+  // It excuses nothing else, so a job that has run on a weekend is held to every later one.
+  claim result == slots.filter(
+    slot => slot.outcome is :filled(_) or not is_idle_weekend(zone, starts, slot.due)
+  )
 
   first = starts.first_where(start => is_weekend(zone, start))
   slots.filter(slot => {
@@ -135,13 +149,61 @@ pub fn audit(
 ) -> List<Slot> {
   require starts.is_sorted()
 
-  // Leaving out idle weekends spoils nothing that `settle` promises.
+  // These are the schedule's slots, each once. Only an unfilled one on an idle weekend is left out.
+  claim are_in_order(result)
+  claim every slot in result {
+    schedule.is_due(zone, finishes, slot.due)
+      and (slot.outcome is :filled(_) or not is_idle_weekend(zone, starts, slot.due))
+  }
+
+  claim if calendar.is_near_utc(zone) and ahead >= 0s {
+    every due: Moment {
+      if schedule.is_due(zone, finishes, due)
+          and due <= now + ahead
+          and not is_idle_weekend(zone, starts, due) {
+        result.any(slot => slot.due == due)
+      }
+    }
+  }
+
+  // A slot is filled by a run that was on time for it, and no run fills two.
+  claim every slot in result {
+    if slot.outcome is :filled(run) {
+      run < starts.size and is_on_time(starts[run], slot.due, schedule.tolerance_seconds)
+    }
+  }
+
   claim every a in result {
     every b in result {
       if a.outcome is :filled(_) and a.outcome == b.outcome { a.due == b.due }
     }
   }
 
+  // No false alarm: if a run was on time for a slot that isn't filled, an earlier slot has that
+  // run.
+  claim every slot in result {
+    every run, start in starts {
+      if slot.outcome is not :filled(_)
+          and is_on_time(start, slot.due, schedule.tolerance_seconds) {
+        result.any(earlier => earlier.due < slot.due and earlier.is_filled_by(run))
+      }
+    }
+  }
+
+  // No run is overlooked: if it was on time for a slot and fills none, another run fills that slot.
+  claim if calendar.is_near_utc(zone) and ahead >= 0s {
+    every run, start in starts {
+      every due: Moment {
+        if schedule.is_due(zone, finishes, due)
+            and is_on_time(start, due, schedule.tolerance_seconds) {
+          result.any(slot => slot.is_filled_by(run))
+            or result.any(slot => slot.due == due and slot.outcome is :filled(_))
+        }
+      }
+    }
+  }
+
+  // Every past slot is filled or missed, and no slot is missed while there's still time.
   claim every slot in result {
     if now - slot.due > schedule.tolerance_seconds {
       slot.outcome is not :pending

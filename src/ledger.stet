@@ -1,4 +1,6 @@
 // Sets a job's runs against the slots of its schedule.
+part proofs/ledger
+
 import zone { Zone }
 import ./calendar { is_weekend }
 import ./schedule { Schedule }
@@ -116,15 +118,73 @@ fn without_idle_weekends(slots: [Slot], zone: Zone, starts: [Moment]) -> List<Sl
 // filled.
 pub data Extras { doubled: List<Moment> = [], unscheduled: List<Moment> = [] }
 
+// A run from before the schedule began isn't judged, unless it could be early for the first slot.
+pub spec fn is_judged(schedule: Schedule, start: Moment) -> Bool {
+  schedule.since - start <= schedule.tolerance_seconds
+}
+
+spec type Role = fills_slot | doubled | unscheduled | not_judged
+
+spec fn role_of(slots: [Slot], starts: [Moment], schedule: Schedule, run: Int) -> Role {
+  start = starts.get(run) else return :not_judged
+  if slots.any(slot => slot.is_filled_by(run)) { return :fills_slot }
+  if not is_judged(schedule, start) { return :not_judged }
+  is_near_slot = slots.any(slot => is_on_time(start, slot.due, schedule.tolerance_seconds))
+  if is_near_slot { :doubled } else { :unscheduled }
+}
+
+// The starts of those of the first `count` runs that have this role.
+spec fn starts_as(
+  role: Role,
+  slots: [Slot],
+  starts: [Moment],
+  schedule: Schedule,
+  count: Int,
+) -> [Moment] {
+  range_list(0, count)
+    .filter(run => role_of(slots, starts, schedule, run) == role)
+    .map(run => starts.get(run) else Moment.epoch())
+}
+
+// Whether the filled slots each have a different run, and one that's judged.
+spec fn fill_one_each(slots: [Slot], starts: [Moment], schedule: Schedule) -> Bool {
+  every j, slot in slots {
+    if slot.outcome is :filled(run) {
+      run < starts.size and is_judged(schedule, starts[run]) and not is_taken(slots, j, run)
+    }
+  }
+}
+
 pub fn find_extras(slots: [Slot], starts: [Moment], schedule: Schedule) -> Extras {
+  claim if are_in_order(slots) {
+    result.doubled == starts_as(:doubled, slots, starts, schedule, starts.size)
+      and result.unscheduled == starts_as(:unscheduled, slots, starts, schedule, starts.size)
+  }
+
+  // Each run that's judged is exactly one of filling a slot, doubled and unscheduled.
+  claim if are_in_order(slots) and fill_one_each(slots, starts, schedule) {
+    slots.count(slot => slot.outcome is :filled(_)) + result.doubled.size + result.unscheduled.size
+      == starts.count(start => is_judged(schedule, start))
+  } by {
+    roles_add_up(slots, starts, schedule)
+  }
+
   tolerance = schedule.tolerance_seconds
   var fills_slot = List.filled(starts.size, false)
-  for slot in slots {
+  for done, slot in slots {
+    invariant fills_slot.size == starts.size
+      and every run in 0..starts.size { fills_slot[run] == is_taken(slots, done, run) }
+
     if slot.outcome is :filled(run) { fills_slot[run] = true }
   }
 
   var extras = Extras {}
   for run, start in starts {
+    invariant if are_in_order(slots) {
+      extras.doubled == starts_as(:doubled, slots, starts, schedule, run)
+        and extras.unscheduled == starts_as(:unscheduled, slots, starts, schedule, run)
+    }
+
     if fills_slot[run] or schedule.since - start > tolerance { continue }
     nearest = slots.partition_point(slot => start - slot.due > tolerance)
     if slots.get(nearest) is some(slot) and slot.due - start <= tolerance {

@@ -16,7 +16,7 @@ pub spec fn is_on_time(start: Moment, due: Moment, tolerance: Duration) -> Bool 
 
 spec fn Slot.is_filled_by(self, run: Int) -> Bool { @outcome is :filled(taken) and taken == run }
 
-spec fn are_in_order(slots: [Slot]) -> Bool {
+pub spec fn are_in_order(slots: [Slot]) -> Bool {
   every j in 0..slots.size {
     every i in 0..j { slots[i].due < slots[j].due }
   }
@@ -141,6 +141,18 @@ spec fn starts_as(
   schedule: Schedule,
   count: Int,
 ) -> [Moment] {
+  opaque
+
+  claim every start in result {
+    any run in 0..count {
+      starts.get(run) == start and role_of(slots, starts, schedule, run) == role
+    } or role is :not_judged
+  }
+
+  claim every run, start in starts {
+    if run < count and role_of(slots, starts, schedule, run) == role { result.has(start) }
+  }
+
   range_list(0, count)
     .filter(run => role_of(slots, starts, schedule, run) == role)
     .map(run => starts.get(run) else Moment.epoch())

@@ -5,10 +5,11 @@ import settings
 import zone { Zone }
 import server/http { Anyone, Request }
 import server/verbs { Verbs }
+import ./account { account_of, Account }
 import ./board { Board, Verdict }
 import ./forecast { next_start }
 import ./history { Overlap }
-import ./ledger { audit, find_extras, totals_of, Extras, Slot, Totals }
+import ./ledger { Totals }
 import ./pings { PageSize }
 import ./schedule { Schedule }
 import ./state { database, Name }
@@ -64,11 +65,10 @@ fn report_on(
 ) -> Report {
   history = board.history(job)
   verdict = verdicts[job]
-  var slots = List<Slot>(), extras = Extras {}
-  if verdict.schedule() is some(schedule) {
-    slots =
-      audit(schedule, board.zone, board.leader_finishes(schedule.pattern), history.starts, now)
-    extras = find_extras(slots, history.starts, schedule)
+  account = if verdict.schedule() is some(schedule) {
+    account_of(schedule, board.zone, board.leader_finishes(schedule.pattern), history.starts, now)
+  } else {
+    Account {}
   }
 
   Report {
@@ -78,10 +78,10 @@ fn report_on(
     runs: history.runs.size,
     last_start: history.starts.last(),
     next_start: next_start(board, verdicts, job, now),
-    slots: totals_of(slots),
-    missed: wanted.part_of(slots.filter(slot => slot.outcome is :missed).map(slot => slot.due)),
-    doubled: wanted.part_of(extras.doubled),
-    unscheduled: wanted.part_of(extras.unscheduled),
+    slots: account.slots,
+    missed: wanted.part_of(account.missed),
+    doubled: wanted.part_of(account.doubled),
+    unscheduled: wanted.part_of(account.unscheduled),
     overlaps: wanted.part_of(history.overlaps()),
     unfinished: wanted.part_of(history.unfinished()),
     duration: trend_of(history),

@@ -18,11 +18,15 @@ pub fn Verdict.schedule(self) -> Schedule? {
 }
 
 pub fn Board.history(self, job: Str) -> read History {
+  claim @histories.get(job) is some(history) and identical(result, history)
+
   @histories.get(job) else panic("a job is looked up only once it's known to exist")
 }
 
 // Returns the finishes that a pattern's slots follow, if it has a leader.
 pub fn Board.leader_finishes(self, pattern: Pattern) -> [Moment] {
+  claim if pattern is :after_job(after) { result == @histories[after.job].finishes }
+
   if pattern is :after_job(after) { @history(after.job).finishes } else { [] }
 }
 
@@ -39,7 +43,7 @@ fn Board.leaders_for(self, job: Str) -> List<Leader> {
 
 pub fn Board.verdict(self, job: Str) -> Verdict {
   // A pin is the job's schedule, whatever its history.
-  claim if @pins.get(job) is some(pin) { result == :pinned(pin) }
+  claim if @pins.get(job) is some(pin) { result == :pinned(pin) } else { result is not :pinned(_) }
 
   // No schedule is claimed from too few repetitions.
   claim if result is :learned(schedule) {
@@ -61,8 +65,13 @@ pub fn Board.verdict(self, job: Str) -> Verdict {
 
 // Returns the verdicts on these jobs, and on all that they follow.
 pub fn Board.verdicts(self, jobs: [Text]) -> Map<Text, Verdict> {
+  claim every job in jobs { result.has(job) }
+  claim every job, verdict in result { verdict == @verdict(job) }
+
   var verdicts = Map<Text, Verdict>(), waiting = jobs.reversed()
   while waiting.pop() is some(job) {
+    invariant every asked in jobs { verdicts.has(asked) or waiting.has(asked) }
+
     if verdicts.has(job) { continue }
     verdict = @verdict(job)
     if verdict.schedule()?.pattern.leader() is some(leader) { waiting.push(leader) }

@@ -11,8 +11,13 @@ pub type History {
   pub readonly starts: List<Moment>,
   pub readonly finishes: List<Moment>,
 }
+  claim @starts.is_sorted() and @starts == @runs.map(run => run.started_at)
+  claim @finishes.is_sorted()
+    and is_permutation(@finishes, @runs.filter_map(run => run.finished_at))
 
 pub fn History.new(take runs: List<Run>) -> History {
+  claim is_permutation(result.runs, old runs)
+
   runs.sort_by(run => run.started_at)
   starts = runs.map(run => run.started_at)
   finishes = runs.filter_map(run => run.finished_at).sorted()

@@ -16,6 +16,13 @@ const smallest_window = 10
 
 // Returns how many slots the runs have filled.
 pub fn repetitions(schedule: Schedule, zone: Zone, finishes: [Moment], starts: [Moment]) -> Int {
+  claim result
+    == if starts.last() is some(last) {
+      audit(schedule, zone, finishes, starts, last).count(slot => slot.outcome is :filled(_))
+    } else {
+      0
+    }
+
   last = starts.last() else return 0
   totals_of(audit(schedule, zone, finishes, starts, last)).filled
 }

@@ -302,6 +302,7 @@ pub data Totals { past: Int, filled: Int, missed: Int }
 
 pub fn totals_of(slots: [Slot]) -> Totals {
   claim result.past == slots.count(slot => slot.outcome is not :pending)
+  claim result.filled == slots.count(slot => slot.outcome is :filled(_))
   claim result.missed == slots.count(slot => slot.outcome is :missed)
   claim result.past == result.filled + result.missed
 

@@ -7,9 +7,10 @@ import server/http { Anyone, Request }
 import server/verbs { Verbs }
 import ./account { account_of, Account }
 import ./board { Board, Verdict }
+import ./calendar { is_weekend }
 import ./forecast { next_start }
 import ./history { Overlap }
-import ./ledger { Totals }
+import ./ledger { is_judged, Totals }
 import ./pings { PageSize }
 import ./schedule { Schedule }
 import ./state { database, Name }
@@ -26,7 +27,17 @@ data Wanted is http.Query { limit: PageSize = 10, skip: Size = 0 }
 // `count` covers the whole list, and `latest` is a part of it, newest first.
 data Findings<T> { count: Int, latest: List<T> }
 
+// Whether `part` counts them all, and has the latest `limit` after the latest `skip`.
+spec fn Wanted.selects<T: Copy>(self, part: Findings<T>, findings: [T]) -> Bool {
+  part.count == findings.size
+    and part.latest.size == min(@limit, max(findings.size - @skip, 0))
+    and every i, shown in part.latest { identical(shown, findings[findings.size - 1 - @skip - i]) }
+}
+
 fn Wanted.part_of<T: Copy>(self, findings: [T]) -> Findings<T> {
+  claim @selects(result, findings)
+  claim every shown in result.latest { findings.any(finding => identical(finding, shown)) }
+
   older = findings[..max(findings.size - @skip, 0)]
   Findings { count: findings.size, latest: older.last_items(@limit).reversed() }
 }
@@ -49,6 +60,13 @@ data Report {
 
 Report is Json { writes_null = true }
 
+spec fn Report.shows(self, account: Account, wanted: Wanted) -> Bool {
+  @slots == account.slots
+    and wanted.selects(@missed, account.missed)
+    and wanted.selects(@doubled, account.doubled)
+    and wanted.selects(@unscheduled, account.unscheduled)
+}
+
 table basis_of(verdict: Verdict) -> Str {
   :pinned(_)    => "pinned"
   :learned(_)   => "learned"
@@ -63,6 +81,44 @@ fn report_on(
   now: Moment,
   wanted: Wanted,
 ) -> Report {
+  // It shows the schedule that the job is held to, and says truly where that came from.
+  claim result.job == job and result.runs == board.history(job).starts.size
+  claim match verdicts[job] {
+    :pinned(schedule) => result.basis == "pinned" and result.schedule == schedule
+    :learned(schedule) => result.basis == "learned" and result.schedule == schedule
+    :too_few_runs => result.basis == "too_few_runs" and result.schedule is none
+    :irregular => result.basis == "irregular" and result.schedule is none
+  }
+
+  // Its findings are those of the schedule that it shows. With no schedule there are none.
+  claim if result.schedule is some(schedule) {
+    result.shows(
+      account_of(
+        schedule,
+        board.zone,
+        board.leader_finishes(schedule.pattern),
+        board.history(job).starts,
+        now,
+      ),
+      wanted,
+    )
+  } else {
+    result.slots.past == 0 and result.shows(Account {}, wanted)
+  }
+
+  // Its numbers agree.
+  claim result.missed.count == result.slots.missed
+  claim result.slots.past == result.slots.filled + result.slots.missed
+  claim if result.schedule is some(schedule) {
+    result.slots.filled + result.doubled.count + result.unscheduled.count
+      == board.history(job).starts.count(start => is_judged(schedule, start))
+  }
+
+  // A job that has only run on weekdays is never reported missing on a weekend.
+  claim if board.history(job).starts.all(start => not is_weekend(board.zone, start)) {
+    every due in result.missed.latest { not is_weekend(board.zone, due) }
+  }
+
   history = board.history(job)
   verdict = verdicts[job]
   account = if verdict.schedule() is some(schedule) {

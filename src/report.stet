@@ -144,6 +144,23 @@ fn report_on(
   }
 }
 
+fn reports_on(board: Board, jobs: [Text], now: Moment, wanted: Wanted) -> List<Report> {
+  // Each job has its report, which shows its pin if it has one.
+  claim result.size == jobs.size
+  claim every i, report in result {
+    report.job == jobs[i]
+      and report.schedule == board.verdict(jobs[i]).schedule()
+      and report.basis == basis_of(board.verdict(jobs[i]))
+  }
+
+  claim every i, report in result {
+    if board.pins.get(jobs[i]) is some(pin) { report.basis == "pinned" and report.schedule == pin }
+  }
+
+  verdicts = board.verdicts(jobs)
+  jobs.map(job => report_on(board, verdicts, job, now, wanted))
+}
+
 data Reports is Json { jobs: List<Report> }
 
 fn list(_: Anyone, request: Request, wanted: Wanted) -> Reports {
@@ -151,9 +168,7 @@ fn list(_: Anyone, request: Request, wanted: Wanted) -> Reports {
   now = Clock.now()
   database.read(request, state => {
     board = state.board(zone)
-    jobs = board.histories.keys()
-    verdicts = board.verdicts(jobs)
-    Reports { jobs: jobs.map(job => report_on(board, verdicts, job, now, wanted)) }
+    Reports { jobs: reports_on(board, board.histories.keys(), now, wanted) }
   })
 }
 
@@ -162,7 +177,6 @@ fn show(_: Anyone, request: Request, job: Name, wanted: Wanted) -> Report {
   now = Clock.now()
   database.read(request, state => {
     if not state.has_job(job) { fail error.not_found() }
-    board = state.board(zone)
-    report_on(board, board.verdicts([job]), job, now, wanted)
+    reports_on(state.board(zone), [job], now, wanted)[0]
   })
 }

@@ -53,15 +53,53 @@ pub fn State.is_pinned_leader(self, name: Str) -> Bool {
     .any(job => not job.is_deleted and job.pin?.pattern.leader() is some(leader) and leader == name)
 }
 
+// Returns a job's runs, as they're stored.
+fn State.runs_of(self, job: Str) -> List<Run> {
+  claim result.size == @runs.count_under(job)
+  claim every key: RunKey {
+    if key.0 == job and @runs.row(key) is some(row) {
+      result.has(Run { started_at: key.1, finished_at: row.finished_at })
+    }
+  }
+
+  claim every run in result {
+    any key: RunKey {
+      key.0 == job
+        and key.1 == run.started_at
+        and @runs.row(key) == RunRow { finished_at: run.finished_at }
+    }
+  }
+
+  var runs = List<Run>()
+  for stored in @runs.all().under(job) {
+    invariant every key: RunKey {
+      if key.0 == job and @runs.row(key) is some(row) {
+        _rest.rows_left().get(key) == row
+          or runs.has(Run { started_at: key.1, finished_at: row.finished_at })
+      }
+    }
+
+    runs.push(Run { started_at: stored.key().1, finished_at: stored.value().finished_at })
+  }
+
+  runs
+}
+
 pub fn State.board(self, zone: Zone) -> Board {
+  // It has each job that isn't deleted, with that job's own pin and runs.
+  claim identical(result.zone, zone)
+  claim every job: Text {
+    result.histories.has(job) == @has_job(job)
+      and result.pins.get(job) == if @has_job(job) { @jobs.row(job)?.pin } else { none }
+  }
+
+  claim every job, history in result.histories { is_permutation(history.runs, @runs_of(job)) }
+
   var histories = Map<Text, History>(), pins = Map<Text, Schedule>()
   for (job, stored) in @jobs.all().to_list() {
     if stored.is_deleted { continue }
     if stored.pin is some(pin) { pins[job] = pin }
-    runs = @runs.all()
-      .under(job)
-      .map(row => Run { started_at: row.key().1, finished_at: row.value().finished_at })
-    histories[job] = History(runs)
+    histories[job] = History(@runs_of(job))
   }
 
   Board { zone, histories, pins }

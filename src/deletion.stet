@@ -9,12 +9,15 @@ import ./state { database, Name, State }
 pub fn add_routes(edit router: http.Router<()>) { router.write("DELETE /jobs/:job", delete) }
 
 fn delete(_: Anyone<NoLimit>, request: Request, job: Name) -> Response {
+  claim before State.mark_deleted(_, name) { name == job }
+  claim before State.remove_job(_, name) { name == job }
+
   response = database.write(request, rules.no_caller(), (state, _) => {
     if state.is_pinned_leader(job) {
       fail error.conflict("Another job is pinned to follow it.", code: "has_follower")
     }
 
-    if not state.jobs.update(job, row => { row.is_deleted = true }) { fail error.not_found() }
+    if not state.mark_deleted(job) { fail error.not_found() }
     http.empty(204)
   })
 
@@ -33,7 +36,7 @@ fn purge(job: Text) {
 fn purge_some(edit state: State, job: Text, limit: Int) -> Bool {
   if state.jobs.get(job)?.is_deleted != true { return false }
   if state.runs.count_under(job) == 0 {
-    state.jobs.remove(job)
+    state.remove_job(job)
     return false
   }
 

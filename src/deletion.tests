@@ -1,12 +1,13 @@
-import ./state { Job, RunRow }
+import ./state { RunRow }
 
 test "a deleted job's runs go in batches, and no other job's go with them" {
-  var state = State {}
+  var state = State.empty()
   for job in ["a", "ab"] {
-    state.jobs.insert(job, Job { is_deleted: job == "a" })
+    state.add_job(job)
     for run in 0..5 { state.runs.insert((job, Moment.epoch(), "{run}"), RunRow {}) }
   }
 
+  expect state.mark_deleted("a")
   expect not purge_some(edit state, "ab", 2)
   expect purge_some(edit state, "a", 2) and state.runs.size() == 8
   while purge_some(edit state, "a", 2) {}

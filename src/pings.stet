@@ -4,7 +4,7 @@ import json { Json }
 import server/http { Anyone, Created, NoLimit, Reply, Request, Response }
 import server/rules
 import server/verbs { Verbs }
-import ./state { database, max_jobs, Job, Name, RunKey, RunRow, State }
+import ./state { database, max_jobs, Name, RunKey, RunRow, State }
 
 pub fn add_routes(edit router: http.Router<()>) {
   router.write("POST /jobs/:job/start", start)
@@ -35,6 +35,8 @@ pub fn checked_time(given: Moment?, now: Moment) -> Moment {
 }
 
 fn start(_: Anyone<NoLimit>, request: Request, job: Name, ping: Ping) -> Response {
+  claim before State.add_job(_, name) { name == job }
+
   database.write(request, rules.no_caller(), (state, tx) => {
     at = checked_time(ping.at, tx.now)
     id: Text = ping.run else tx.new_id()
@@ -57,7 +59,7 @@ fn start(_: Anyone<NoLimit>, request: Request, job: Name, ping: Ping) -> Respons
         fail error.conflict("There's no room for another job.", code: "too_many_jobs")
       }
 
-      state.jobs.insert(job, Job {})
+      state.add_job(job)
     }
 
     state.runs.insert((job, at, id), RunRow {})

@@ -52,6 +52,8 @@ fn GivenPin.schedule_for(self, board: Board, job: Str, now: Moment) -> Schedule 
 
 // Both ways of pinning work out the schedule in a read, so that pings needn't wait for that.
 fn pin_given(_: Anyone<NoLimit>, request: Request, job: Name, given: GivenPin) -> Response {
+  claim before State.set_pin(_, name, _) { name == job }
+
   zone = settings.Given<Zone>.get()
   now = Clock.now()
   schedule = database.read(request, state => given.schedule_for(state.board(zone), job, now))
@@ -60,6 +62,10 @@ fn pin_given(_: Anyone<NoLimit>, request: Request, job: Name, given: GivenPin) -
 
 // A job that's already pinned keeps its pin, so a retry can't swap it for a newer guess.
 fn pin_learned(_: Anyone<NoLimit>, request: Request, job: Name) -> Response {
+  claim before State.set_pin(state, name, pin) {
+    name == job and if state.jobs.row(job)?.pin is some(kept) { pin == kept }
+  }
+
   zone = settings.Given<Zone>.get()
   schedule = database.read(request, state => {
     if not state.has_job(job) { fail error.not_found() }
@@ -80,6 +86,8 @@ fn save(edit state: State, job: Name, pin: Schedule) -> Response {
 }
 
 fn unpin(_: Anyone<NoLimit>, request: Request, job: Name) -> Response {
+  claim before State.set_pin(_, name, _) { name == job }
+
   database.write(request, rules.no_caller(), (state, _) => {
     set_pin(edit state, job, none)
     http.empty(204)
@@ -87,6 +95,5 @@ fn unpin(_: Anyone<NoLimit>, request: Request, job: Name) -> Response {
 }
 
 fn set_pin(edit state: State, job: Name, pin: Schedule?) {
-  if not state.has_job(job) { fail error.not_found() }
-  _ = state.jobs.update(job, row => { row.pin = pin })
+  if not state.set_pin(job, pin) { fail error.not_found() }
 }

@@ -37,7 +37,7 @@ pub const max_jobs = 500
 pub data Job { pin: Schedule? = none, is_deleted: Bool = false }
 
 pub type State {
-  pub jobs: store.Table<Text, Job> = store.Table(),
+  pub readonly jobs: store.Table<Text, Job> = store.Table(),
   pub runs: store.Table<RunKey, RunRow, store.InMemory, RunIndexes> = store.Table(),
 }
 
@@ -45,12 +45,51 @@ pub State is store.Tables
 
 pub const database = saved_state.Database<State>.new()
 
+pub fn State.empty() -> State { State {} }
+
 pub fn State.has_job(self, name: Str) -> Bool { @jobs.get(name)?.is_deleted == false }
 
 pub fn State.is_pinned_leader(self, name: Str) -> Bool {
   @jobs.all()
     .values()
     .any(job => not job.is_deleted and job.pin?.pattern.leader() is some(leader) and leader == name)
+}
+
+// These four are the only ways to edit a job's row, and package.stet says which modules may call
+// them. Each leaves every other job, and every run, as it was.
+pub fn State.add_job(edit self, name: Text) {
+  claim @changes_only_job(old self, name)
+  claim (old @jobs).row(name) is none and @jobs.row(name) == Job {}
+
+  @jobs.insert(name, Job {})
+}
+
+// Returns false if there's no such job.
+pub fn State.set_pin(edit self, name: Text, pin: Schedule?) -> Bool {
+  claim @changes_only_job(old self, name)
+  claim result == (old self).has_job(name)
+  claim @jobs.row(name) == if result { Job { pin } } else { (old @jobs).row(name) }
+
+  @has_job(name) and @jobs.update(name, job => { job.pin = pin })
+}
+
+// Returns false if there's no such job, not even one that's still being deleted.
+pub fn State.mark_deleted(edit self, name: Text) -> Bool {
+  claim @changes_only_job(old self, name)
+  claim result == ((old @jobs).row(name) is not none) and not @has_job(name)
+
+  @jobs.update(name, job => { job.is_deleted = true })
+}
+
+pub fn State.remove_job(edit self, name: Text) {
+  claim @changes_only_job(old self, name) and @jobs.row(name) is none
+
+  @jobs.remove(name)
+}
+
+spec fn State.changes_only_job(self, before: State, name: Text) -> Bool {
+  identical(@runs, before.runs)
+    and every other: Text { other == name or @jobs.row(other) == before.jobs.row(other) }
 }
 
 // Returns a job's runs, as they're stored.
@@ -138,6 +177,13 @@ pub State is saved_state.Stored {
 
     kept_pins = tx.keeps_rule("a ping never changes a pin", pins_are_kept)
     proved require kept_pins
+
+    is_one_job = jobs.all_changes(before.jobs, (name, _, _) => {
+      jobs.all_changes(before.jobs, (other, _, _) => other == name)
+    })
+
+    kept_apart = tx.keeps_rule("a change to one job leaves the others alone", is_one_job)
+    proved require kept_apart
 
     have_leaders = jobs.all_changes(before.jobs, (name, _, job) => {
       if not after.has_job(name) { return not after.is_pinned_leader(name) }

@@ -68,3 +68,19 @@ test "a pin only follows a job that exists" {
   state.jobs.put("upload", follower)
   expect not is_allowed(state, after => after.jobs.put("backup", Job { is_deleted: true }))
 }
+
+test "a change to one job leaves the others alone" {
+  var state = with_run(none)
+  state.add_job("upload")
+  pattern: schedule.Pattern = :interval(schedule.Interval { every_seconds: 1h, anchor: key.1 })
+  pin = Schedule { pattern, days: [:mon], tolerance_seconds: 1m, since: key.1 }
+  expect state.set_pin("upload", pin)
+
+  expect is_allowed(state, after => _ = after.set_pin("backup", pin))
+  expect is_allowed(state, after => _ = after.mark_deleted("backup"))
+  deletes = each(true, false)
+  expect not is_allowed(state, after => {
+    _ = if deletes { after.mark_deleted("backup") } else { after.set_pin("backup", pin) }
+    _ = after.set_pin("upload", none)
+  })
+}

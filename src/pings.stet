@@ -70,6 +70,15 @@ fn start(_: Anyone<NoLimit>, request: Request, job: Name, ping: Ping) -> Respons
 // With no id, a finish belongs to the latest unfinished run. If it went to the earliest, one crash
 // would pair every later finish with the wrong start.
 fn run_to_finish(state: State, job: Name, id: Name?, at: Moment) -> (RunKey, RunRow)? {
+  // A finish never goes to another job's run, to one with another id, or with no id, to a finished
+  // one.
+  claim if result is some((key, row)) {
+    key.0 == job
+      and state.has_job(job)
+      and state.runs.row(key) == row
+      and if id is some(given) { key.2 == given } else { row.finished_at is none }
+  }
+
   if not state.has_job(job) { return none }
   if id is some(given) { return state.runs.find(it => it.id, (job, given)) }
   unfinished = state.runs.all_by(it => it.unfinished).under(job).through((job, at))

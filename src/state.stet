@@ -55,6 +55,16 @@ pub fn State.is_pinned_leader(self, name: Str) -> Bool {
     .any(job => not job.is_deleted and job.pin?.pattern.leader() is some(leader) and leader == name)
 }
 
+spec fn State.has_all_leaders(self) -> Bool {
+  every name: Text {
+    if @has_job(name) and @jobs.row(name)?.pin?.pattern.leader() is some(leader) {
+      @has_job(leader)
+    }
+  }
+}
+
+pub proof fn new_state_has_all_leaders() { claim State {}.has_all_leaders() }
+
 // These four are the only ways to edit a job's row, and package.stet says which modules may call
 // them. Each leaves every other job, and every run, as it was.
 pub fn State.add_job(edit self, name: Text) {
@@ -162,7 +172,8 @@ pub State is saved_state.Stored {
       key.1 <= finished_at
     })
 
-    tx.guard_rule("no run finishes before it starts", is_in_order)
+    kept_order = tx.keeps_rule("no run finishes before it starts", is_in_order)
+    proved require kept_order
 
     have_jobs = runs.all_changes(before.runs, (key, _, row) => row is none or jobs.has(key.0))
       and jobs.all_changes(
@@ -170,7 +181,18 @@ pub State is saved_state.Stored {
         (name, _, job) => job is not none or runs.count_under(name) == 0,
       )
 
-    tx.guard_rule("every run has its job", have_jobs)
+    kept_jobs = tx.keeps_rule("every run has its job", have_jobs)
+    proved require kept_jobs
+
+    // A deleted job is hidden while its runs are removed, so a ping for it would be lost, and
+    // bringing it back would show a history with holes.
+    is_final = runs.all_changes(before.runs, (key, _, row) => row is none or after.has_job(key.0))
+      and jobs.all_changes(before.jobs, (_, was, job) => {
+        was?.is_deleted != true or job?.is_deleted != false
+      })
+
+    kept_final = tx.keeps_rule("a deleted job takes no pings, and doesn't come back", is_final)
+    proved require kept_final
 
     pins_are_kept = runs.all_changes(before.runs, (_, _, _) => false)
       or jobs.all_changes(before.jobs, (_, was, job) => was?.pin == job?.pin)
@@ -191,5 +213,8 @@ pub State is saved_state.Stored {
     })
 
     tx.guard_rule("a pin only follows a job that exists", have_leaders)
+    if not tx.skips_proof {
+      proved require if before.has_all_leaders() { after.has_all_leaders() and have_leaders }
+    }
   }
 }

@@ -2,12 +2,15 @@
 import time
 import ./schedule
 
-fn is_allowed(before: State, change: fn(edit State)) -> Bool {
+// Returns the name of the first rule that the change breaks.
+fn rule_broken(before: State, change: fn(edit State)) -> Text? {
   var after = copy before, tx = saved_state.fake_tx("", Moment.epoch())
   change(edit after)
   saved_state.run_rules(before, after, edit tx)
-  tx.broken_rule is none
+  tx.broken_rule.map(broken => "{broken.text()}")
 }
+
+fn is_allowed(before: State, change: fn(edit State)) -> Bool { rule_broken(before, change) is none }
 
 const key: RunKey = ("backup", Moment.epoch(), "1")
 
@@ -30,7 +33,8 @@ test "a run finishes once, and not before it starts" {
 }
 
 test "every run has its job" {
-  expect not is_allowed(State {}, state => state.runs.insert(key, RunRow {}))
+  expect rule_broken(State {}, state => state.runs.insert(key, RunRow {}))
+    == "every run has its job"
   expect not is_allowed(with_run(none), state => state.jobs.remove("backup"))
 }
 
@@ -83,4 +87,14 @@ test "a change to one job leaves the others alone" {
     _ = if deletes { after.mark_deleted("backup") } else { after.set_pin("backup", pin) }
     _ = after.set_pin("upload", none)
   })
+}
+
+test "a deleted job takes no pings, and doesn't come back" {
+  var state = with_run(none)
+  later: RunKey = ("backup", key.1 + 1h, "2")
+  expect is_allowed(state, after => after.runs.insert(later, RunRow {}))
+  expect state.mark_deleted("backup")
+  expect not is_allowed(state, after => after.runs.insert(later, RunRow {}))
+  expect not is_allowed(state, after => after.runs.put(key, RunRow { finished_at: key.1 }))
+  expect not is_allowed(state, after => after.jobs.put("backup", Job {}))
 }

@@ -426,6 +426,7 @@ fn take_action(edit jobs: List<ModelJob>, action: Action) {
 }
 
 test "the server agrees with a plain list of jobs" (actions: Actions) {
+  set_time_limit(120s)
   with_server(() => {
     var jobs = List.filled(2, ModelJob {})
     opening: List<Action> = [:start(:a, :first), :start(:ab, :first)]

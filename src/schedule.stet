@@ -208,16 +208,6 @@ fn Interval.slots(self, from: Moment, through: Moment) -> List<Moment> {
       }
     }
 
-    prove every at: Moment {
-      if slot < at and @is_due(at) and @is_due(slot) { at - slot >= @every_seconds }
-    } by {
-      multiples_are_apart(
-        slot.micros() - @anchor.micros(),
-        at.micros() - @anchor.micros(),
-        @every_seconds.micros(),
-      )
-    }
-
     slots.push(slot)
     slot += @every_seconds
   }

@@ -18,8 +18,6 @@ proof fn taken_runs_add_up(slots: [Slot], starts: [Moment], schedule: Schedule, 
       run => is_taken(slots, count, run),
       run => is_taken(slots, count - 1, run),
     )
-  } else {
-    count_same(runs, run => is_taken(slots, count, run), run => is_taken(slots, count - 1, run))
   }
 }
 

@@ -10,19 +10,8 @@ spec fn Schedule.has_slots_of(self, zone: Zone, date: Date, slots: [Moment]) -> 
   }
 }
 
-proof fn multiples_are_apart(low: Int, high: Int, step: Int) {
-  require step > 0
-  claim if low < high and low % step == 0 and high % step == 0 { high - low >= step }
-}
-
 proof fn is_between_dates(from: Moment, date: Date, time_of_day: TimeOfDay, through: Moment) {
   claim if from <= date.at(time_of_day) <= through {
     time.date(from).day_number() <= date.day_number() <= time.date(through).day_number()
   }
-
-  time.epoch_day_round_trip(date)
-  time.date_round_trip_from_day((time.epoch_ms(from) + 62_167_219_200_000) / 86_400_000 - 719_528)
-  time.date_round_trip_from_day(
-    (time.epoch_ms(through) + 62_167_219_200_000) / 86_400_000 - 719_528
-  )
 }

@@ -12,11 +12,13 @@
 
 ## Rules that must always hold
 1. One run never fills two slots.
-2. Every past slot is counted once, as filled or as missed.
+2. Every past slot is counted once, as filled or as missed. Every run since the schedule began is
+   counted once, as filling a slot, doubled or unscheduled.
 3. I'm never told that a slot was missed when a run for it came on time.
 4. No schedule is claimed from fewer than five repetitions.
 5. A job that has only ever run on weekdays is never reported missing on a weekend.
-6. A schedule that I pinned stays as it is until I change it, whatever the job does.
+6. A schedule that I pinned stays as it is until I change it, whatever the job does, and whatever
+   I do to another job.
 7. A ping that was accepted is never lost or rewritten, unless I delete its job.
 
 ## Other rules
@@ -48,6 +50,10 @@
 
 ### Reports
 - A run that's later than the tolerance is unscheduled, and its slot is missed.
+- Runs are judged from one tolerance before a schedule's `since`. So if a pin's `since` is just after a
+  slot, that slot's run can be unscheduled.
+- If one run is on time for two slots, as when a leader finishes twice in a row, it fills the earlier.
+  The later is missed unless it has a run of its own.
 - A follower has no slot unless its leader finishes, so only the leader is missed if both stop. Its
   next start is an estimate until then.
 - Unfilled weekend slots from before a job's first weekend run stay excused after it.

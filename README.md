@@ -75,22 +75,40 @@ NOTES.md has the finer rules and the limits.
 
 ## What's proved, and what's tested
 
-Proved:
+Proved, of a schedule's slots:
+- They are just the times that its pattern names, on its days and from `since`, each listed once.
+  That none is left out assumes a zone within a day of UTC, which is tested at every zone's clock
+  changes. A time that happens twice is due the first time. When a skipped time is due is only tested.
 - A run fills at most one slot, and only one that it was on time for.
-- Of the slots that a schedule lists, each past one is filled or missed, unless it's an excused
-  weekend slot. None is missed while there's still time, and `filled` and `missed` add up to `past`.
-  Listing the slots is only tested, against cron where cron has the same schedule.
-- When runs are matched to slots, a slot that had a run on time is filled, unless an earlier slot took
-  that run.
-- A job that has only started on weekdays has no missed slot on a weekend. Telling which local day a
-  time falls on is only tested.
-- A job with a pin is held to that pin, whatever its history, and no ping changes a stored pin.
-  Loading the pin from the store is only tested.
-- No route rewrites a stored ping, or removes one before its job is deleted.
+- Each past slot is filled or missed, unless it's an unfilled weekend slot from before the job's first
+  weekend run. None is missed while there's still time.
+- A slot that had a run on time is filled, unless an earlier slot took that run.
 
-Checked on every call: a learned schedule has at least five filled slots. Checked on every write: no
-run finishes before it starts, and a pin only follows a job that exists.
+Proved, of a report:
+- Its `slots`, `missed`, `doubled` and `unscheduled` come from the schedule that it shows, and from
+  all of the job's stored pings, and its leader's. `limit` and `skip` choose the right part of each list.
+- `filled` and `missed` add up to `past`, and `slots.missed` is the length of the `missed` list.
+- Each run since the schedule began is exactly one of filling a slot, doubled and unscheduled. A doubled
+  run shared a slot with another, and an unscheduled one was on time for none.
+- A job that has only started on weekdays has no missed slot on a weekend.
+- A job with a stored pin is held to that pin, whatever its history.
 
-Only tested: which schedule is learned and from when, doubled and unscheduled runs, overlaps, trends,
-the next start, turning all this into a report, and what survives crashes, disk faults and callers
-that act together. test/run.py runs the built server with 500 jobs.
+These proofs stop at the function that both report routes call. That the routes pass it the right job,
+zone and time, and write its answer as JSON, is only tested.
+
+Proved, of every route that writes:
+- No ping changes a pin or deletes a job. Pinning, unpinning and deleting touch only the job in the
+  path, and pinning the learned schedule keeps an existing pin.
+- No stored ping is rewritten, or removed before its job is deleted. A job that's being deleted takes
+  no pings, and doesn't come back with part of its history.
+- A finish goes to a run of its own job, and never comes before that run's start.
+- Every run has its job, and a pin only follows a job that exists.
+
+That a valid ping or pin is accepted, and saved as it was sent, is only tested, against a plain list of
+jobs. The proofs take Stet's store and time zone library at their word, and cover calls that return.
+
+Checked on every call: a learned schedule has at least five filled slots.
+
+Only tested: which schedule is learned and from when, overlaps, unfinished runs, trends, the next start,
+and what survives crashes, disk faults and callers that act together. Slots are also compared with
+cron's. test/run.py runs the built server with 500 jobs.

@@ -87,7 +87,7 @@ Proved, of a schedule's slots:
 Proved, of a report:
 - Its `slots`, `missed`, `doubled` and `unscheduled` come from the schedule that it shows, and from
   all of the job's stored pings, and its leader's. `limit` and `skip` choose the right part of each list.
-- `filled` and `missed` add up to `past`, and `slots.missed` is the length of the `missed` list.
+- `filled` and `missed` add up to `past`, and `slots.missed` is the `count` of the `missed` list.
 - Each run since the schedule began is exactly one of filling a slot, doubled and unscheduled. A doubled
   run shared a slot with another, and an unscheduled one was on time for none.
 - A job that has only started on weekdays has no missed slot on a weekend.
@@ -101,7 +101,7 @@ Proved, of every route that writes:
   path, and pinning the learned schedule keeps an existing pin.
 - No stored ping is rewritten, or removed before its job is deleted. A job that's being deleted takes
   no pings, and doesn't come back with part of its history.
-- A finish goes to a run of its own job, and never comes before that run's start.
+- The run that's picked for a finish is one of its own job's, and no run finishes before it starts.
 - Every run has its job, and a pin only follows a job that exists.
 
 That a valid ping or pin is accepted, and saved as it was sent, is only tested, against a plain list of

@@ -447,3 +447,16 @@ test "the server agrees with a plain list of jobs" (actions: Actions) {
     }
   })
 }
+
+test "a pin that was removed doesn't come back when the learned schedule is pinned meanwhile" {
+  with_server(() => {
+    start_in_february("backup", ["23T05:00", "24T05:00", "25T05:00", "26T05:00", "27T05:00"])
+    removed = pin("backup", at_two).body
+    statuses = simulate(only: [], () => tasks.map_index(2, i => {
+      if i == 0 { delete("/jobs/backup/pin").status() } else { post("/jobs/backup/pin").status() }
+    }))
+
+    expect statuses == [204, 200]
+    expect get("/jobs/backup").json_at("schedule") != removed
+  })
+}

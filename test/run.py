@@ -83,6 +83,17 @@ def history():
     return runs
 
 
+def pin_while_replaced(job):
+    """Only here is a read slow enough for a job to be deleted and started again during it."""
+    with ThreadPoolExecutor(1) as pool:
+        pinning = pool.submit(send, connect(), "POST", f"/jobs/{job}/pin")
+        time.sleep(0.001)
+        assert send(connect(), "DELETE", f"/jobs/{job}")[0] == 204
+        assert send(connect(), "POST", f"/jobs/{job}/start")[0] == 201
+    assert pinning.result()[0] in (200, 404, 409)  # before the deletion, after it, or after the start
+    assert send(connect(), "GET", f"/jobs/{job}")[1]["basis"] == "too_few_runs"
+
+
 server = start_server()
 try:
     runs = history()
@@ -111,6 +122,8 @@ try:
     assert stamp(NOW - MINUTE * 100) in call("GET", "/jobs/poll?limit=1000", 200)["missed"]["latest"]
     call("GET", "/jobs/dump", 200)
     assert len(call("GET", "/jobs/poll/runs?limit=1000", 200)["runs"]) == 1000
+    for job in range(1, 40, 2):
+        pin_while_replaced(f"job-{job}")
     call("DELETE", "/jobs/poll", 204)
     call("POST", "/jobs/one-more/start", 201)
 finally:

@@ -460,3 +460,42 @@ test "a pin that was removed doesn't come back when the learned schedule is pinn
     expect get("/jobs/backup").json_at("schedule") != removed
   })
 }
+
+type PinCall = pin_learned | pin_by_hand | unpin | delete
+
+fn make_call(call: PinCall, job: Str) -> Int {
+  match call {
+    :pin_learned => post("/jobs/{job}/pin").status()
+    :pin_by_hand => pin(job, `{"pattern":{"kind":"month_end","time":"03:00"}}`).status()
+    :unpin => delete("/jobs/{job}/pin").status()
+    :delete => delete("/jobs/{job}").status()
+  }
+}
+
+// Returns the two calls' statuses, and the schedule that they left the job with.
+fn outcome_of(job: Str, runs: Int, is_pinned: Bool, calls: fn() -> List<Int>) -> (List<Int>, Text) {
+  for date in 20..20 + runs { start_in_february(job, ["{date}T05:00"]) }
+  if is_pinned { _ = pin(job, at_two) }
+  statuses = calls()
+  report = get("/jobs/{job}")
+  if report.status() == 404 { return (statuses, "deleted") }
+  (statuses, "{report.text_at("basis")} {report.json_at("schedule")}")
+}
+
+test "two calls on one job's pin end as if one had come after the other" {
+  set_time_limit(120s)
+  (a, b) = (each(PinCall.all), each(PinCall.all))
+  (runs, is_pinned) = each((1, true), (5, true), (5, false))
+  if a is :delete and b is :delete { return }  // One may help finish the other, and both get 204.
+
+  with_server(() => {
+    a_first = outcome_of("ab", runs, is_pinned, () => [make_call(a, "ab"), make_call(b, "ab")])
+    b_first =
+      outcome_of("ba", runs, is_pinned, () => [b, a].map(call => make_call(call, "ba")).reversed())
+    together = outcome_of("both", runs, is_pinned, () => {
+      simulate(only: [], () => tasks.map_index(2, i => make_call([a, b][i], "both")))
+    })
+
+    expect together == a_first or together == b_first
+  })
+}

@@ -10,7 +10,7 @@ import ./board { Board }
 import ./calendar
 import ./pings { checked_time }
 import ./schedule { min_period, Days, Pattern, Schedule, Slack, Tolerance }
-import ./state { database, Name, State }
+import ./state { database, Name, RunKey, State }
 
 pub fn add_routes(edit router: http.Router<()>) {
   router.write("POST /jobs/:job/pin", pin_learned)
@@ -50,32 +50,61 @@ fn GivenPin.schedule_for(self, board: Board, job: Str, now: Moment) -> Schedule 
   Schedule { pattern: @pattern, days: @days, tolerance_seconds: tolerance, since }
 }
 
-// Both ways of pinning work out the schedule in a read, so that pings needn't wait for that.
+// A schedule is worked out in a read, so that pings needn't wait for that, and saved by a later
+// write. Meanwhile a job may be deleted and another given its name. A run only goes with its job,
+// so the latest runs of the job and its leader show whether they're still the same jobs.
+data Draft { schedule: Schedule, latest_runs: List<RunKey> }
+
+fn Draft.new(state: State, job: Text, take schedule: Schedule) -> Draft {
+  var names: List<Text> = [job]
+  if schedule.pattern.leader() is some(leader) { names.push(leader) }
+  latest_runs = names.flat_map(name => state.runs.all().under(name).reversed().limit(1).keys())
+  Draft { schedule, latest_runs }
+}
+
+fn Draft.checked(self, state: State, job: Name) -> Schedule {
+  for key in @latest_runs {
+    if not state.runs.has(key) {
+      fail if key.0 == job { error.not_found() } else { unknown_leader() }
+    }
+  }
+
+  @schedule
+}
+
 fn pin_given(_: Anyone<NoLimit>, request: Request, job: Name, given: GivenPin) -> Response {
   claim before State.set_pin(_, name, _) { name == job }
 
   zone = settings.Given<Zone>.get()
   now = Clock.now()
-  schedule = database.read(request, state => given.schedule_for(state.board(zone), job, now))
-  database.write(request, rules.no_caller(), (state, _) => save(edit state, job, schedule))
+  draft = database.read(request, state => {
+    Draft(state, job, given.schedule_for(state.board(zone), job, now))
+  })
+
+  database.write(request, rules.no_caller(), (state, _) => {
+    save(edit state, job, draft.checked(state, job))
+  })
 }
 
-// A job that's already pinned keeps its pin, so a retry can't swap it for a newer guess.
+// A job that's already pinned keeps its pin, so a retry can't swap it for a newer guess. Only the
+// write looks for that pin, since one that the read saw may be gone by then.
 fn pin_learned(_: Anyone<NoLimit>, request: Request, job: Name) -> Response {
   claim before State.set_pin(state, name, pin) {
     name == job and if state.jobs.row(job)?.pin is some(kept) { pin == kept }
   }
 
   zone = settings.Given<Zone>.get()
-  schedule = database.read(request, state => {
+  learned = database.read(request, state => {
     if not state.has_job(job) { fail error.not_found() }
-    state.board(zone).verdict(job).schedule()
-      else fail error.conflict("No schedule has been learned.", code: "no_schedule")
+    unpinned = Board { ..state.board(zone), pins: Map() }
+    unpinned.verdict(job).schedule().map(schedule => Draft(state, job, schedule))
   })
 
   database.write(request, rules.no_caller(), (state, _) => {
-    pin = state.jobs.get(job)?.pin else schedule
-    save(edit state, job, pin)
+    if not state.has_job(job) { fail error.not_found() }
+    if state.jobs.get(job)?.pin is some(kept) { return save(edit state, job, kept) }
+    draft = learned else fail error.conflict("No schedule has been learned.", code: "no_schedule")
+    save(edit state, job, draft.checked(state, job))
   })
 }
 

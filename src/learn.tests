@@ -251,3 +251,26 @@ test "whatever the history, a learned schedule is valid and has five filled slot
     expect repetitions(schedule, zone, leaders[0].finishes, starts) >= 5
   }
 }
+
+// Returns the runs of a crontab line that was down for some whole weeks, and has been back for
+// `runs_since` runs, and then the runs that it lost.
+fn with_outage(
+  line: Str,
+  weeks_up: Int,
+  weeks_down: Int,
+  runs_since: Int,
+) -> (List<Moment>, List<Moment>) {
+  down = monday + day * 7 * weeks_up
+  up = down + day * 7 * weeks_down
+  before = cron(line, utc(), monday, down - 1s)
+  since = cron(line, utc(), up, up + day * 28).first_items(runs_since)
+  (before + since, cron(line, utc(), down, up - 1s))
+}
+
+test "a job that comes back from a long outage still has its schedule" {
+  (line, weeks_up, weeks_down) =
+    each(("* * * * *", 1, 5), ("*/15 9-17 * * 1-5", 4, 4), ("0 4 * * 1,4", 10, 12))
+  (starts, lost) = with_outage(line, weeks_up, weeks_down, 1)
+  expect totals(starts)
+    == Totals { past: starts.size + lost.size, filled: starts.size, missed: lost.size }
+}

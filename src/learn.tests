@@ -274,3 +274,40 @@ test "a job that comes back from a long outage still has its schedule" {
   expect totals(starts)
     == Totals { past: starts.size + lost.size, filled: starts.size, missed: lost.size }
 }
+
+// Moves up to 150 days of runs from `due` to `lost`, beginning with the one at `from`.
+fn lose_days(edit due: List<Moment>, edit lost: List<Moment>, from: Int, edit rng: random.Rng) {
+  back = due[from] + 1h * rng.below(150 * 24)
+  until = due.partition_point(slot => slot <= back)
+  lost.extend(due[from..until])
+  due.remove_range(from, until)
+}
+
+test "whenever a job is down, and for however long, just the runs that it lost are missed" (
+  seed: u64,
+) {
+  set_time_limit(120s)
+  line = each(
+    "*/10 * * * *",
+    "17 * * * 1-5",
+    "17 * * * 1-6",
+    "*/30 9-17 * * 1-5",
+    "0 8,20 * * *",
+    "0 22 * * 1-6",
+    "0 4 * * 1,4",
+    "0 4 * * 0",
+  )
+
+  // After eight weeks it goes down, comes back for a few runs, and may do both again.
+  var rng = random.new(seed), lost = List<Moment>()
+  var ran = cron(line, utc(), monday, monday + day * 800)
+  var count = ran.partition_point(slot => slot < monday + day * 56) + rng.below(7)
+  for _ in 0..=rng.below(2) {
+    lose_days(edit ran, edit lost, count, edit rng)
+    count += 1 + rng.below(25)
+  }
+
+  starts = delayed(ran[..count], 3s, seed)
+  slots = audit(learned(starts), utc(), [], starts, starts[count - 1])
+  expect totals_of(slots) == Totals { past: count + lost.size, filled: count, missed: lost.size }
+}

@@ -34,8 +34,9 @@
 - A job can't be deleted while another is pinned to follow it.
 
 ### Learning
-- A schedule is learned from the latest 60 runs, or the latest 22 days of runs if that's more. If
-  nothing explains those, fewer are tried, down to ten. Silence alone never changes a schedule.
+- A schedule is learned from the latest 60 runs, or the latest 22 days of runs if that's more, where a
+  silence counts as a day at most. If nothing explains those, fewer are tried, down to ten. Silence
+  alone never changes a schedule, and nor does coming back from it.
 - A schedule explains the runs if it has three filled slots for each unscheduled run, and about two
   for each missed slot. An outage counts for much less than its length.
 - Starts that aren't punctual take twelve repetitions. Each time of day has to be seen three times.

@@ -60,13 +60,16 @@ fn periods_near(gap: Duration, between: [Duration], starts: [Moment]) -> List<Pe
   periods.filter_map(period => Period.of(period))
 }
 
+// A guess at the period is too rough to count the periods in a longer silence than this many.
+const max_steps = 10
+
 // Divides the time that the runs span by the periods that fit in it, so that their jitter cancels.
 fn measured_period(gap: Duration, starts: [Moment]) -> Duration? {
   var total = 0s, count = 0, previous = try starts.first()
   for start in starts {
     elapsed = start - previous
     steps = round_to(elapsed, gap) / gap
-    if steps >= 1 and (elapsed - gap * steps).abs() <= gap / 4 {
+    if 1 <= steps <= max_steps and (elapsed - gap * steps).abs() <= gap / 4 {
       total += elapsed
       count += steps
     } else if steps < 2 {
@@ -108,21 +111,27 @@ fn monthly_patterns(zone: Zone, starts: [Moment], times: [TimeOfDay]) -> List<Pa
   patterns
 }
 
+// Nothing that repeats weekly rests for this long, so a longer silence is an outage.
+pub const longest_rest = day * 8
+
 // Returns the days of the week on which at least half of the slots were filled, in two weeks or
-// more.
+// more. An outage takes every day alike, so it doesn't count.
 pub fn usual_days(zone: Zone, slots: [Slot]) -> List<Weekday> {
   var lead = [0; 7], dates: List<Set<Int>> = List.filled(7, Set<Int>())
+  var last_filled: Moment? = none, missed = List<Weekday>()
   for slot in slots {
     date = date_at(zone, slot.due)
-    weekday = Int(weekday_of(date))
-    match slot.outcome {
-      :filled(_) => {
-        lead[weekday] += 1
-        dates[weekday].add(date.day_number())
-      }
-      :missed => lead[weekday] -= 1
-      :pending => {}
+    if slot.outcome is :missed { missed.push(weekday_of(date)) }
+    if slot.outcome is not :filled(_) { continue }
+
+    lead[Int(weekday_of(date))] += 1
+    dates[Int(weekday_of(date))].add(date.day_number())
+    if last_filled is some(due) and slot.due - due < longest_rest {
+      for weekday in missed { lead[Int(weekday)] -= 1 }
     }
+
+    last_filled = slot.due
+    missed.clear()
   }
 
   Weekday.all.filter(weekday => lead[Int(weekday)] >= 0 and dates[Int(weekday)].size >= 2)

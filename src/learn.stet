@@ -3,9 +3,10 @@
 import zone { Zone }
 import ./calendar { day, every_day, weekdays }
 import ./fit { is_much_sharper, min_repetitions, ranked, Fit }
-import ./guesses { clock_patterns, delay_after, usual_days, Leader }
+import ./guesses { clock_patterns, delay_after, longest_rest, usual_days, Leader }
 import ./ledger { audit, find_extras, settle, totals_of, Slot }
 import ./schedule { min_period, AfterJob, Pattern, Schedule, Slack }
+import ./stats { gaps }
 
 // A schedule is learned from the latest runs: enough to see a pattern, and for a frequent job,
 // enough to see three of each weekday.
@@ -13,6 +14,19 @@ const usual_window = 60
 const usual_span = day * 22
 const largest_window = usual_span / min_period
 const smallest_window = 10
+
+// Returns how many of the latest runs to learn from. A silence counts as a day at most, or an
+// outage would crowd out the runs from before it.
+fn window_size(starts: [Moment]) -> Int {
+  var count = 1, span = 0s
+  for gap in reverse gaps(starts.last_items(largest_window)) {
+    span += min(gap, day)
+    if span > usual_span { break }
+    count += 1
+  }
+
+  min(max(count, usual_window), starts.size)
+}
 
 // Returns how many slots the runs have filled.
 pub fn repetitions(schedule: Schedule, zone: Zone, finishes: [Moment], starts: [Moment]) -> Int {
@@ -29,9 +43,8 @@ pub fn repetitions(schedule: Schedule, zone: Zone, finishes: [Moment], starts: [
 
 // `starts` are in order.
 pub fn learn(zone: Zone, starts: [Moment], leaders: [Leader] = []) -> Schedule? {
-  last = try starts.last()
-  in_span = starts.size - starts.partition_point(start => last - start > usual_span)
-  var count = min(starts.size, in_span.clamp(usual_window, largest_window))
+  if starts.is_empty() { return none }
+  var count = window_size(starts)
 
   // If nothing explains the runs, the schedule may have changed, so this tries the later half.
   loop {
@@ -100,39 +113,66 @@ fn fits_of(
   finishes: [Moment],
   window: [Moment],
 ) -> List<Fit> {
-  first = window[0]
-  last = window[window.size - 1]
   spacing = pattern.spacing(finishes)
+  if spacing < min_period { return [] }
+  tolerance = slack.tolerance(spacing)
+
+  // An outage could have any number of slots, so only its beginning is held against the pattern.
+  spans = active_spans(window, tolerance, max(longest_rest, spacing * 8))
 
   // It isn't worth listing the slots of a pattern that has far more of them than there are runs.
-  if spacing < min_period or (last - first) / spacing > 20 * window.size + 10_000 { return [] }
+  // This leaves room for two outages of a job that runs every minute.
+  if spans.sum(((from, through)) => (through - from) / spacing) > 20 * window.size + 25_000 {
+    return []
+  }
 
-  tolerance = slack.tolerance(spacing)
   daily = Schedule {
     pattern,
     days: every_day,
     tolerance_seconds: tolerance,
-    since: first - tolerance,
+    since: window[0] - tolerance,
   }
 
-  slots = slots_in(window, daily, zone, finishes)
+  slots = slots_in(spans, window, daily, zone, finishes)
   var fits: List<Fit> = [Fit(daily, slack, slots, window)]
   if not fits[0].outages.is_empty() {
     for days in [weekdays, usual_days(zone, slots)] {
       if days.is_empty() or fits.any(fit => fit.schedule.days == days) { continue }
       schedule = Schedule { ..daily, days }
-      fits.push(Fit(schedule, slack, slots_in(window, schedule, zone, finishes), window))
+      fits.push(Fit(schedule, slack, slots_in(spans, window, schedule, zone, finishes), window))
     }
   }
 
   fits.filter(fit => fit.explains(spacing))
 }
 
+// Returns the time that the runs cover, less what comes after the first `longest` of each silence.
+fn active_spans(
+  window: [Moment],
+  tolerance: Duration,
+  longest: Duration,
+) -> List<(Moment, Moment)> {
+  var spans = List<(Moment, Moment)>(), from = window[0] - tolerance
+  for at in 1..window.size {
+    if window[at] - tolerance > window[at - 1] + longest {
+      spans.push((from, window[at - 1] + longest))
+      from = window[at] - tolerance
+    }
+  }
+
+  spans + [(from, window[window.size - 1] + tolerance)]
+}
+
 // Unlike `audit`, this excuses no weekends, so a schedule has to say if it leaves them out.
-fn slots_in(window: [Moment], schedule: Schedule, zone: Zone, finishes: [Moment]) -> List<Slot> {
-  last = window[window.size - 1]
-  tolerance = schedule.tolerance_seconds
-  settle(schedule.slots(zone, finishes, schedule.since, last + tolerance), window, tolerance, last)
+fn slots_in(
+  spans: [(Moment, Moment)],
+  window: [Moment],
+  schedule: Schedule,
+  zone: Zone,
+  finishes: [Moment],
+) -> List<Slot> {
+  dues = spans.flat_map(((from, through)) => schedule.slots(zone, finishes, from, through))
+  settle(dues, window, schedule.tolerance_seconds, window[window.size - 1])
 }
 
 // Some schedules, such as every six hours and four times a day, only differ when the clocks change.

@@ -311,3 +311,8 @@ test "whenever a job is down, and for however long, just the runs that it lost a
   slots = audit(learned(starts), utc(), [], starts, starts[count - 1])
   expect totals_of(slots) == Totals { past: count + lost.size, filled: count, missed: lost.size }
 }
+
+test "a job that runs every minute for an hour each Monday isn't expected all week" {
+  starts = cron("* 9 * * 1", utc(), monday, monday + day * 70)
+  expect totals(starts) == Totals { past: 600, filled: 600, missed: 0 }
+}

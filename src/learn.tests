@@ -316,3 +316,19 @@ test "a job that runs every minute for an hour each Monday isn't expected all we
   starts = cron("* 9 * * 1", utc(), monday, monday + day * 70)
   expect totals(starts) == Totals { past: 600, filled: 600, missed: 0 }
 }
+
+test "evenly spaced times are learned, however close they are and on whichever days" (seed: u64) {
+  set_time_limit(120s)
+  var rng = random.new(seed), days = List<Text>()
+  for weekday in 0..7 {
+    if rng.below(2) == 0 { days.push("{weekday}") }
+  }
+
+  if days.is_empty() { days.push("1") }
+  step = each(1, 2, 5, 20)
+  last_minute = step + rng.below(60 - step)
+  line = "0-{last_minute}/{step} {rng.below(24)} * * {days.join(",")}"
+  due = cron(line, utc(), monday, monday + day * (35 + rng.below(150)) - 1s)
+  starts = delayed(later(due, 1s * rng.below(40)), 6s, seed)
+  expect totals(starts) == Totals { past: due.size, filled: due.size, missed: 0 }
+}

@@ -85,9 +85,17 @@ fn measured_period(gap: Duration, starts: [Moment]) -> Duration? {
 // `clock_times` are how long after midnight each run started.
 fn usual_times(clock_times: [Duration], gap: Duration, slack: Slack) -> List<TimeOfDay> {
   width = slack.tolerance(max(gap, min_period))
-  peaks(clock_times, day, width)
-    .map(peak => TimeOfDay.from_ms_since_midnight(tidied(peak.center, width).ms() % day.ms()))
-    .sorted()
+  centers = peaks(clock_times, day, width).map(peak => peak.center)
+  first = centers.first() else return []
+
+  // Times that are about a whole number of minutes apart are tidied together, so they stay so.
+  times = centers.map(center => {
+    minutes = round_to(center - first, 1m)
+    is_in_step = (center - first - minutes).abs() <= width / 2
+    if is_in_step { tidied(first, width) + minutes } else { tidied(center, width) }
+  })
+
+  times.map(time => TimeOfDay.from_ms_since_midnight(time.ms().floor_mod(day.ms()))).sorted()
 }
 
 fn monthly_patterns(zone: Zone, starts: [Moment], times: [TimeOfDay]) -> List<Pattern> {

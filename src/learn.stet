@@ -122,9 +122,9 @@ fn fits_of(
 
   // It isn't worth listing the slots of a pattern that has far more of them than there are runs.
   // This leaves room for two outages of a job that runs every minute.
-  if spans.sum(((from, through)) => (through - from) / spacing) > 20 * window.size + 25_000 {
-    return []
-  }
+  mean_gap = if pattern is :times_of_day(daily) { day / daily.times.size } else { spacing }
+  slot_count = spans.sum(((from, through)) => (through - from) / mean_gap)
+  if slot_count > 20 * window.size + 25_000 { return [] }
 
   daily = Schedule {
     pattern,

@@ -332,3 +332,11 @@ test "evenly spaced times are learned, however close they are and on whichever d
   starts = delayed(later(due, 1s * rng.below(40)), 6s, seed)
   expect totals(starts) == Totals { past: due.size, filled: due.size, missed: 0 }
 }
+
+test "a monthly job's misses aren't put down to the day of the week" {
+  // It loses one Sunday and three Wednesdays.
+  lost = ["2027-08", "2027-09", "2027-12", "2028-03"].map(month => at("{month}-01 03:00"))
+  due = cron("0 3 1 * *", utc(), monday, at("2028-09-02 00:00"))
+  expect totals(due.filter(slot => not lost.has(slot)))
+    == Totals { past: 20, filled: 16, missed: 4 }
+}

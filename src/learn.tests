@@ -340,3 +340,18 @@ test "a monthly job's misses aren't put down to the day of the week" {
   expect totals(due.filter(slot => not lost.has(slot)))
     == Totals { past: 20, filled: 16, missed: 4 }
 }
+
+test "an unreliable monthly job's misses are exactly the runs that it skipped" (seed: u64) {
+  // Each of these is first due on a weekend, so that no slot is excused.
+  (line, from) = each(("0 3 1 * *", "05-01"), ("0 3 15 * *", "05-01"), ("0 18 L * *", "01-01"))
+  var rng = random.new(seed), ran = List<Moment>()
+  due = cron(line, utc(), at("2027-{from} 00:00"), monday + day * (500 + rng.below(700)))
+  for group in due.chunks(4) {
+    skip = group[rng.below(group.size)]
+    is_skipped = group.size == 4 and skip != due[due.size - 1] and time.date(skip).weekday() <= 5
+    ran.extend(group.filter(slot => not is_skipped or slot != skip))
+  }
+
+  expect totals(delayed(ran, 20s, seed))
+    == Totals { past: due.size, filled: ran.size, missed: due.size - ran.size }
+}

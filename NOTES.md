@@ -45,6 +45,7 @@
 - The tolerance is a twelfth of the time between slots, from 1 to 15 minutes. If starts wander, it's up
   to two hours. A learned one is never over a quarter of the time between slots.
 - A job is said to follow another only if the clock doesn't explain it, or predicts it far less closely.
+- A job whose slots are eight days apart or more is learned as due on any day, or on weekdays only.
 - Month ends that were all weekdays are read as the last weekday, if the job has never run on a weekend.
 - Slots count from the first that was filled. If the job clearly kept another schedule at first, they
   count from the change, and what came before isn't judged.

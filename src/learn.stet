@@ -136,7 +136,9 @@ fn fits_of(
   slots = slots_in(spans, window, daily, zone, finishes)
   var fits: List<Fit> = [Fit(daily, slack, slots, window)]
   if not fits[0].outages.is_empty() {
-    for days in [weekdays, usual_days(zone, slots)] {
+    // A rarer job has so few slots on each day of the week that any misses could be put down to it.
+    usual = if spacing < longest_rest { usual_days(zone, slots) } else { [] }
+    for days in [weekdays, usual] {
       if days.is_empty() or fits.any(fit => fit.schedule.days == days) { continue }
       schedule = Schedule { ..daily, days }
       fits.push(Fit(schedule, slack, slots_in(spans, window, schedule, zone, finishes), window))

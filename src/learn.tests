@@ -355,3 +355,10 @@ test "an unreliable monthly job's misses are exactly the runs that it skipped" (
   expect totals(delayed(ran, 20s, seed))
     == Totals { past: due.size, filled: ran.size, missed: due.size - ran.size }
 }
+
+test "a job that gains a second run a day didn't miss it on all the days before" {
+  change = monday + day * 160
+  starts = cron("0 2 * * *", utc(), monday, change)
+    + cron("0 2,14 * * *", utc(), change, change + day * 40)
+  expect totals(starts).missed == 0
+}

@@ -48,7 +48,9 @@
 - A job whose slots are eight days apart or more is learned as due on any day, or on weekdays only.
 - Month ends that were all weekdays are read as the last weekday, if the job has never run on a weekend.
 - Slots count from the first that was filled. If the job clearly kept another schedule at first, they
-  count from the change, and what came before isn't judged.
+  count from the change, and what came before isn't judged. That takes about ten findings that the other
+  schedule explains, so a few can be left from before a change. A job that goes back to its first
+  schedule hasn't changed, so what it skipped meanwhile is missed.
 
 ### Reports
 - A run that's later than the tolerance is unscheduled, and its slot is missed.

@@ -51,7 +51,7 @@ pub fn learn(zone: Zone, starts: [Moment], leaders: [Leader] = []) -> Schedule? 
     window = starts.last_items(count)
     fits = clock_fits(zone, window)
     if best_follower(zone, window, leaders, fits.first()?.jitter) is some((schedule, leader)) {
-      return backdated(schedule, zone, leaders[leader].finishes, starts)
+      return dated(schedule, zone, leaders[leader].finishes, starts)
     }
 
     if not fits.is_empty() { return longest_standing(fits, zone, starts) }
@@ -181,17 +181,19 @@ fn slots_in(
 // So the best fit gives way to one that's as good for the latest runs and explains more of the
 // rest.
 fn longest_standing(fits: [Fit], zone: Zone, starts: [Moment]) -> Schedule? {
-  best = try backdated(fits[0].schedule, zone, [], starts)
+  best = try dated(fits[0].schedule, zone, [], starts)
   earlier_runs = starts.partition_point(start => best.since - start > best.tolerance_seconds)
   if earlier_runs < min_repetitions { return best }
 
-  to_beat = repetitions(best, zone, [], starts) + min_repetitions
+  // A few more runs may only mean that the rival puts the same change a little earlier.
+  filled = repetitions(best, zone, [], starts)
+  to_beat = filled + max(min(filled, earlier_runs) / 4, min_repetitions)
   for fit in fits[1..] {
     if fit.errors() > fits[0].errors() or fit.schedule.tolerance_seconds > best.tolerance_seconds {
       continue
     }
 
-    rival = backdated(fit.schedule, zone, [], starts) else continue
+    rival = dated(fit.schedule, zone, [], starts) else continue
     if repetitions(rival, zone, [], starts) >= to_beat { return rival }
   }
 
@@ -201,8 +203,8 @@ fn longest_standing(fits: [Fit], zone: Zone, starts: [Moment]) -> Schedule? {
 // How much the earlier history has to say against a schedule to show that the job had another then.
 const evidence_of_change = 10
 
-// Returns the schedule as of the first slot that the job filled, or if it clearly kept another
-// schedule at first, as of the first slot after the change.
+// Returns the schedule as of the first slot that the job filled, or if its first runs mostly went
+// against it, as of the first slot after those.
 fn backdated(schedule: Schedule, zone: Zone, finishes: [Moment], starts: [Moment]) -> Schedule? {
   whole = Schedule { ..schedule, since: (try starts.first()) - schedule.tolerance_seconds }
   slots = audit(whole, zone, finishes, starts, try starts.last())
@@ -222,4 +224,83 @@ fn backdated(schedule: Schedule, zone: Zone, finishes: [Moment], starts: [Moment
   }
 
   Schedule { ..schedule, since: try since }
+}
+
+// Returns the schedule as of when the job began to keep it. An earlier one that shared many slots
+// with it looks to `backdated` like a job that often failed. So this goes from each such schedule
+// to the next, by learning from its first runs.
+fn dated(latest: Schedule, zone: Zone, finishes: [Moment], starts: [Moment]) -> Schedule? {
+  var schedule = try backdated(latest, zone, finishes, starts)
+  tolerance = schedule.tolerance_seconds
+  var first = 0
+  loop {
+    rest = Schedule { ..schedule, since: starts[first] - tolerance }
+    change = first_change(rest, zone, finishes, starts[first..])
+    schedule.since = max(schedule.since, change else schedule.since)
+
+    // If the first runs kept no schedule, it goes on from where `backdated` found that they ended.
+    from = change else schedule.since
+    next = starts.partition_point(start => from - start > tolerance)
+    if next <= first { return schedule }
+    first = next
+  }
+}
+
+// Returns the first slot after the job left some other schedule for this one.
+fn first_change(schedule: Schedule, zone: Zone, finishes: [Moment], starts: [Moment]) -> Moment? {
+  record = Record(schedule, zone, finishes, starts)
+  if record.faults.size < evidence_of_change { return none }
+
+  // The other schedule may have been kept for any length of time, so several are tried. Each has to
+  // explain its own runs better than those so far, before it's set against the whole history.
+  var others = List<Record>(), count = smallest_window
+  while count <= min(starts.size, 2 * window_size(starts)) {
+    window = starts[..count]
+    count *= 2
+    end = window[window.size - 1]
+    to_beat = (others.last() else record).faults_before(end)
+    if to_beat == 0 { continue }
+    other = clock_fits(zone, window).first()?.schedule else continue
+    if Record(other, zone, [], window).faults.size < to_beat {
+      others.push(Record(other, zone, [], starts))
+    }
+  }
+
+  others.filter_map(other => record.change_from(other)).max_by(change => change.evidence)?.at
+}
+
+// When a schedule's slots were filled, and when it was wrong, each in order of time. It's wrong at
+// each unscheduled run, and at the first two slots of each outage.
+data Record { filled: List<Moment>, faults: List<Moment> }
+
+fn Record.new(schedule: Schedule, zone: Zone, finishes: [Moment], starts: [Moment]) -> Record {
+  slots = audit(schedule, zone, finishes, starts, starts[starts.size - 1])
+  var filled = List<Moment>(), faults = find_extras(slots, starts, schedule).unscheduled, missed = 0
+  for slot in slots {
+    missed = if slot.outcome is :missed { missed + 1 } else { 0 }
+    if 1 <= missed <= 2 { faults.push(slot.due) }
+    if slot.outcome is :filled(_) { filled.push(slot.due) }
+  }
+
+  Record { filled, faults: faults.sorted() }
+}
+
+fn Record.faults_before(self, at: Moment) -> Int { @faults.partition_point(fault => fault < at) }
+
+data Change { at: Moment, evidence: Int }
+
+const min_evidence_since = 3
+
+// Returns the slot by which the earlier schedule had done best against this one. It has to do worse
+// from then on, or one that's merely more lenient would hide every late run.
+fn Record.change_from(self, earlier: Record) -> Change? {
+  candidates = @filled[..max(@filled.size - min_repetitions + 1, 0)]
+  at = try candidates.max_by(due => @faults_before(due) - earlier.faults_before(due))
+  evidence = @faults_before(at) - earlier.faults_before(at)
+  evidence_since = evidence + earlier.faults.size - @faults.size
+  if evidence >= evidence_of_change and evidence_since >= min_evidence_since {
+    Change { at, evidence }
+  } else {
+    none
+  }
 }

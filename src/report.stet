@@ -157,6 +157,11 @@ fn reports_on(board: Board, jobs: [Text], now: Moment, wanted: Wanted) -> List<R
     if board.pins.get(jobs[i]) is some(pin) { report.basis == "pinned" and report.schedule == pin }
   }
 
+  // It's made for the time and the page that were asked for, so `report_on`'s claims hold of it.
+  claim every i, report in result {
+    identical(report, report_on(board, board.verdicts(jobs), jobs[i], now, wanted))
+  }
+
   verdicts = board.verdicts(jobs)
   jobs.map(job => report_on(board, verdicts, job, now, wanted))
 }

@@ -118,7 +118,8 @@ fn fits_of(
   tolerance = slack.tolerance(spacing)
 
   // An outage could have any number of slots, so only its beginning is held against the pattern.
-  spans = active_spans(window, tolerance, max(longest_rest, spacing * 8))
+  // That ends between slots, so that a run's lateness doesn't decide how many there are.
+  spans = active_spans(window, tolerance, max(longest_rest, spacing * 8) + tolerance)
 
   // It isn't worth listing the slots of a pattern that has far more of them than there are runs.
   // This leaves room for two outages of a job that runs every minute.

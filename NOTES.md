@@ -2,13 +2,29 @@
 
 ## Open questions
 - **Does the weekend rule hold against a pin?** SPEC.md says "never", so it does. Whatever the
-  schedule, a job has no weekend slots until it first starts on a weekend. The cost is that a new
-  seven-day job that dies on its first Saturday isn't reported until Monday.
+  schedule, a job has no weekend slots until it first starts on a weekend. So a job that's tried on a
+  Tuesday, pinned to Sundays and never runs again is never missed, and has no next start. A month-end
+  job's next start skips the months that end on a weekend. The alternative is that a pin by hand wins.
 - **When is a slot past?** No run starts on the very second, so each schedule has a tolerance. A slot
   is past once that has run out. Until then it's neither filled nor missed, but still expected.
 - **How few repetitions are too few?** Fewer than five, for every kind of schedule. So a monthly job
   takes five months, unless its history is sent in or its schedule is pinned by hand.
 - **Who may call it?** SPEC.md has one developer and no sign-in, so anyone who can reach it may.
+- **Should calendars that it has no pattern for be added, or refused?** The 1st and 15th, and quarters,
+  are `irregular`. But the first five days of each month are learned as a daily job that's missed for
+  the rest, hourly on the 1st as hourly, and cron's "every other day" is relearned as months turn.
+- **Is a reused id a retry?** If its old run never finished, it is, however old that run is. So with
+  a bare process id, a new run can be dropped, and its finish makes the old one overlap every run
+  since. The alternative is to refuse it after some time, such as a day.
+- **Should a run need an id?** Without one, finishes are paired by guess. A daily job that overlaps its
+  next run gets 404 for the late finish, and shows no overlap. A finish that's sent twice can go to a
+  run that crashed earlier that day, which then overlaps those since.
+- **Does a run that hangs overlap the next?** Not until it finishes, since it may have crashed. Until
+  then it's only listed as unfinished.
+- **Should a pin keep its time zone?** It doesn't, so changing `TIME_ZONE` turns all of a pinned job's
+  past runs into misses, until it's pinned again.
+- **Should runs just before `since` be judged?** Those within one tolerance are, so one that was on time
+  for a slot before `since` is shown as unscheduled.
 
 ## Rules that must always hold
 1. One run never fills two slots.
@@ -54,8 +70,7 @@
 
 ### Reports
 - A run that's later than the tolerance is unscheduled, and its slot is missed.
-- Runs are judged from one tolerance before a schedule's `since`. So if a pin's `since` is just after a
-  slot, that slot's run can be unscheduled.
+- Runs are judged from one tolerance before a schedule's `since`.
 - If one run is on time for two slots, as when a leader finishes twice in a row, it fills the earlier.
   The later is missed unless it has a run of its own.
 - A follower has no slot unless its leader finishes, so only the leader is missed if both stop. Its
@@ -72,4 +87,5 @@
 - Pinning the learned schedule leaves an existing pin as it is. Pinning by hand replaces it.
 - A pin by hand needs one run and no repetitions, and counts from the first run unless it says otherwise.
   Its tolerance has to be under half of the time between slots.
-- A pin's times of day are read in the current `TIME_ZONE`, so changing that moves them.
+- A pin's times of day are read in the current `TIME_ZONE`.
+- A pin is refused if its job or its leader is deleted while it's being worked out.

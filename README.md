@@ -105,7 +105,8 @@ Proved, of every route that writes:
 - Every run has its job, and a pin only follows a job that exists.
 
 That a valid ping or pin is accepted, and saved as it was sent, is only tested, against a plain list of
-jobs. The proofs take Stet's store and time zone library at their word, and cover calls that return.
+jobs. So is that two calls on one job's pin end as if one came after the other. The proofs take Stet's
+store and time zone library at their word, and cover calls that return.
 
 Checked on every call: a learned schedule has at least five filled slots.
 

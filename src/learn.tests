@@ -411,3 +411,9 @@ test "a job whose starts wandered at first is still told of a late run afterward
   account = account_of(learned(starts), utc(), [], starts, starts[119])
   expect account.unscheduled.last() == starts[100]
 }
+
+test "an hourly job that loses the same hour on three nights of four has still missed them" {
+  lost = [23, 47, 71].map(hour => monday + 1h * hour)
+  starts = repeating(1h, 96).filter(start => not lost.has(start))
+  expect totals(starts) == Totals { past: 96, filled: 93, missed: 3 }
+}

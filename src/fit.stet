@@ -106,7 +106,7 @@ fn Fit.cost(self) -> Int {
 fn complexity(schedule: Schedule) -> Int {
   days = if schedule.days == every_day { 0 } else if schedule.days == weekdays { 1 } else { 2 }
   days + match schedule.pattern {
-    :times_of_day(daily) => 2 * min(daily.times.size, 1 + 2 * even_stretches(daily.times))
+    :times_of_day(daily) => 2 * min(daily.times.size, 2 + 2 * even_stretches(daily.times))
     :interval(interval) => {
       period = interval.every_seconds
       if period.round_down(1m) == period {
@@ -122,7 +122,7 @@ fn complexity(schedule: Schedule) -> Int {
   }
 }
 
-// Evenly spaced times, such as each hour from 9 to 17, are no harder to state than three times.
+// Evenly spaced times, such as each hour from 9 to 17, are no harder to state than four times.
 fn even_stretches(times: [TimeOfDay]) -> Int {
   var steps = gaps(times.map(time_of_day => Moment.from_ms(time_of_day.ms_since_midnight())))
   steps.dedup()

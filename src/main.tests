@@ -2,7 +2,8 @@
 // 2027-03-01 just after 09:00 UTC.
 import json
 import tasks
-import server/scenarios { Reply, anonymous, kill, power_loss, start, wait }
+import server/scenarios { Reply, anonymous, kill, move_clock, power_loss, start, wait }
+import ./samples { at, cron, utc }
 
 with scenarios
 
@@ -200,8 +201,8 @@ test "a job that falls silent keeps the schedule that was learned, and is missed
 
 // Five nights of a dump that takes a varying time, and an upload a minute after each.
 fn dump_and_upload() {
-  for at, minutes in [10, 41, 23, 55, 17] {
-    night = "2027-02-{24 + at}T02"
+  for nights, minutes in [10, 41, 23, 55, 17] {
+    night = "2027-02-{24 + nights}T02"
     _ = post("/jobs/dump/start?at={night}:00:00Z")
     _ = post("/jobs/dump/finish?at={night}:{minutes}:00Z")
     _ = post("/jobs/upload/start?at={night}:{minutes + 1}:00Z")
@@ -497,5 +498,30 @@ test "two calls on one job's pin end as if one had come after the other" {
     })
 
     expect together == a_first or together == b_first
+  })
+}
+
+fn set_clock(time: Str) { move_clock(at(time) - Clock.now()) }
+
+// Returns when a crontab line is due, from the first date through the last.
+fn due_on(line: Str, first: Str, last: Str) -> List<Moment> {
+  cron(line, utc(), at("{first} 00:00"), at("{last} 23:59"))
+}
+
+fn start_at(job: Str, starts: [Moment]) {
+  for time in starts { expect post("/jobs/{job}/start?at={time}").status() == 201 }
+}
+
+test "a run from before a pin's `since` may fill a slot, but isn't unscheduled" {
+  with_server(() => {
+    set_clock("2027-01-08 12:00")
+    start_at("backup", due_on("0 2 * * *", "2026-12-01", "2026-12-10"))
+    (time, filled) = each(("02:00", 5), ("02:10", 6))
+    pattern = json.object().put("kind", "times_of_day").put("times", [time])
+    body = json.object().object("pattern", pattern).put("since", "2026-12-05T02:05:00Z")
+    expect pin("backup", body.finish()).status() == 200
+
+    backup = get("/jobs/backup")
+    expect backup.int_at("slots.filled") == filled and backup.int_at("unscheduled.count") == 0
   })
 }

@@ -85,10 +85,10 @@ pub fn account_of(
     }
   }
 
-  // The unscheduled runs are those that were on time for no slot.
-  claim every start in result.unscheduled { starts.has(start) and is_judged(schedule, start) }
+  // The unscheduled runs are those since the schedule began that were on time for no slot.
+  claim every start in result.unscheduled { starts.has(start) and schedule.since <= start }
   claim every start in starts {
-    if is_near_utc(zone) and is_judged(schedule, start) {
+    if is_near_utc(zone) and schedule.since <= start {
       result.unscheduled.has(start) == not any due: Moment {
         schedule.is_due(zone, finishes, due) and is_on_time(start, due, tolerance)
       }

@@ -23,7 +23,7 @@ test "an account agrees with looking at each slot by itself" (
   }
 
   var filled = 0, missed = List<Int>(), doubled = List<Int>()
-  var unscheduled = starts.filter(start => start >= since - 1)
+  var unscheduled = starts.filter(start => start >= since)
   for due in since..=96 {
     if due % 6 != 0 { continue }
     on_time = starts.filter(start => (start - due).abs() <= 1)

@@ -23,8 +23,6 @@
   then it's only listed as unfinished.
 - **Should a pin keep its time zone?** It doesn't, so changing `TIME_ZONE` turns all of a pinned job's
   past runs into misses, until it's pinned again.
-- **Should runs just before `since` be judged?** Those within one tolerance are, so one that was on time
-  for a slot before `since` is shown as unscheduled.
 
 ## Rules that must always hold
 1. One run never fills two slots.
@@ -70,7 +68,8 @@
 
 ### Reports
 - A run that's later than the tolerance is unscheduled, and its slot is missed.
-- Runs are judged from one tolerance before a schedule's `since`.
+- A run from before a schedule's `since` may fill or double a slot that it's on time for. Otherwise it
+  isn't judged.
 - If one run is on time for two slots, as when a leader finishes twice in a row, it fills the earlier.
   The later is missed unless it has a run of its own.
 - A follower has no slot unless its leader finishes, so only the leader is missed if both stop. Its

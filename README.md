@@ -89,7 +89,7 @@ Proved, of a report:
   all of the job's stored pings, and its leader's. `limit` and `skip` choose the right part of each list.
 - `filled` and `missed` add up to `past`, and `slots.missed` is the `count` of the `missed` list.
 - Each run since the schedule began is exactly one of filling a slot, doubled and unscheduled. A doubled
-  run shared a slot with another, and an unscheduled one was on time for none.
+  run shared a slot with another, and an unscheduled one was on time for none. No earlier run is unscheduled.
 - A job that has only started on weekdays has no missed slot on a weekend.
 - A job with a stored pin is held to that pin, whatever its history.
 

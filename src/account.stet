@@ -23,6 +23,18 @@ spec fn are_two_on_time(starts: [Moment], due: Moment, tolerance: Duration) -> B
   }
 }
 
+// Counts the runs since the schedule began, and any earlier that are on time for one of its slots.
+pub spec fn judged_count(
+  schedule: Schedule,
+  zone: Zone,
+  finishes: [Moment],
+  starts: [Moment],
+  now: Moment,
+) -> Int {
+  slots = audit(schedule, zone, finishes, starts, now)
+  starts.count(start => is_judged(slots, schedule, start))
+}
+
 // `finishes` are the leader's, if the job has one.
 pub fn account_of(
   schedule: Schedule,
@@ -43,7 +55,7 @@ pub fn account_of(
   }
 
   claim result.slots.filled + result.doubled.size + result.unscheduled.size
-    == starts.count(start => is_judged(schedule, start))
+    == judged_count(schedule, zone, finishes, starts, now)
 
   // A missed slot is one of the schedule's whose time is up, and isn't on an idle weekend.
   claim every due in result.missed {

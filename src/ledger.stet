@@ -118,9 +118,10 @@ fn without_idle_weekends(slots: [Slot], zone: Zone, starts: [Moment]) -> List<Sl
 // filled.
 pub data Extras { doubled: List<Moment> = [], unscheduled: List<Moment> = [] }
 
-// A run from before the schedule began isn't judged, unless it could be early for the first slot.
-pub spec fn is_judged(schedule: Schedule, start: Moment) -> Bool {
-  schedule.since - start <= schedule.tolerance_seconds
+// A run from before the schedule began isn't judged, unless it's on time for a slot.
+pub spec fn is_judged(slots: [Slot], schedule: Schedule, start: Moment) -> Bool {
+  schedule.since <= start
+    or slots.any(slot => is_on_time(start, slot.due, schedule.tolerance_seconds))
 }
 
 spec type Role = fills_slot | doubled | unscheduled | not_judged
@@ -128,7 +129,7 @@ spec type Role = fills_slot | doubled | unscheduled | not_judged
 spec fn role_of(slots: [Slot], starts: [Moment], schedule: Schedule, run: Int) -> Role {
   start = starts.get(run) else return :not_judged
   if slots.any(slot => slot.is_filled_by(run)) { return :fills_slot }
-  if not is_judged(schedule, start) { return :not_judged }
+  if not is_judged(slots, schedule, start) { return :not_judged }
   is_near_slot = slots.any(slot => is_on_time(start, slot.due, schedule.tolerance_seconds))
   if is_near_slot { :doubled } else { :unscheduled }
 }
@@ -162,7 +163,7 @@ spec fn starts_as(
 spec fn fill_one_each(slots: [Slot], starts: [Moment], schedule: Schedule) -> Bool {
   every j, slot in slots {
     if slot.outcome is :filled(run) {
-      run < starts.size and is_judged(schedule, starts[run]) and not is_taken(slots, j, run)
+      run < starts.size and is_judged(slots, schedule, starts[run]) and not is_taken(slots, j, run)
     }
   }
 }
@@ -176,7 +177,7 @@ pub fn find_extras(slots: [Slot], starts: [Moment], schedule: Schedule) -> Extra
   // Each run that's judged is exactly one of filling a slot, doubled and unscheduled.
   claim if are_in_order(slots) and fill_one_each(slots, starts, schedule) {
     slots.count(slot => slot.outcome is :filled(_)) + result.doubled.size + result.unscheduled.size
-      == starts.count(start => is_judged(schedule, start))
+      == starts.count(start => is_judged(slots, schedule, start))
   } by {
     roles_add_up(slots, starts, schedule)
   }
@@ -197,11 +198,11 @@ pub fn find_extras(slots: [Slot], starts: [Moment], schedule: Schedule) -> Extra
         and extras.unscheduled == starts_as(:unscheduled, slots, starts, schedule, run)
     }
 
-    if fills_slot[run] or schedule.since - start > tolerance { continue }
+    if fills_slot[run] { continue }
     nearest = slots.partition_point(slot => start - slot.due > tolerance)
     if slots.get(nearest) is some(slot) and slot.due - start <= tolerance {
       extras.doubled.push(start)
-    } else {
+    } else if schedule.since <= start {
       extras.unscheduled.push(start)
     }
   }

@@ -5,12 +5,12 @@ import settings
 import zone { Zone }
 import server/http { Anyone, Request }
 import server/verbs { Verbs }
-import ./account { account_of, Account }
+import ./account { account_of, judged_count, Account }
 import ./board { Board, Verdict }
 import ./calendar { is_weekend }
 import ./forecast { next_start }
 import ./history { Overlap }
-import ./ledger { is_judged, Totals }
+import ./ledger { Totals }
 import ./pings { PageSize }
 import ./schedule { Schedule }
 import ./state { database, Name }
@@ -110,8 +110,13 @@ fn report_on(
   claim result.missed.count == result.slots.missed
   claim result.slots.past == result.slots.filled + result.slots.missed
   claim if result.schedule is some(schedule) {
-    result.slots.filled + result.doubled.count + result.unscheduled.count
-      == board.history(job).starts.count(start => is_judged(schedule, start))
+    result.slots.filled + result.doubled.count + result.unscheduled.count == judged_count(
+      schedule,
+      board.zone,
+      board.leader_finishes(schedule.pattern),
+      board.history(job).starts,
+      now,
+    )
   }
 
   // A job that has only run on weekdays is never reported missing on a weekend.

@@ -27,7 +27,7 @@ proof fn first_roles_add_up(slots: [Slot], starts: [Moment], schedule: Schedule,
   claim range_list(0, count).count(run => is_taken(slots, slots.size, run))
       + starts_as(:doubled, slots, starts, schedule, count).size
       + starts_as(:unscheduled, slots, starts, schedule, count).size
-    == starts[..count].count(start => is_judged(schedule, start))
+    == starts[..count].count(start => is_judged(slots, schedule, start))
 
   if count > 0 { first_roles_add_up(slots, starts, schedule, count - 1) }
 }
@@ -37,7 +37,7 @@ proof fn roles_add_up(slots: [Slot], starts: [Moment], schedule: Schedule) {
   claim slots.count(slot => slot.outcome is :filled(_))
       + starts_as(:doubled, slots, starts, schedule, starts.size).size
       + starts_as(:unscheduled, slots, starts, schedule, starts.size).size
-    == starts.count(start => is_judged(schedule, start))
+    == starts.count(start => is_judged(slots, schedule, start))
 
   taken_runs_add_up(slots, starts, schedule, slots.size)
   first_roles_add_up(slots, starts, schedule, starts.size)

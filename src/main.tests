@@ -525,3 +525,17 @@ test "a run from before a pin's `since` may fill a slot, but isn't unscheduled" 
     expect backup.int_at("slots.filled") == filled and backup.int_at("unscheduled.count") == 0
   })
 }
+
+test "a pinned job's next start can be on a weekend, though it isn't missed on one" {
+  with_server(() => {
+    set_clock("2027-01-08 12:00")
+    start_at("weekly", [at("2026-12-01 10:00")])
+    _ = pin("weekly", `{"pattern":{"kind":"times_of_day","times":["04:00"]},"days":["sun"]}`)
+    start_at("monthly", [at("2026-12-31 23:00")])
+    _ = pin("monthly", `{"pattern":{"kind":"month_end","time":"23:00"}}`)
+
+    expect get("/jobs/monthly").text_at("next_start") == "2027-01-31T23:00:00.000Z"
+    expect get("/jobs/weekly").text_at("next_start") == "2027-01-10T04:00:00.000Z"
+    expect get("/jobs/weekly").int_at("slots.missed") == 0
+  })
+}

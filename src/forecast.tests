@@ -1,8 +1,10 @@
+import random
+import time
 import zone
 import ./calendar
 import ./history { Run }
 import ./samples { at, cron, utc }
-import ./schedule { AfterJob }
+import ./schedule { AfterJob, DayOfMonth, Interval, MonthEnd, Pattern, TimesOfDay }
 
 fn history_of(starts: [Moment], duration: Duration, now: Moment) -> History {
   History(starts.map(started_at => {
@@ -82,4 +84,64 @@ test "jobs that follow each other are forecast from the last finish" {
   board = Board { zone: utc(), histories, pins }
   expect next_of(board, "b", now) == "Fri 8 Jan 12:01"
     and next_of(board, "a", now) == "Fri 8 Jan 12:12"
+}
+
+// Returns the next start of a job that's pinned from its first run.
+fn next_if_pinned(
+  pattern: Pattern,
+  days: List<calendar.Weekday>,
+  starts: [Moment],
+  now: Moment,
+) -> Moment? {
+  pin = Schedule { pattern, days, tolerance_seconds: 15m, since: starts[0] - 15m }
+  histories = Map<Text, History>.of_pairs([("job", history_of(starts, 1m, now))])
+  board = Board { zone: utc(), histories, pins: Map.of_pairs([("job", pin)]) }
+  next_start(board, board.verdicts(["job"]), "job", now)
+}
+
+test "a pinned job's next start is its first slot that's neither filled nor past" (seed: u64) {
+  var rng = random.new(seed)
+  anchor = at("2026-12-01 04:00")
+  four = time.time_of_day(anchor)
+  end = anchor + day * 3700
+  period = 1h * (24 + rng.below(365 * 24))
+  (pattern, due) = each(
+    (Pattern.times_of_day(TimesOfDay { times: [four] }), cron("0 4 * * *", utc(), anchor, end)),
+    (Pattern.month_end(MonthEnd { time: four }), cron("0 4 L * *", utc(), anchor, end)),
+    (
+      Pattern.day_of_month(DayOfMonth { day: 31, time: four }),
+      cron("0 4 31 * *", utc(), anchor, end),
+    ),
+    (
+      Pattern.interval(Interval { every_seconds: period, anchor }),
+      List.filled_by(200, n => anchor + period * n),
+    ),
+  )
+
+  var days = calendar.every_day
+  rng.shuffle(edit days)
+  days.truncate(each(1, 2, 7))
+
+  // It's read around the time of a slot, which may have had its run.
+  now = due[1 + rng.below(5)] + 5m * (rng.below(9) - 4)
+  starts: List<Moment> = if each(true, false) { [anchor, now] } else { [anchor] }
+  expect next_if_pinned(pattern, days, starts, now) == due.first_where(slot => {
+    days.has(calendar.weekday_of(time.date(slot)))
+      and now - slot <= 15m
+      and starts.all(start => (start - slot).abs() > 15m)
+  })
+}
+
+test "a job that has only run on weekdays isn't expected on a weekend until it's pinned" {
+  now = at("2027-01-08 12:00")
+  week = cron("0 9 * * *", utc(), at("2027-01-04 00:00"), now)
+  var board = Board {
+    zone: utc(),
+    histories: Map.of_pairs([("job", history_of(week, 1m, now))]),
+    pins: Map(),
+  }
+
+  expect next_of(board, "job", now) == "Mon 11 Jan 09:00"
+  board.pins["job"] = board.verdict("job").schedule() else panic("five runs are enough")
+  expect next_of(board, "job", now) == "Sat 9 Jan 09:00"
 }

@@ -1,10 +1,6 @@
 # Notes
 
 ## Open questions
-- **Does the weekend rule hold against a pin?** SPEC.md says "never", so it does. Whatever the
-  schedule, a job has no weekend slots until it first starts on a weekend. So a job that's tried on a
-  Tuesday, pinned to Sundays and never runs again is never missed, and has no next start. A month-end
-  job's next start skips the months that end on a weekend. The alternative is that a pin by hand wins.
 - **When is a slot past?** No run starts on the very second, so each schedule has a tolerance. A slot
   is past once that has run out. Until then it's neither filled nor missed, but still expected.
 - **How few repetitions are too few?** Fewer than five, for every kind of schedule. So a monthly job
@@ -74,7 +70,11 @@
   The later is missed unless it has a run of its own.
 - A follower has no slot unless its leader finishes, so only the leader is missed if both stop. Its
   next start is an estimate until then.
-- Unfilled weekend slots from before a job's first weekend run stay excused after it.
+- Unfilled weekend slots from before a job's first weekend run aren't missed, even if it's pinned to
+  them, and stay excused after it.
+- A pinned job's next start is its next slot that's neither filled nor past, on whatever day. A learned
+  one's skips weekends until the job has run on one. It's looked for 800 days ahead, or 168 times the
+  time between slots if that's more.
 - As in cron, a time that the clocks skip is due when they jump, and one that they repeat is due once.
   A skipped time keeps its own day of the week, even if the jump passes midnight. A day that a month
   doesn't have is skipped.

@@ -2,18 +2,22 @@
 import ./board { Board, Verdict }
 import ./calendar { day }
 import ./history { History }
-import ./ledger { audit }
+import ./ledger { all_slots, audit }
 import ./schedule { Schedule }
 import ./stats { median }
 
-// Looking a short way ahead first saves listing years of slots for a frequent job.
-const horizons = [1h, day * 4, day * 64, day * 800]
+// Looking a short way ahead first saves listing years of slots for a frequent job. A rare one can
+// take longer to land on one of its days, so the last has room for a slot in each hour of the week.
+fn horizons(spacing: Duration) -> [Duration; 4] {
+  [1h, day * 4, day * 64, max(day * 800, spacing * (7 * 24))]
+}
 
 // Returns the first slot that's neither filled nor past. A follower's is estimated from when its
 // leader is expected to finish. `verdicts` has to have the job and all that it follows.
 pub fn next_start(board: Board, verdicts: Map<Text, Verdict>, job: Str, now: Moment) -> Moment? {
   chain = chain_from(verdicts, job)
-  for ahead in horizons {
+  (_, root) = try chain.last()
+  for ahead in horizons(root.pattern.spacing([])) {
     var starts = List<Moment>()
     for (name, schedule) in reverse chain {
       var finishes = List<Moment>()
@@ -23,7 +27,15 @@ pub fn next_start(board: Board, verdicts: Map<Text, Verdict>, job: Str, now: Mom
 
       // Slots from more than two days ago are all past, so they're left out.
       recent = Schedule { ..schedule, since: max(schedule.since, now - day * 2) }
-      slots = audit(recent, board.zone, finishes, board.history(name).starts, now, ahead)
+      so_far = board.history(name).starts
+
+      // A pin says that the job is due on a weekend, even if it has never run on one.
+      slots = if verdicts[name] is :pinned(_) {
+        all_slots(recent, board.zone, finishes, so_far, now, ahead)
+      } else {
+        audit(recent, board.zone, finishes, so_far, now, ahead)
+      }
+
       starts = slots.filter(slot => slot.outcome is :pending).map(slot => slot.due)
     }
 

@@ -145,3 +145,9 @@ test "a job that has only run on weekdays isn't expected on a weekend until it's
   board.pins["job"] = board.verdict("job").schedule() else panic("five runs are enough")
   expect next_of(board, "job", now) == "Sat 9 Jan 09:00"
 }
+
+test "a pinned job has a next start even if that's years away" {
+  anchor = at("2026-12-01 04:00")
+  yearly: Pattern = :interval(Interval { every_seconds: day * 365, anchor })
+  expect next_if_pinned(yearly, [:sun], [anchor], anchor) == at("2031-11-30 04:00")
+}

@@ -292,10 +292,21 @@ pub fn audit(
     }
   }
 
+  without_idle_weekends(all_slots(schedule, zone, finishes, starts, now, ahead), zone, starts)
+}
+
+// Like `audit`, but with idle weekends left in, so it's not for finding what was missed.
+pub fn all_slots(
+  schedule: Schedule,
+  zone: Zone,
+  finishes: [Moment],
+  starts: [Moment],
+  now: Moment,
+  ahead: Duration,
+) -> List<Slot> {
   tolerance = schedule.tolerance_seconds
   through = max(now, starts.last() else now) + tolerance + ahead
-  dues = schedule.slots(zone, finishes, schedule.since, through)
-  without_idle_weekends(settle(dues, starts, tolerance, now), zone, starts)
+  settle(schedule.slots(zone, finishes, schedule.since, through), starts, tolerance, now)
 }
 
 // `past` counts the slots that are settled, which are those that are filled or whose time is up.

@@ -539,3 +539,37 @@ test "a pinned job's next start can be on a weekend, though it isn't missed on o
     expect get("/jobs/weekly").int_at("slots.missed") == 0
   })
 }
+
+test "a run that reuses the id of one that crashed is a run of its own" {
+  with_server(() => {
+    set_clock("2027-01-08 01:00")
+    crash = at("2026-12-05 02:00")
+    for night in due_on("0 2 * * *", "2026-12-01", "2027-01-07") {
+      _ = post("/jobs/backup/start?at={night}{if night == crash { "&run=4711" } else { "" }}")
+      if night != crash { _ = post("/jobs/backup/finish?at={night + 1m}") }
+    }
+
+    set_clock("2027-01-08 02:00")
+    started = post("/jobs/backup/start?run=4711")
+    expect started.status() == 201
+    wait(1m)
+    finished = post("/jobs/backup/finish?run=4711")
+    expect finished.status() == 200
+      and finished.text_at("started_at") == started.text_at("started_at")
+
+    if each(false, true) {
+      kill()
+      start([])
+    }
+
+    set_clock("2027-01-08 12:00")
+    backup = get("/jobs/backup")
+    expect backup.int_at("runs") == 39 and backup.int_at("slots.missed") == 0
+    expect backup.int_at("overlaps.count") == 0
+    expect backup.json_at("unfinished.latest") == `["2026-12-05T02:00:00.000Z"]`
+    runs = get("/jobs/backup/runs")
+    expect runs.json_at("runs.0") == finished.body
+    expect runs.json_at("runs.34")
+      == `{"run":"4711","started_at":"2026-12-05T02:00:00.000Z","finished_at":null}`
+  })
+}

@@ -38,33 +38,36 @@ fn start(_: Anyone<NoLimit>, request: Request, job: Name, ping: Ping) -> Respons
   claim before State.add_job(_, name) { name == job }
 
   database.write(request, rules.no_caller(), (state, tx) => {
-    at = checked_time(ping.at, tx.now)
-    id: Text = ping.run else tx.new_id()
-    if state.jobs.has(job) and not state.has_job(job) {
-      fail error.conflict("That job is still being deleted.", code: "being_deleted")
-    }
-
-    if state.runs.find(it => it.id, (job, id)) is some((key, row)) {
-      // If an old id is used for a new run, calling that a retry would lose the run in silence.
-      is_retry = if ping.at is none { row.finished_at is none } else { at == key.1 }
-      if not is_retry {
-        fail error.conflict("Another run has that id.", code: "run_id_taken")
-      }
-
-      return http.json_of(200, RunReply.of(key, row))
-    }
-
-    if not state.jobs.has(job) {
-      if state.jobs.size() >= max_jobs {
-        fail error.conflict("There's no room for another job.", code: "too_many_jobs")
-      }
-
-      state.add_job(job)
-    }
-
-    state.runs.insert((job, at, id), RunRow {})
-    Created(RunReply { run: id, started_at: at, finished_at: none }).respond()
+    record_start(edit state, job, ping.run else tx.new_id(), ping.at, tx.now)
   })
+}
+
+fn record_start(edit state: State, job: Name, id: Text, given: Moment?, now: Moment) -> Response {
+  at = checked_time(given, now)
+  if state.jobs.has(job) and not state.has_job(job) {
+    fail error.conflict("That job is still being deleted.", code: "being_deleted")
+  }
+
+  if state.runs.find(it => it.id, (job, id)) is some((key, row)) {
+    // If an old id is used for a new run, calling that a retry would lose the run in silence.
+    is_retry = if given is none { row.finished_at is none } else { at == key.1 }
+    if not is_retry {
+      fail error.conflict("Another run has that id.", code: "run_id_taken")
+    }
+
+    return http.json_of(200, RunReply.of(key, row))
+  }
+
+  if not state.jobs.has(job) {
+    if state.jobs.size() >= max_jobs {
+      fail error.conflict("There's no room for another job.", code: "too_many_jobs")
+    }
+
+    state.add_job(job)
+  }
+
+  state.runs.insert((job, at, id), RunRow {})
+  Created(RunReply { run: id, started_at: at, finished_at: none }).respond()
 }
 
 // With no id, a finish belongs to the latest unfinished run. If it went to the earliest, one crash
@@ -91,26 +94,30 @@ fn run_to_finish(state: State, job: Name, id: Name?, at: Moment) -> (RunKey, Run
 
 fn finish(_: Anyone<NoLimit>, request: Request, job: Name, ping: Ping) -> Response {
   database.write(request, rules.no_caller(), (state, tx) => {
-    at = checked_time(ping.at, tx.now)
-    (key, row) = run_to_finish(state, job, ping.run, at)
-      else fail error.new(404, "No such run has started.", code: "not_started")
-
-    if row.finished_at is some(finished_at) {
-      if ping.at is not none and at != finished_at {
-        fail error.conflict("That run finished at another time.", code: "already_finished")
-      }
-
-      return http.json_of(200, RunReply.of(key, row))
-    }
-
-    if at < key.1 {
-      fail error.conflict("That's before the run started.", code: "before_start")
-    }
-
-    finished = RunRow { finished_at: at }
-    state.runs.put(key, finished)
-    http.json_of(200, RunReply.of(key, finished))
+    record_finish(edit state, job, ping.run, ping.at, tx.now)
   })
+}
+
+fn record_finish(edit state: State, job: Name, id: Name?, given: Moment?, now: Moment) -> Response {
+  at = checked_time(given, now)
+  (key, row) = run_to_finish(state, job, id, at)
+    else fail error.new(404, "No such run has started.", code: "not_started")
+
+  if row.finished_at is some(finished_at) {
+    if given is not none and at != finished_at {
+      fail error.conflict("That run finished at another time.", code: "already_finished")
+    }
+
+    return http.json_of(200, RunReply.of(key, row))
+  }
+
+  if at < key.1 {
+    fail error.conflict("That's before the run started.", code: "before_start")
+  }
+
+  finished = RunRow { finished_at: at }
+  state.runs.put(key, finished)
+  http.json_of(200, RunReply.of(key, finished))
 }
 
 pub type PageSize = Int where 1 <= it <= 1000

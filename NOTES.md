@@ -9,9 +9,6 @@
 - **Should calendars that it has no pattern for be added, or refused?** The 1st and 15th, and quarters,
   are `irregular`. But the first five days of each month are learned as a daily job that's missed for
   the rest, hourly on the 1st as hourly, and cron's "every other day" is relearned as months turn.
-- **Is a reused id a retry?** If its old run never finished, it is, however old that run is. So with
-  a bare process id, a new run can be dropped, and its finish makes the old one overlap every run
-  since. The alternative is to refuse it after some time, such as a day.
 - **Should a run need an id?** Without one, finishes are paired by guess. A daily job that overlaps its
   next run gets 404 for the late finish, and shows no overlap. A finish that's sent twice can go to a
   run that crashed earlier that day, which then overlaps those since.
@@ -37,8 +34,11 @@
 - A job's name or a run's id is 1 to 100 letters, digits, dots, colons, dashes or underscores.
 - There can be 500 jobs. Runs are kept, in memory, until their job is deleted.
 - A time that's given may be up to five years ago, or a minute ahead.
-- A start that repeats an id is a retry if it gives the same time, or gives none and that run is
-  unfinished. Otherwise it gets 409. Starts with no id are always separate runs.
+- A start is a retry if it gives the time of a run with its id, or gives none and an unfinished run
+  with its id began at most an hour ago. Otherwise it gets 409 if a run with its id began within an
+  hour of it, on either side, and is a new run if none did. Starts with no id are always separate runs.
+- A finish with an id goes to the latest run with that id that began at or before it, even a finished
+  one. If they all began later, it gets 409.
 - A finish with no id goes to the latest unfinished run, unless that's over a day old and another has
   started since. A finish with no run to go to gets 404.
 - A job can't be deleted while another is pinned to follow it.

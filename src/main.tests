@@ -20,7 +20,7 @@ test "a start survives a crash, and its retry isn't a second run" {
     start([])
     retry = post("/jobs/backup/start?run=a")
     expect retry.status() == 200 and retry.body == first.body
-    expect post("/jobs/backup/start?run=a&at=2027-02-01T00:00:00Z").status() == 409
+    expect post("/jobs/backup/start?run=a&at=2027-03-01T08:30:00Z").status() == 409
     expect post("/jobs/other/start?run=a").status() == 201
   })
 }
@@ -61,7 +61,8 @@ test "a run finishes once, and not before it starts" {
     expect first.text_at("finished_at") == "2027-03-01T02:05:00.000Z"
     expect post("/jobs/a/finish?run=1").body == first.body
     expect post("/jobs/a/finish?run=1&at=2027-03-01T02:06:00Z").status() == 409
-    expect post("/jobs/a/start?run=1").status() == 409
+    expect post("/jobs/a/start?run=1&at=2027-03-01T02:30:00Z").status() == 409
+    expect post("/jobs/a/start?run=1").status() == 201
   })
 }
 
@@ -433,7 +434,7 @@ test "the server agrees with a plain list of jobs" (actions: Actions) {
     opening: List<Action> = [:start(:a, :first), :start(:ab, :first)]
     for action in opening + actions {
       take_action(edit jobs, action)
-      wait(1h)
+      wait(2m)  // All the actions fit in the hour for which a run holds its id.
       expect get("/jobs").int_at("jobs.size") == jobs.count(job => not job.is_finished.is_empty())
       for name in JobName.all {
         job = jobs[Int(name)]

@@ -42,20 +42,27 @@ fn start(_: Anyone<NoLimit>, request: Request, job: Name, ping: Ping) -> Respons
   })
 }
 
+// Process ids come round again, so a run only holds its id for this long on each side of its start.
+const id_hold = 1h
+
 fn record_start(edit state: State, job: Name, id: Text, given: Moment?, now: Moment) -> Response {
   at = checked_time(given, now)
   if state.jobs.has(job) and not state.has_job(job) {
     fail error.conflict("That job is still being deleted.", code: "being_deleted")
   }
 
-  if state.runs.find(it => it.id, (job, id)) is some((key, row)) {
-    // If an old id is used for a new run, calling that a retry would lose the run in silence.
+  namesakes = state.runs
+    .all_with_key(it => it.id, (job, id))
+    .from((job, at - id_hold))
+    .through((job, at + id_hold))
+    .to_list()
+  for (key, row) in namesakes {
     is_retry = if given is none { row.finished_at is none } else { at == key.1 }
-    if not is_retry {
-      fail error.conflict("Another run has that id.", code: "run_id_taken")
-    }
+    if is_retry { return http.json_of(200, RunReply.of(key, row)) }
+  }
 
-    return http.json_of(200, RunReply.of(key, row))
+  if not namesakes.is_empty() {
+    fail error.conflict("Another run has that id.", code: "run_id_taken")
   }
 
   if not state.jobs.has(job) {
@@ -70,8 +77,8 @@ fn record_start(edit state: State, job: Name, id: Text, given: Moment?, now: Mom
   Created(RunReply { run: id, started_at: at, finished_at: none }).respond()
 }
 
-// With no id, a finish belongs to the latest unfinished run. If it went to the earliest, one crash
-// would pair every later finish with the wrong start.
+// A finish belongs to the latest run that had begun and has its id, or with no id, is unfinished.
+// If it went to the earliest, one crash would pair every later finish with the wrong start.
 fn run_to_finish(state: State, job: Name, id: Name?, at: Moment) -> (RunKey, RunRow)? {
   // A finish never goes to another job's run, to one with another id, or with no id, to a finished
   // one.
@@ -83,7 +90,14 @@ fn run_to_finish(state: State, job: Name, id: Name?, at: Moment) -> (RunKey, Run
   }
 
   if not state.has_job(job) { return none }
-  if id is some(given) { return state.runs.find(it => it.id, (job, given)) }
+  if id is some(given) {
+    begun = state.runs.all_with_key(it => it.id, (job, given)).through((job, at))
+    if begun.reversed().limit(1).to_list().first() is some(latest) { return latest }
+
+    // If they all began later, the first of them says why the finish is refused.
+    return state.runs.all_with_key(it => it.id, (job, given)).limit(1).to_list().first()
+  }
+
   unfinished = state.runs.all_by(it => it.unfinished).under(job).through((job, at))
   (key, row) = try unfinished.reversed().limit(1).to_list().first()
 
@@ -103,18 +117,15 @@ fn record_finish(edit state: State, job: Name, id: Name?, given: Moment?, now: M
   (key, row) = run_to_finish(state, job, id, at)
     else fail error.new(404, "No such run has started.", code: "not_started")
 
-  if row.finished_at is some(finished_at) {
-    if given is not none and at != finished_at {
-      fail error.conflict("That run finished at another time.", code: "already_finished")
-    }
-
-    return http.json_of(200, RunReply.of(key, row))
+  if row.finished_at is some(finished_at) and given is not none and at != finished_at {
+    fail error.conflict("That run finished at another time.", code: "already_finished")
   }
 
   if at < key.1 {
     fail error.conflict("That's before the run started.", code: "before_start")
   }
 
+  if row.finished_at is not none { return http.json_of(200, RunReply.of(key, row)) }
   finished = RunRow { finished_at: at }
   state.runs.put(key, finished)
   http.json_of(200, RunReply.of(key, finished))

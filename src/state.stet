@@ -27,7 +27,7 @@ pub data RunIndexes {
 
 RunIndexes is store.Indexes<RunKey, RunRow> {
   fn add_keys(edit self, key: RunKey, row: RunRow) {
-    @id.add_unique((key.0, key.2))
+    @id.add((key.0, key.2))
     if row.finished_at is none { @unfinished.add((key.0, key.1)) }
   }
 }

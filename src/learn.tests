@@ -417,3 +417,15 @@ test "an hourly job that loses the same hour on three nights of four has still m
   starts = repeating(1h, 96).filter(start => not lost.has(start))
   expect totals(starts) == Totals { past: 96, filled: 93, missed: 3 }
 }
+
+test "an hourly job that was moved by ten minutes is still hourly" {
+  starts = cron("0 * * * *", utc(), at("2027-01-01 00:00"), at("2027-01-06 23:00"))
+    + cron("10 * * * *", utc(), at("2027-01-07 00:10"), at("2027-01-08 11:10"))
+  next = learned(starts).slots(utc(), [], at("2027-01-09 00:00"), at("2027-01-09 23:59"))
+  expect period_of(starts) == 1h
+  expect [0m, 10m].any(past => next == repeating(1h, 24, from: at("2027-01-09 00:00") + past))
+}
+
+test "a job that starts half a minute later each night is learned as an interval" {
+  expect period_of(repeating(86_430s, 60, from: at("2026-11-01 02:00"))) == 86_430s
+}

@@ -574,3 +574,38 @@ test "a run that reuses the id of one that crashed is a run of its own" {
       == `{"run":"4711","started_at":"2026-12-05T02:00:00.000Z","finished_at":null}`
   })
 }
+
+const all_week = `["mon","tue","wed","thu","fri","sat","sun"]`
+
+test "a job that was moved by half an hour is learned at its new time, and can be pinned to it" {
+  with_server(() => {
+    set_clock("2026-10-25 12:00")
+    start_at("backup", due_on("0 2 * * *", "2026-08-01", "2026-09-30"))
+    start_at("backup", due_on("30 2 * * *", "2026-10-01", "2026-10-25"))
+    moved = get("/jobs/backup")
+    expect moved.json_at("schedule.pattern") == `{"kind":"times_of_day","times":["02:30:00"]}`
+    expect moved.json_at("schedule.days") == all_week
+    expect moved.text_at("schedule.since") == "2026-10-01T02:30:00.000Z"
+    expect moved.json_at("slots") == `{"past":25,"filled":25,"missed":0}`
+    expect moved.int_at("unscheduled.count") == 0
+
+    expect post("/jobs/backup/pin").status() == 200
+    set_clock("2027-01-08 12:00")
+    start_at("backup", due_on("30 2 * * *", "2026-10-26", "2027-01-08"))
+    expect get("/jobs/backup").json_at("slots") == `{"past":100,"filled":100,"missed":0}`
+  })
+}
+
+test "a job that was moved by hours is learned at its new time, on its own days" {
+  (hour, from, filled) = each((5, "2026-12-21", 19), (6, "2026-12-20", 20))
+  with_server(() => {
+    set_clock("2027-01-08 12:00")
+    start_at("backup", due_on("0 2 * * *", "2026-10-11", "2026-12-19"))
+    start_at("backup", due_on("0 {hour} * * *", from, "2027-01-08"))
+    moved = get("/jobs/backup")
+    expect moved.text_at("schedule.pattern.kind") == "times_of_day"
+    expect moved.json_at("schedule.pattern.times") == json.encode(["0{hour}:00:00"])
+    expect moved.json_at("schedule.days") == all_week and moved.int_at("slots.filled") == filled
+    expect moved.text_at("next_start") == "2027-01-09T0{hour}:00:00.000Z"
+  })
+}

@@ -57,6 +57,13 @@
 - A job is said to follow another only if the clock doesn't explain it, or predicts it far less closely.
 - A job whose slots are eight days apart or more is learned as due on any day, or on weekdays only.
 - Month ends that were all weekdays are read as the last weekday, if the job has never run on a weekend.
+- A job that kept one schedule punctually, and then the same at another time, is learned as the old or
+  the new, on its own days. It's the new once a quarter of the runs that it's learned from are, and at
+  least five, which for a nightly job is by the fifteenth. After a move within the tolerance it may be
+  either, and each time of day goes over by itself. A shift that's just a clock change isn't a move.
+- A job that slips a little each time, or jumps the same way three times among the runs that it's learned
+  from, may be learned as an interval that drifts.
+- A follower whose delay is changed may be held loosely to the clock until most of its runs have the new one.
 - Slots count from the first that was filled. If the job clearly kept another schedule at first, they
   count from the change, and what came before isn't judged. That takes about ten findings that the other
   schedule explains, so a few can be left from before a change. A job that goes back to its first

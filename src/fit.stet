@@ -97,10 +97,41 @@ pub fn ranked(fits: [Fit]) -> List<Fit> {
 
 // The lowest cost wins. It's in units of one error, so a schedule that's more complex than another
 // has to earn that by explaining more.
-fn Fit.cost(self) -> Int {
+fn Fit.cost(self) -> Int { complexity(@schedule) + @inexactness() }
+
+fn Fit.inexactness(self) -> Int {
   // Slack blunts every slot, so it has to be needed by a good share of the runs.
   bluntness = if @slack is :loose { 4 + @filled / 10 } else { 0 }
-  complexity(@schedule) + bluntness + @errors()
+  bluntness + @errors()
+}
+
+pub fn Fit.period(self) -> Duration? {
+  if @schedule.pattern is :interval(interval) { interval.every_seconds } else { none }
+}
+
+// Returns an interval's period, unless it's a whole number of minutes, as a scheduler's is.
+pub fn Fit.odd_period(self) -> Duration? {
+  period = try @period()
+  if period.round_down(1m) == period { none } else { period }
+}
+
+pub fn Fit.is_punctual(self) -> Bool {
+  @slack is :tight and @jitter * 8 <= @schedule.tolerance_seconds
+}
+
+// How many errors it takes to show that a job was moved.
+pub const evidence_of_move = 3
+
+pub fn Fit.is_beyond_doubt(self) -> Bool {
+  @inexactness() < evidence_of_move and @odd_period() is none
+}
+
+// For a fit that assumes a move. Being simpler isn't enough, or a slow drift could pass for one.
+pub fn Fit.clearly_beats(self, rival: Fit?, mends_most: Bool) -> Bool {
+  other = rival else return mends_most
+  gain = other.inexactness() - @inexactness()
+  (gain >= evidence_of_move and mends_most)
+    or (gain >= 0 and is_much_sharper(@jitter, other.jitter))
 }
 
 fn complexity(schedule: Schedule) -> Int {

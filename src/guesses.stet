@@ -13,8 +13,8 @@ import ./stats { commonest, gaps, median, peaks, round_to, spread }
 
 // `starts` are in order. Of two guesses that are otherwise as good, the earlier is better.
 pub fn clock_patterns(zone: Zone, starts: [Moment], slack: Slack) -> List<Pattern> {
-  between = gaps(starts).filter(gap => gap >= min_period / 2).sorted()
-  clock_times = starts.map(start => 1ms * zone.to_local(start).time.ms_since_midnight())
+  between = usual_gaps(starts)
+  clock_times = clock_times_of(zone, starts)
   var patterns = List<Pattern>()
   for gap in typical_gaps(between) {
     if Times.of(usual_times(clock_times, gap, slack)) is some(times) {
@@ -33,6 +33,21 @@ pub fn clock_patterns(zone: Zone, starts: [Moment], slack: Slack) -> List<Patter
   }
 
   patterns
+}
+
+// Returns the gaps that are long enough to be between two slots, shortest first.
+pub fn usual_gaps(starts: [Moment]) -> List<Duration> {
+  gaps(starts).filter(gap => gap >= min_period / 2).sorted()
+}
+
+// Returns how long after midnight each run started.
+pub fn clock_times_of(zone: Zone, starts: [Moment]) -> List<Duration> {
+  starts.map(start => 1ms * zone.to_local(start).time.ms_since_midnight())
+}
+
+// Returns how far into a period each run started, counting from the first.
+pub fn phases_of(starts: [Moment], period: Duration) -> List<Duration> {
+  starts.map(start => (start - starts[0]) - (start - starts[0]).round_down(period))
 }
 
 // Missed runs lengthen gaps and extra runs shorten them, so the quartiles are tried with the
@@ -63,15 +78,18 @@ fn periods_near(gap: Duration, between: [Duration], starts: [Moment]) -> List<Pe
 // A guess at the period is too rough to count the periods in a longer silence than this many.
 const max_steps = 10
 
+// The time from one run to the next, as a number of rough periods and what's left over.
+data Stride { steps: Int, slip: Duration }
+
 // Divides the time that the runs span by the periods that fit in it, so that their jitter cancels.
-fn measured_period(gap: Duration, starts: [Moment]) -> Duration? {
-  var total = 0s, count = 0, previous = try starts.first()
+pub fn measured_period(gap: Duration, starts: [Moment]) -> Duration? {
+  var strides = List<Stride>(), previous = try starts.first()
   for start in starts {
     elapsed = start - previous
     steps = round_to(elapsed, gap) / gap
-    if 1 <= steps <= max_steps and (elapsed - gap * steps).abs() <= gap / 4 {
-      total += elapsed
-      count += steps
+    slip = elapsed - gap * steps
+    if 1 <= steps <= max_steps and slip.abs() <= gap / 4 {
+      strides.push(Stride { steps, slip })
     } else if steps < 2 {
       continue  // This is an extra run, so the next is measured from the one before it.
     }
@@ -79,10 +97,40 @@ fn measured_period(gap: Duration, starts: [Moment]) -> Duration? {
     previous = start
   }
 
-  if count == 0 { none } else { round_to(total / count, 1ms) }
+  if strides.is_empty() { return none }
+  var total = 0s, count = 0
+  for stride in without_moves(strides, gap) {
+    total += gap * stride.steps + stride.slip
+    count += stride.steps
+  }
+
+  round_to(total / count, 1ms)
 }
 
-// `clock_times` are how long after midnight each run started.
+// A smaller change of time than this leaves every run well within its tolerance.
+pub fn least_move(gap: Duration) -> Duration { Slack.tight.tolerance(max(gap, min_period)) / 2 }
+
+// A job that slips the same way more often than this is drifting.
+const max_moves = 2
+
+// A move to another time is a slip that stands out, and that isn't made up next to it, as a late
+// run's is. If it were shared among all the periods, it would pass for drift.
+fn without_moves(strides: [Stride], gap: Duration) -> List<Stride> {
+  limit = max(least_move(gap), spread(strides.map(stride => stride.slip)) * 5)
+  var kept = List<Stride>(), net_moves = 0
+  for at, stride in strides {
+    var lasting = 0s
+    for near in strides[max(at - 1, 0)..min(at + 2, strides.size)] { lasting += near.slip }
+    if stride.slip.abs() > limit and lasting.abs() > limit {
+      net_moves += if lasting > 0s { 1 } else { -1 }
+    } else {
+      kept.push(stride)
+    }
+  }
+
+  if net_moves.abs() > max_moves or kept.is_empty() { strides } else { kept }
+}
+
 fn usual_times(clock_times: [Duration], gap: Duration, slack: Slack) -> List<TimeOfDay> {
   width = slack.tolerance(max(gap, min_period))
   centers = peaks(clock_times, day, width).map(peak => peak.center)
@@ -148,8 +196,7 @@ pub fn usual_days(zone: Zone, slots: [Slot]) -> List<Weekday> {
 fn interval_of(period: Period, starts: [Moment], slack: Slack) -> Pattern? {
   first = try starts.first()
   width = slack.tolerance(period)
-  phases = starts.map(start => (start - first) - (start - first).round_down(period))
-  peak = try peaks(phases, period, width).max_by(peak => peak.count)
+  peak = try peaks(phases_of(starts, period), period, width).max_by(peak => peak.count)
   exact = first + peak.center - Moment.epoch()
   anchor = Moment.epoch()
     + if period.round_down(1m) == period { tidied(exact, width) } else { round_to(exact, 1ms) }

@@ -2,11 +2,14 @@
 // so a job that falls silent keeps its schedule.
 import zone { Zone }
 import ./calendar { day, every_day, weekdays }
-import ./fit { is_much_sharper, min_repetitions, ranked, Fit }
-import ./guesses { clock_patterns, delay_after, longest_rest, usual_days, Leader }
-import ./ledger { audit, find_extras, settle, totals_of, Slot }
+import ./fit { evidence_of_move, is_much_sharper, min_repetitions, ranked, Fit }
+import ./guesses {
+  clock_patterns, delay_after, least_move, longest_rest, measured_period, usual_days, Leader,
+}
+import ./ledger { all_slots, audit, find_extras, settle, totals_of, Slot }
+import ./moves { possible_moves, Move }
 import ./schedule { min_period, AfterJob, Pattern, Schedule, Slack }
-import ./stats { gaps }
+import ./stats { gaps, round_to }
 
 // A schedule is learned from the latest runs: enough to see a pattern, and for a frequent job,
 // enough to see three of each weekday.
@@ -49,8 +52,15 @@ pub fn learn(zone: Zone, starts: [Moment], leaders: [Leader] = []) -> Schedule? 
   // If nothing explains the runs, the schedule may have changed, so this tries the later half.
   loop {
     window = starts.last_items(count)
-    fits = clock_fits(zone, window)
-    if best_follower(zone, window, leaders, fits.first()?.jitter) is some((schedule, leader)) {
+    var fits = clock_fits(zone, window)
+    side = side_of_move(zone, window, fits.first())
+    if side is some(moved) { fits = moved.fits }
+
+    // A follower that's given another delay looks moved too, and only follows on one side of that.
+    jitter = fits.first()?.jitter
+    follower = best_follower(zone, window, leaders, jitter)
+      else if side is some(moved) { best_follower(zone, moved.runs, leaders, jitter) } else { none }
+    if follower is some((schedule, leader)) {
       return dated(schedule, zone, leaders[leader].finishes, starts)
     }
 
@@ -72,6 +82,50 @@ fn clock_fits(zone: Zone, window: [Moment]) -> List<Fit> {
   }
 
   ranked(fits)
+}
+
+// The runs on one side of a move, and the schedules that they kept, best first.
+data Side { runs: [Moment], fits: List<Fit> }
+
+// Finds whether the job kept one schedule punctually and then the same at another time, unless
+// `unmoved` explains that as well. The schedule is learned from the runs on both sides, lined up,
+// so that it keeps its days. It's at the new time once a quarter of the runs are.
+fn side_of_move(zone: Zone, window: [Moment], unmoved: Fit?) -> Side? {
+  if unmoved is some(fit) and fit.is_beyond_doubt() { return none }
+  var to_beat = unmoved, best: (Move, List<Fit>)? = none
+  for move in possible_moves(zone, window) {
+    undone = move.undone(window)
+    fits = clock_fits(zone, undone)
+    fit = fits.first() else continue
+    if not fit.is_punctual() { continue }
+
+    // Shifting an unreliable job's runs can mend a few errors by chance, but not most of them.
+    mends_most = errors_on(fit, zone, window) > 2 * errors_on(fit, zone, undone)
+    if fit.clearly_beats(to_beat, mends_most) {
+      to_beat = fit
+      best = (move, fits)
+    }
+  }
+
+  (move, old_fits) = try best
+  since = window[move.first..]
+  if since.size < min_repetitions or since.size * 4 < window.size {
+    return Side { runs: window[..move.first], fits: old_fits }
+  }
+
+  // Its days may have changed along with its time.
+  lined_up = clock_fits(zone, move.undone(window).map(start => start + move.shift))
+  alone = clock_fits(zone, since)
+  has_changed = lined_up.first() is some(same)
+    and alone.first() is some(other)
+    and errors_on(same, zone, since) - errors_on(other, zone, since) >= evidence_of_move
+  Side { runs: since, fits: if has_changed { alone } else { lined_up } }
+}
+
+fn errors_on(fit: Fit, zone: Zone, starts: [Moment]) -> Int {
+  schedule = Schedule { ..fit.schedule, since: starts[0] - fit.schedule.tolerance_seconds }
+  slots = all_slots(schedule, zone, [], starts, starts[starts.size - 1], 0s)
+  Fit(schedule, fit.slack, slots, starts).errors()
 }
 
 // Returns the best schedule that follows another job, and that job's position. It has to predict
@@ -181,7 +235,8 @@ fn slots_in(
 // Some schedules, such as every six hours and four times a day, only differ when the clocks change.
 // So the best fit gives way to one that's as good for the latest runs and explains more of the
 // rest.
-fn longest_standing(fits: [Fit], zone: Zone, starts: [Moment]) -> Schedule? {
+fn longest_standing(ranking: [Fit], zone: Zone, starts: [Moment]) -> Schedule? {
+  fits = ranking[(ranking.find_where(fit => not has_false_drift(fit, ranking, starts)) else 0)..]
   best = try dated(fits[0].schedule, zone, [], starts)
   earlier_runs = starts.partition_point(start => best.since - start > best.tolerance_seconds)
   if earlier_runs < min_repetitions { return best }
@@ -195,10 +250,23 @@ fn longest_standing(fits: [Fit], zone: Zone, starts: [Moment]) -> Schedule? {
     }
 
     rival = dated(fit.schedule, zone, [], starts) else continue
-    if repetitions(rival, zone, [], starts) >= to_beat { return rival }
+    if repetitions(rival, zone, [], starts) >= to_beat
+        and not has_false_drift(fit, ranking, starts) {
+      return rival
+    }
   }
 
   best
+}
+
+// A period that's a hair off a round one can just reach the runs on both sides of a small move.
+// It's false if the round one fits too, and moves apart, the runs have hardly slipped from that.
+fn has_false_drift(fit: Fit, others: [Fit], starts: [Moment]) -> Bool {
+  period = fit.odd_period() else return false
+  round = round_to(period, 1m)
+  if not others.any(other => other.period() == round) { return false }
+  measured = measured_period(round, starts) else round
+  (measured - round).abs() * ((starts[starts.size - 1] - starts[0]) / round) <= least_move(round)
 }
 
 // How much the earlier history has to say against a schedule to show that the job had another then.

@@ -528,3 +528,10 @@ test "a follower that's given another delay still follows" {
   starts = later(dump[..80], 1m) + later(dump[80..], 30m)
   expect follows(starts, [Leader { job: "dump", finishes: dump }]) == "dump by 1800s"
 }
+
+test "a month-end job that loses the ends of short months has still missed them" {
+  lost = ["2027-04-30", "2027-06-30", "2027-09-30", "2028-02-29"].map(date => at("{date} 18:00"))
+  due = cron("0 18 L * *", utc(), monday, at("2028-05-01 00:00"))
+  expect totals(due.filter(slot => not lost.has(slot)))
+    == Totals { past: 16, filled: 12, missed: 4 }
+}

@@ -156,12 +156,19 @@ fn monthly_patterns(zone: Zone, starts: [Moment], times: [TimeOfDay]) -> List<Pa
     // run on a weekend, and otherwise the first is simpler.
     last_weekday: Pattern = :last_weekday(LastWeekday { time })
     if not starts.any(start => is_weekend(zone, start)) { patterns.push(last_weekday) }
-    if DaysBefore.of(commonest(dates.map(days_to_month_end))) is some(days_before) {
+    to_end = commonest(dates.map(days_to_month_end))
+    if DaysBefore.of(to_end) is some(days_before) {
       patterns.push(:month_end(MonthEnd { days_before, time }))
     }
 
     patterns.push_unique(last_weekday)
-    patterns.push(:day_of_month(DayOfMonth { day: commonest(dates.map(date => date.day)), time }))
+
+    // A job that has twice kept to a month's end, and not to its usual date, only shares that date.
+    usual = commonest(dates.map(date => date.day))
+    by_end = dates.count(date => days_to_month_end(date) == to_end)
+    if by_end - dates.count(date => date.day == usual) < 2 {
+      patterns.push(:day_of_month(DayOfMonth { day: usual, time }))
+    }
   }
 
   patterns

@@ -535,3 +535,21 @@ test "a month-end job that loses the ends of short months has still missed them"
   expect totals(due.filter(slot => not lost.has(slot)))
     == Totals { past: 16, filled: 12, missed: 4 }
 }
+
+test "a slow drift isn't hidden by a late run that happens to be near the usual time" {
+  var starts = repeating(86_428s, 60)
+  starts[5] += 20m
+  expect period_of(starts) == 86_428s
+}
+
+test "a job that drifts is an interval, though it loses a run and is late once" (seed: u64) {
+  var rng = random.new(seed)
+  period = each(1h, day) + 1s * each(-1, 1) * (20 + rng.below(280))
+  saturday = monday + day * 5  // so that no weekend slot is excused
+  var due = repeating(period, 60 + rng.below(60), from: saturday)
+  due.remove(1 + rng.below(25))
+  due[30 + rng.below(25)] += 20m
+  starts = delayed(due, 3s, seed)
+  expect period_of(starts) is some(measured) and (measured - period).abs() < 1s
+  expect totals(starts) == Totals { past: due.size + 1, filled: due.size - 1, missed: 2 }
+}

@@ -86,13 +86,13 @@ pub fn is_much_sharper(jitter: Duration, than: Duration) -> Bool { (jitter + 1s)
 // A pattern that's slightly off can stay within its tolerance for a while, but it's no explanation
 // if another predicts the same runs far more closely. Returns the rest, best first.
 pub fn ranked(fits: [Fit]) -> List<Fit> {
-  fits
-    .filter(
-      fit => not fits.any(
-        other => other.errors() <= fit.errors() and is_much_sharper(other.jitter, fit.jitter)
-      )
-    )
-    .sorted_by(fit => fit.cost())
+  fits.filter(fit => not fits.any(other => other.outclasses(fit))).sorted_by(fit => fit.cost())
+}
+
+// Among enough runs, a late one may be on time for the blunter fit by chance, and save it two errors.
+fn Fit.outclasses(self, other: Fit) -> Bool {
+  leeway = if @filled >= 2 * min_ragged_repetitions { 2 } else { 0 }
+  @errors() <= other.errors() + leeway and is_much_sharper(@jitter, other.jitter)
 }
 
 // The lowest cost wins. It's in units of one error, so a schedule that's more complex than another

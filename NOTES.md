@@ -1,21 +1,7 @@
 # Notes
 
 ## Open questions
-- **When is a slot past?** No run starts on the very second, so each schedule has a tolerance. A slot
-  is past once that has run out. Until then it's neither filled nor missed, but still expected.
-- **How few repetitions are too few?** Fewer than five, for every kind of schedule. So a monthly job
-  takes five months, unless its history is sent in or its schedule is pinned by hand.
-- **Who may call it?** SPEC.md has one developer and no sign-in, so anyone who can reach it may.
-- **Should calendars that it has no pattern for be added, or refused?** The 1st and 15th, and quarters,
-  are `irregular`. But the first five days of each month are learned as a daily job that's missed for
-  the rest, hourly on the 1st as hourly, and cron's "every other day" is relearned as months turn.
-- **Should a run need an id?** Without one, finishes are paired by guess. A daily job that overlaps its
-  next run gets 404 for the late finish, and shows no overlap. A finish that's sent twice can go to a
-  run that crashed earlier that day, which then overlaps those since.
-- **Does a run that hangs overlap the next?** Not until it finishes, since it may have crashed. Until
-  then it's only listed as unfinished.
-- **Should a pin keep its time zone?** It doesn't, so changing `TIME_ZONE` turns all of a pinned job's
-  past runs into misses, until it's pinned again.
+None.
 
 ## Rules that must always hold
 1. One run never fills two slots.
@@ -23,7 +9,7 @@
    counted once, as filling a slot, doubled or unscheduled.
 3. I'm never told that a slot was missed when a run for it came on time.
 4. No schedule is claimed from fewer than five repetitions.
-5. A job that has only ever run on weekdays is never reported missing on a weekend.
+5. A job that has only ever run on weekdays is never reported missing on a weekend, even if it's pinned.
 6. A schedule that I pinned stays as it is until I change it, whatever the job does, and whatever
    I do to another job.
 7. A ping that was accepted is never lost or rewritten, unless I delete its job.
@@ -70,6 +56,7 @@
   schedule hasn't changed, so what it skipped meanwhile is missed.
 
 ### Reports
+- A slot is past once its tolerance has run out. Until then it's filled, or still expected.
 - A run that's later than the tolerance is unscheduled, and its slot is missed.
 - A run from before a schedule's `since` may fill or double a slot that it's on time for. Otherwise it
   isn't judged.
@@ -77,8 +64,7 @@
   The later is missed unless it has a run of its own.
 - A follower has no slot unless its leader finishes, so only the leader is missed if both stop. Its
   next start is an estimate until then.
-- Unfilled weekend slots from before a job's first weekend run aren't missed, even if it's pinned to
-  them, and stay excused after it.
+- Unfilled weekend slots from before a job's first weekend run stay excused after it.
 - A pinned job's next start is its next slot that's neither filled nor past, on whatever day. A learned
   one's skips weekends until the job has run on one. It's looked for 800 days ahead, or 168 times the
   time between slots if that's more.
@@ -93,5 +79,4 @@
 - Pinning the learned schedule leaves an existing pin as it is. Pinning by hand replaces it.
 - A pin by hand needs one run and no repetitions, and counts from the first run unless it says otherwise.
   Its tolerance has to be under half of the time between slots.
-- A pin's times of day are read in the current `TIME_ZONE`.
 - A pin is refused if its job or its leader is deleted while it's being worked out.

@@ -47,7 +47,8 @@ If you know a schedule already, pin it by hand:
 | `DELETE /jobs/:job` | Deletes a job and its history |
 
 A ping may have `run`, an id that pairs a finish with its start and makes a retry harmless, and `at`,
-an RFC 3339 time to use in place of the present (write a `+` as `%2B`).
+an RFC 3339 time to use in place of the present (write a `+` as `%2B`). An id can be used again by a
+run that starts over an hour before or after the others that have it.
 
 | A report's field | What it says |
 |-|-|
@@ -71,7 +72,27 @@ an RFC 3339 time to use in place of the present (write a `+` as `%2B`).
 | `day_of_month` | `time` and `day` |
 | `after_job` | `job`, and `delay_seconds` after each of its finishes |
 
-NOTES.md has the finer rules and the limits.
+## Limits
+
+- **Without ids, finishes are paired by guess.** Each goes to the latest unfinished run. So if a daily job
+  overlaps its next run, the late finish gets 404 and no overlap is shown. A finish that's sent twice can
+  go to a run that crashed earlier that day, which then seems to overlap those since. A start that's
+  sent twice counts as two runs.
+- **Two runs that overlap shouldn't share an id.** If the second starts within an hour of the first, it's
+  taken for a retry or gets 409, and isn't recorded. If it starts later, both finishes go to the second,
+  which may get the wrong length, while the first stays unfinished and no overlap is shown.
+- **Pin your jobs again after you change `TIME_ZONE`.** A pin is read in the current zone, so its times of
+  day move, and the job's past runs show as misses. Remove the pin first, or pin by hand.
+- **A calendar that has no pattern here may be learned as something near it, with false misses.** The
+  first five days of each month are learned as a daily job that's missed for the rest, and hourly on the
+  1st as hourly. Cron's "every other day" is relearned as months turn. Others, such as the 1st and 15th,
+  or quarters, are `irregular`.
+- **A schedule takes five repetitions,** so a monthly job takes five months, unless you send in its
+  history or pin it by hand.
+- **A run that hangs overlaps nothing until it finishes.** Until then it's only listed as unfinished.
+- **No weekend slot is missed until a job has run on a weekend,** even if it's pinned to one.
+
+NOTES.md has the finer rules.
 
 ## What's proved, and what's tested
 
@@ -89,7 +110,8 @@ Proved, of a report:
   all of the job's stored pings, and its leader's. `limit` and `skip` choose the right part of each list.
 - `filled` and `missed` add up to `past`, and `slots.missed` is the `count` of the `missed` list.
 - Each run since the schedule began is exactly one of filling a slot, doubled and unscheduled. A doubled
-  run shared a slot with another, and an unscheduled one was on time for none. No earlier run is unscheduled.
+  run shared a slot with another, and an unscheduled one was on time for none. An earlier run is never
+  unscheduled, and only counts if it's on time for a slot.
 - A job that has only started on weekdays has no missed slot on a weekend.
 - A job with a stored pin is held to that pin, whatever its history.
 
@@ -104,12 +126,12 @@ Proved, of every route that writes:
 - The run that's picked for a finish is one of its own job's, and no run finishes before it starts.
 - Every run has its job, and a pin only follows a job that exists.
 
-That a valid ping or pin is accepted, and saved as it was sent, is only tested, against a plain list of
-jobs. So is that two calls on one job's pin end as if one came after the other. The proofs take Stet's
-store and time zone library at their word, and cover calls that return.
+That a valid ping or pin is accepted, and saved as it was sent, is only tested, against plain models. So
+is which run a reused id stands for, and that two calls on one job's pin end as if one came after the
+other. The proofs take Stet's store and time zone library at their word, and cover calls that return.
 
 Checked on every call: a learned schedule has at least five filled slots.
 
-Only tested: which schedule is learned and from when, overlaps, unfinished runs, trends, the next start,
-and what survives crashes, disk faults and callers that act together. Slots are also compared with
-cron's. test/run.py runs the built server with 500 jobs.
+Only tested: which schedule is learned and from when, telling a move from drift, overlaps, unfinished
+runs, trends, the next start, and what survives crashes, disk faults and callers that act together.
+Slots are also compared with cron's. test/run.py runs the built server with 500 jobs.

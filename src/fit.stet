@@ -89,7 +89,7 @@ pub fn ranked(fits: [Fit]) -> List<Fit> {
   fits.filter(fit => not fits.any(other => other.outclasses(fit))).sorted_by(fit => fit.cost())
 }
 
-// Among enough runs, a late one may be on time for the blunter fit by chance, and save it two errors.
+// Among enough runs, a late one may suit the blunter fit by chance, and save it two errors.
 fn Fit.outclasses(self, other: Fit) -> Bool {
   leeway = if @filled >= 2 * min_ragged_repetitions { 2 } else { 0 }
   @errors() <= other.errors() + leeway and is_much_sharper(@jitter, other.jitter)

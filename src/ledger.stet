@@ -292,7 +292,21 @@ pub fn audit(
     }
   }
 
-  without_idle_weekends(all_slots(schedule, zone, finishes, starts, now, ahead), zone, starts)
+  slots = all_slots(schedule, zone, finishes, starts, now, ahead)
+
+  // The slots reach as far as any that a run was on time for.
+  prove if calendar.is_near_utc(zone) and ahead >= 0s {
+    every start in starts {
+      every due: Moment {
+        if schedule.is_due(zone, finishes, due)
+            and is_on_time(start, due, schedule.tolerance_seconds) {
+          slots.any(slot => slot.due == due)
+        }
+      }
+    }
+  }
+
+  without_idle_weekends(slots, zone, starts)
 }
 
 // Like `audit`, but with idle weekends left in, so it's not for finding what was missed.

@@ -246,6 +246,7 @@ fn Schedule.calendar_slots(self, zone: Zone, from: Moment, through: Moment) -> L
       if from - day <= date.at(time_of_day) <= through + day { dates.has(date) }
     }
   } by {
+    // A time that's between two moments is on a date that's between theirs.
     is_between_dates(from - day, date, time_of_day, through + day)
   }
 

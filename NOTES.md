@@ -12,7 +12,12 @@ None.
 5. A job that has only ever run on weekdays is never reported missing on a weekend, even if it's pinned.
 6. A schedule that I pinned stays as it is until I change it, whatever the job does, and whatever
    I do to another job.
-7. A ping that was accepted is never lost or rewritten, unless I delete its job.
+7. A ping that was accepted, with its exit code, is never lost or rewritten, unless I delete its job.
+8. A failure stays listed until I acknowledge a list that had it, or delete its job, however its finish,
+   the list and my acknowledgement are timed.
+9. Acknowledging changes no report, ping or pin.
+10. An older mark never brings back what a newer one acknowledged.
+11. Data that an earlier version wrote still opens.
 
 ## Other rules
 
@@ -27,6 +32,8 @@ None.
   one. If they all began later, it gets 409.
 - A finish with no id goes to the latest unfinished run, unless that's over a day old and another has
   started since. A finish with no run to go to gets 404.
+- A finish for a finished run gets 409 if it gives another time, or an `exit` that the run doesn't have.
+  An empty `exit` gets 400.
 - A job can't be deleted while another is pinned to follow it.
 
 ### Learning
@@ -72,11 +79,30 @@ None.
   A skipped time keeps its own day of the week, even if the jump passes midnight. A day that a month
   doesn't have is skipped.
 - Nothing overlaps a run until that run has finished, since it may have crashed.
-- A trend takes ten finished runs. The median of the latest five has to differ from the earlier median
-  by over a quarter, over a second, and well over the job's usual variation.
+- A failed run is left out of the trend, and counts like any other in all else.
+- A trend takes ten runs that finished without failing. The median of the latest five has to differ from
+  the earlier median by over a quarter, over a second, and well over the job's usual variation.
 
 ### Pins
 - Pinning the learned schedule leaves an existing pin as it is. Pinning by hand replaces it.
 - A pin by hand needs one run and no repetitions, and counts from the first run unless it says otherwise.
   Its tolerance has to be under half of the time between slots.
 - A pin is refused if its job or its leader is deleted while it's being worked out.
+
+### Alerts
+- The earlier runs that a stuck run is measured against are those that started before it, whenever they
+  finished. So it can stop being stuck for a while, if one of them finishes after a long time.
+- A mark acknowledges what had happened when its list was read:
+  - each failure whose finish had arrived, whatever its `at`;
+  - each slot whose tolerance had run out, even if the schedule changes later;
+  - each run that had been going long enough to be stuck, even if it's given longer later;
+  - each overlap whose `earlier_finished_at` had come;
+  - each doubled run whose start had come.
+- If the schedule has changed since the list, the slots up to the last that had run out are acknowledged,
+  and those from the first that still had time aren't. A new slot between them goes by its own tolerance.
+- An acknowledged overlap is listed again if another earlier run finishes after the list, since that
+  gives it a new `earlier_finished_at`.
+- A mark doesn't cover a job that was created since its list, even under a deleted job's name. Naming
+  that job gets 204 and does nothing. An empty `job` is unknown, and doesn't stand for every job.
+- A mark that's ahead of the stored data gets 400. If it's only ahead of the clock, as when that was set
+  back, it acknowledges up to the present.

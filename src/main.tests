@@ -571,7 +571,7 @@ test "a run that reuses the id of one that crashed is a run of its own" {
     runs = get("/jobs/backup/runs")
     expect runs.json_at("runs.0") == finished.body
     expect runs.json_at("runs.34")
-      == `{"run":"4711","started_at":"2026-12-05T02:00:00.000Z","finished_at":null}`
+      == `{"run":"4711","started_at":"2026-12-05T02:00:00.000Z","finished_at":null,"exit":null}`
   })
 }
 
@@ -607,5 +607,39 @@ test "a job that was moved by hours is learned at its new time, on its own days"
     expect moved.json_at("schedule.pattern.times") == json.encode(["0{hour}:00:00"])
     expect moved.json_at("schedule.days") == all_week and moved.int_at("slots.filled") == filled
     expect moved.text_at("next_start") == "2027-01-09T0{hour}:00:00.000Z"
+  })
+}
+
+test "a finish may give an exit code, which is kept and never changes" {
+  with_server(() => {
+    for id in ["a", "b"] {
+      expect post("/jobs/job/start?run={id}").json_at("exit") == "null"
+    }
+
+    for exit in ["256", "-1", "x", "", "1.5", "1.0", "1e1", "0x1", "%201", "1&exit=2"] {
+      expect post("/jobs/job/finish?run=a&exit={exit}").status() == 400
+    }
+
+    expect get("/jobs/job").int_at("unfinished.count") == 2
+    first = post("/jobs/job/finish?run=a&exit=3")
+    expect first.status() == 200 and first.int_at("exit") == 3
+    expect post("/jobs/job/finish?run=b").json_at("exit") == "null"
+    power_loss()
+    start([])
+
+    for query in ["run=a&exit=3", "run=a"] {
+      again = post("/jobs/job/finish?{query}")
+      expect again.status() == 200 and again.body == first.body
+    }
+
+    for query in ["run=a&exit=0", "run=b&exit=1", "run=b&exit=0"] {
+      expect post("/jobs/job/finish?{query}").status() == 409
+    }
+
+    runs = get("/jobs/job/runs")
+    expect runs.json_at("runs.0.exit") == "null" and runs.json_at("runs.1") == first.body
+
+    _ = post("/jobs/job/start")
+    expect post("/jobs/job/finish?exit=255").int_at("exit") == 255
   })
 }

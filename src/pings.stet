@@ -4,7 +4,7 @@ import json { Json }
 import server/http { Anyone, Created, NoLimit, Reply, Request, Response }
 import server/rules
 import server/verbs { Verbs }
-import ./state { database, max_jobs, Name, RunKey, RunRow, State }
+import ./state { database, max_jobs, ExitCode, Name, RunKey, RunRow, State }
 
 pub fn add_routes(edit router: http.Router<()>) {
   router.write("POST /jobs/:job/start", start)
@@ -15,11 +15,19 @@ pub fn add_routes(edit router: http.Router<()>) {
 // A ping has no body, so that a bare `curl -X POST` can send one.
 data Ping is http.Query { run: Name?, at: Moment? }
 
-data RunReply { run: Text, started_at: Moment, finished_at: Moment? }
+// An empty `exit` is told from none, or a script's unset variable would pass for a success.
+data Ending is http.Query { exit: ExitCode?? }
+
+fn Ending.checked_exit(self) -> ExitCode? {
+  given = try @exit
+  given else fail error.bad_request("An exit code must be 0 to 255.")
+}
+
+data RunReply { run: Text, started_at: Moment, finished_at: Moment?, exit: ExitCode? }
 RunReply is Json { writes_null = true }
 
 fn RunReply.of(key: RunKey, row: RunRow) -> RunReply {
-  RunReply { run: key.2, started_at: key.1, finished_at: row.finished_at }
+  RunReply { run: key.2, started_at: key.1, finished_at: row.finished_at, exit: row.exit }
 }
 
 // Reports walk every slot since a job's first run, so one wrong year mustn't make billions of them.
@@ -74,7 +82,7 @@ fn record_start(edit state: State, job: Name, id: Text, given: Moment?, now: Mom
   }
 
   state.runs.insert((job, at, id), RunRow {})
-  Created(RunReply { run: id, started_at: at, finished_at: none }).respond()
+  Created(RunReply { run: id, started_at: at, finished_at: none, exit: none }).respond()
 }
 
 // A finish belongs to the latest run that had begun and has its id, or with no id, is unfinished.
@@ -106,13 +114,21 @@ fn run_to_finish(state: State, job: Name, id: Name?, at: Moment) -> (RunKey, Run
   if is_superseded and at - key.1 > 24h { none } else { (key, row) }
 }
 
-fn finish(_: Anyone<NoLimit>, request: Request, job: Name, ping: Ping) -> Response {
+fn finish(_: Anyone<NoLimit>, request: Request, job: Name, ping: Ping, ending: Ending) -> Response {
+  exit = ending.checked_exit()
   database.write(request, rules.no_caller(), (state, tx) => {
-    record_finish(edit state, job, ping.run, ping.at, tx.now)
+    record_finish(edit state, job, ping.run, ping.at, exit, tx.now)
   })
 }
 
-fn record_finish(edit state: State, job: Name, id: Name?, given: Moment?, now: Moment) -> Response {
+fn record_finish(
+  edit state: State,
+  job: Name,
+  id: Name?,
+  given: Moment?,
+  exit: ExitCode?,
+  now: Moment,
+) -> Response {
   at = checked_time(given, now)
   (key, row) = run_to_finish(state, job, id, at)
     else fail error.new(404, "No such run has started.", code: "not_started")
@@ -121,12 +137,16 @@ fn record_finish(edit state: State, job: Name, id: Name?, given: Moment?, now: M
     fail error.conflict("That run finished at another time.", code: "already_finished")
   }
 
+  if row.finished_at is not none and exit is not none and exit != row.exit {
+    fail error.conflict("That run didn't finish with that exit code.", code: "already_finished")
+  }
+
   if at < key.1 {
     fail error.conflict("That's before the run started.", code: "before_start")
   }
 
   if row.finished_at is not none { return http.json_of(200, RunReply.of(key, row)) }
-  finished = RunRow { finished_at: at }
+  finished = RunRow { ..row, finished_at: at, exit }
   state.runs.put(key, finished)
   http.json_of(200, RunReply.of(key, finished))
 }

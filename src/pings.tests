@@ -3,10 +3,18 @@ import ./samples { at }
 type Kind = start | finish
 
 // Returns a ping's status, and the run in its reply or why it was refused.
-fn send(edit state: State, kind: Kind, job: Name, id: Name, given: Moment?, now: Moment) -> Text {
+fn send(
+  edit state: State,
+  kind: Kind,
+  job: Name,
+  id: Name,
+  given: Moment?,
+  now: Moment,
+  exit: ExitCode? = none,
+) -> Text {
   response = match kind {
     :start => record_start(edit state, job, id, given, now)
-    :finish => record_finish(edit state, job, id, given, now)
+    :finish => record_finish(edit state, job, id, given, exit, now)
   } catch e {
     return "{e.status} {e.code}"
   }
@@ -14,8 +22,14 @@ fn send(edit state: State, kind: Kind, job: Name, id: Name, given: Moment?, now:
   "{response.status} {(response.bytes() else panic("a reply has a body")).utf8_lossy()}"
 }
 
-fn reply(status: Int, run: Str, started_at: Moment, finished_at: Moment? = none) -> Text {
-  "{status} {json.encode(RunReply { run, started_at, finished_at })}"
+fn reply(
+  status: Int,
+  run: Str,
+  started_at: Moment,
+  finished_at: Moment? = none,
+  exit: ExitCode? = none,
+) -> Text {
+  "{status} {json.encode(RunReply { run, started_at, finished_at, exit })}"
 }
 
 test "an id is free for another run after an hour" {
@@ -45,25 +59,30 @@ fn Model.start(edit self, id: Str, given: Moment?, now: Moment) -> Text {
   for run in namesakes {
     is_going = run.finished_at is none and now - run.started_at <= 1h
     if given == run.started_at or (given is none and is_going) {
-      return reply(200, id, run.started_at, run.finished_at)
+      return reply(200, id, run.started_at, run.finished_at, run.exit)
     }
   }
 
   if namesakes.any(run => (run.started_at - time).abs() <= 1h) { return "409 run_id_taken" }
-  @runs.push(RunReply { run: id, started_at: time, finished_at: none })
+  @runs.push(RunReply { run: id, started_at: time, finished_at: none, exit: none })
   @runs.sort_by(run => (run.started_at, run.run[..]))
   reply(201, id, time)
 }
 
-fn Model.finish(edit self, id: Str, given: Moment?, now: Moment) -> Text {
+fn Model.finish(edit self, id: Str, given: Moment?, exit: ExitCode?, now: Moment) -> Text {
   time = given else now
   first = @runs.find_where(run => run.run == id) else return "404 not_started"
   edit run =
     @runs[@runs.find_last_where(run => run.run == id and run.started_at <= time) else first]
   if given is not none and (run.finished_at else time) != time { return "409 already_finished" }
+  if run.finished_at is not none and (exit else run.exit) != run.exit {
+    return "409 already_finished"
+  }
+
   if time < run.started_at { return "409 before_start" }
   run.finished_at = run.finished_at else time
-  reply(200, id, run.started_at, run.finished_at)
+  run.exit = run.exit else exit
+  reply(200, id, run.started_at, run.finished_at, run.exit)
 }
 
 // One name begins the other, so that their rows are neighbors in the store.
@@ -72,7 +91,16 @@ type Word = a | ab
 // Times are half hours, give or take a millisecond, so that runs are often about an hour apart.
 type HalfHours = Int where 0 <= it <= 4
 type Nudge = Int where -1 <= it <= 1
-data DrawnPing { kind: Kind, job: Word, id: Word, after: HalfHours, ago: (HalfHours, Nudge)? }
+type FewCodes = Int where 0 <= it <= 2
+
+data DrawnPing {
+  kind: Kind,
+  job: Word,
+  id: Word,
+  after: HalfHours,
+  ago: (HalfHours, Nudge)?,
+  exit: FewCodes?,
+}
 
 test "however ids are reused, each ping goes to its own run and none is lost" (
   pings: List<DrawnPing>,
@@ -81,13 +109,14 @@ test "however ids are reused, each ping goes to its own run and none is lost" (
   for ping in pings {
     now += 30m * ping.after
     given = ping.ago.map(((half_hours, nudge)) => now - 30m * half_hours + 1ms * nudge)
+    exit = ping.exit.map(code => ExitCode(code))
     edit model = models[Int(ping.job)]
     expected = match ping.kind {
       :start => model.start(ping.id.name, given, now)
-      :finish => model.finish(ping.id.name, given, now)
+      :finish => model.finish(ping.id.name, given, exit, now)
     }
 
-    expect send(edit state, ping.kind, Name(ping.job.name), Name(ping.id.name), given, now)
+    expect send(edit state, ping.kind, Name(ping.job.name), Name(ping.id.name), given, now, exit)
       == expected
   }
 

@@ -18,7 +18,9 @@ pub type Name = Text
 // A run's job, start and id, so that a job's runs are stored in the order that they started.
 pub type RunKey = (Text, Moment, Text)
 
-pub data RunRow { finished_at: Moment? = none }
+pub type ExitCode = Int where 0 <= it <= 255, "must be 0 to 255"
+
+pub data RunRow { finished_at: Moment? = none, exit: ExitCode? = none }
 
 pub data RunIndexes {
   id: store.Index<(Text, Text)>,            // by job and id
@@ -115,7 +117,8 @@ fn State.runs_of(self, job: Str) -> List<Run> {
     any key: RunKey {
       key.0 == job
         and key.1 == run.started_at
-        and @runs.row(key) == RunRow { finished_at: run.finished_at }
+        and @runs.row(key) is some(row)
+        and row.finished_at == run.finished_at
     }
   }
 

@@ -32,6 +32,15 @@ test "a run finishes once, and not before it starts" {
   expect not may_finish(started_at, started_at + 1s) and not may_finish(started_at, none)
 }
 
+test "a finished run's exit code never changes" {
+  var state = with_run(none)
+  finished = RunRow { finished_at: key.1, exit: each(none, some(0), some(3)) }
+  state.runs.put(key, finished)
+  exit: ExitCode? = each(none, some(0), some(3))
+  expect is_allowed(state, after => after.runs.put(key, RunRow { ..finished, exit }))
+    == (exit == finished.exit)
+}
+
 test "every run has its job" {
   expect rule_broken(State {}, state => state.runs.insert(key, RunRow {}))
     == "every run has its job"

@@ -1,7 +1,7 @@
 // What's known of a job from its pings alone.
 import json { Json }
 
-pub data Run { started_at: Moment, finished_at: Moment? }
+pub data Run { started_at: Moment, finished_at: Moment?, has_failed: Bool = false }
 
 pub fn Run.duration(self) -> Duration? { (try @finished_at) - @started_at }
 
@@ -48,4 +48,9 @@ pub fn History.overlaps(self) -> List<Overlap> {
 // Returns the starts of the runs that are still going, or that crashed.
 pub fn History.unfinished(self) -> List<Moment> {
   @runs.filter(run => run.finished_at is none).map(run => run.started_at)
+}
+
+// Returns the starts of the runs that failed.
+pub fn History.failed(self) -> List<Moment> {
+  @runs.filter(run => run.has_failed).map(run => run.started_at)
 }

@@ -643,3 +643,52 @@ test "a finish may give an exit code, which is kept and never changes" {
     expect post("/jobs/job/finish?exit=255").int_at("exit") == 255
   })
 }
+
+// Sends a run's start and then its finish. The start's time serves as its id.
+fn run_for(job: Str, started_at: Moment, length: Duration, exit: Int? = 0) {
+  id = started_at.seconds()
+  expect post("/jobs/{job}/start?run={id}&at={started_at}").status() == 201
+  ending = exit.map(code => "&exit={code}") else ""
+  expect post("/jobs/{job}/finish?run={id}&at={started_at + length}{ending}").status() == 200
+}
+
+fn nights() -> List<Moment> { due_on("0 2 * * *", "2026-12-01", "2027-01-08") }
+
+// A nightly backup, whose last five runs fail after a second.
+fn failing_backup() {
+  for night in nights() {
+    if night < at("2027-01-04 00:00") {
+      run_for("backup", night, 1m)
+    } else {
+      run_for("backup", night, 1s, 2)
+    }
+  }
+}
+
+test "failed runs are listed and fill their slots, but aren't in the trend" {
+  with_server(() => {
+    set_clock("2027-01-08 12:00")
+    failing_backup()
+    backup = get("/jobs/backup")
+    expect backup.json_at("slots") == `{"past":39,"filled":39,"missed":0}`
+    expect backup.int_at("failed.count") == 5
+    expect backup.json_at("duration")
+      == `{"direction":"steady","earlier_seconds":60,"recent_seconds":60}`
+    expect get("/jobs/backup?skip=1&limit=2").json_at("failed")
+      == `{"count":5,"latest":["2027-01-07T02:00:00.000Z","2027-01-06T02:00:00.000Z"]}`
+  })
+}
+
+test "a failed run overlaps, and gives a follower its slot" {
+  with_server(() => {
+    for job in ["dump", "upload"] { run_for(job, at("2027-03-01 01:00"), 0s, none) }
+    _ = pin("upload", `{"pattern":{"kind":"after_job","job":"dump","delay_seconds":0}}`)
+    run_for("dump", at("2027-03-01 02:00"), 1h, 1)
+    run_for("dump", at("2027-03-01 02:30"), 2h)
+
+    dump = get("/jobs/dump")
+    expect dump.int_at("overlaps.count") == 1 and dump.int_at("failed.count") == 1
+    expect get("/jobs/upload").json_at("missed.latest")
+      == `["2027-03-01T04:30:00.000Z","2027-03-01T03:00:00.000Z"]`
+  })
+}

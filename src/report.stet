@@ -55,6 +55,7 @@ data Report {
   unscheduled: Findings<Moment>,
   overlaps: Findings<Overlap>,
   unfinished: Findings<Moment>,
+  failed: Findings<Moment>,
   duration: Trend?,
 }
 
@@ -145,6 +146,7 @@ fn report_on(
     unscheduled: wanted.part_of(account.unscheduled),
     overlaps: wanted.part_of(history.overlaps()),
     unfinished: wanted.part_of(history.unfinished()),
+    failed: wanted.part_of(history.failed()),
     duration: trend_of(history),
   }
 }

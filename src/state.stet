@@ -22,6 +22,12 @@ pub type ExitCode = Int where 0 <= it <= 255, "must be 0 to 255"
 
 pub data RunRow { finished_at: Moment? = none, exit: ExitCode? = none }
 
+pub fn RunRow.has_failed(self) -> Bool { @exit is some(code) and code > 0 }
+
+fn RunRow.run(self, started_at: Moment) -> Run {
+  Run { started_at, finished_at: @finished_at, has_failed: @has_failed() }
+}
+
 pub data RunIndexes {
   id: store.Index<(Text, Text)>,            // by job and id
   unfinished: store.Index<(Text, Moment)>,  // by job and start
@@ -108,17 +114,12 @@ spec fn State.changes_only_job(self, before: State, name: Text) -> Bool {
 fn State.runs_of(self, job: Str) -> List<Run> {
   claim result.size == @runs.count_under(job)
   claim every key: RunKey {
-    if key.0 == job and @runs.row(key) is some(row) {
-      result.has(Run { started_at: key.1, finished_at: row.finished_at })
-    }
+    if key.0 == job and @runs.row(key) is some(row) { result.has(row.run(key.1)) }
   }
 
   claim every run in result {
     any key: RunKey {
-      key.0 == job
-        and key.1 == run.started_at
-        and @runs.row(key) is some(row)
-        and row.finished_at == run.finished_at
+      key.0 == job and @runs.row(key) is some(row) and row.run(key.1) == run
     }
   }
 
@@ -126,12 +127,11 @@ fn State.runs_of(self, job: Str) -> List<Run> {
   for stored in @runs.all().under(job) {
     invariant every key: RunKey {
       if key.0 == job and @runs.row(key) is some(row) {
-        _rest.rows_left().get(key) == row
-          or runs.has(Run { started_at: key.1, finished_at: row.finished_at })
+        _rest.rows_left().get(key) == row or runs.has(row.run(key.1))
       }
     }
 
-    runs.push(Run { started_at: stored.key().1, finished_at: stored.value().finished_at })
+    runs.push(stored.value().run(stored.key().1))
   }
 
   runs

@@ -25,3 +25,13 @@ test "two slow runs, a small change and the usual noise aren't a trend" {
   expect direction_of(30, run => if run < 25 { 0 } else { 1 }) == :steady
   expect direction_of(30, run => if run < 25 { 40 + 30 * (run % 5) } else { 160 }) == :steady
 }
+
+test "failed runs make no difference to a trend" (lengths: List<(u8, Bool)>) {
+  runs = List.filled_by(lengths.size + 9, run => {
+    (seconds, has_failed) = lengths.get(run) else (60, false)
+    started_at = Moment.epoch() + day * run
+    Run { started_at, finished_at: started_at + 1s * Int(seconds), has_failed }
+  })
+
+  expect trend_of(History(runs)) == trend_of(History(runs.filter(run => not run.has_failed)))
+}

@@ -81,7 +81,8 @@ fn record_start(edit state: State, job: Name, id: Text, given: Moment?, now: Mom
     state.add_job(job)
   }
 
-  state.runs.insert((job, at, id), RunRow {})
+  start_stamp = state.new_stamp(now)
+  state.runs.insert((job, at, id), RunRow { start_stamp })
   Created(RunReply { run: id, started_at: at, finished_at: none, exit: none }).respond()
 }
 
@@ -146,7 +147,7 @@ fn record_finish(
   }
 
   if row.finished_at is not none { return http.json_of(200, RunReply.of(key, row)) }
-  finished = RunRow { ..row, finished_at: at, exit }
+  finished = RunRow { ..row, finished_at: at, exit, finish_stamp: state.new_stamp(now) }
   state.runs.put(key, finished)
   http.json_of(200, RunReply.of(key, finished))
 }

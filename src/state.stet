@@ -5,6 +5,7 @@ import server/saved_state { Tx }
 import server/store
 import ./board { Board }
 import ./history { History, Run }
+import ./mark { first_stamp, Stamp }
 import ./schedule { Schedule }
 
 const name_bytes =
@@ -20,7 +21,12 @@ pub type RunKey = (Text, Moment, Text)
 
 pub type ExitCode = Int where 0 <= it <= 255, "must be 0 to 255"
 
-pub data RunRow { finished_at: Moment? = none, exit: ExitCode? = none }
+pub data RunRow {
+  finished_at: Moment? = none,
+  exit: ExitCode? = none,
+  start_stamp: Stamp = first_stamp,
+  finish_stamp: Stamp = first_stamp,
+}
 
 pub fn RunRow.has_failed(self) -> Bool { @exit is some(code) and code > 0 }
 
@@ -47,6 +53,7 @@ pub data Job { pin: Schedule? = none, is_deleted: Bool = false }
 pub type State {
   pub readonly jobs: store.Table<Text, Job> = store.Table(),
   pub runs: store.Table<RunKey, RunRow, store.InMemory, RunIndexes> = store.Table(),
+  pub readonly last_stamp: Stamp = first_stamp,
 }
 
 pub State is store.Tables
@@ -54,6 +61,16 @@ pub State is store.Tables
 pub const database = saved_state.Database<State>.new()
 
 pub fn State.empty() -> State { State {} }
+
+pub fn State.new_stamp(edit self, now: Moment) -> Stamp {
+  claim result > old @last_stamp and result >= now
+  claim identical(self, State { ..old self, last_stamp: result })
+
+  stamp = max(now, @last_stamp + 1us)
+  if stamp == @last_stamp { panic("the clock is thousands of years ahead") }
+  @last_stamp = stamp
+  stamp
+}
 
 pub fn State.has_job(self, name: Str) -> Bool { @jobs.get(name)?.is_deleted == false }
 
@@ -159,7 +176,7 @@ pub fn State.board(self, zone: Zone) -> Board {
 
 pub State is saved_state.Stored {
   fn rules(before: State, after: State, edit tx: Tx) {
-    State { jobs, runs } = after
+    State { jobs, runs, last_stamp } = after
 
     is_kept = runs.all_changes(before.runs, (key, old_row, new_row) => {
       was = old_row else return true
@@ -177,6 +194,16 @@ pub State is saved_state.Stored {
 
     kept_order = tx.keeps_rule("no run finishes before it starts", is_in_order)
     proved require kept_order
+
+    // So no list that was read before a failure arrived has a mark that covers it.
+    are_stamped = before.last_stamp <= last_stamp
+      and runs.all_changes(before.runs, (_, _, new_row) => {
+        row = new_row else return true
+        not row.has_failed() or before.last_stamp < row.finish_stamp <= last_stamp
+      })
+
+    kept_stamps = tx.keeps_rule("a failure is stamped later than all before it", are_stamped)
+    proved require kept_stamps
 
     have_jobs = runs.all_changes(before.runs, (key, _, row) => row is none or jobs.has(key.0))
       and jobs.all_changes(

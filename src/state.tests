@@ -41,6 +41,18 @@ test "a finished run's exit code never changes" {
     == (exit == finished.exit)
 }
 
+test "a failure is stamped later than all before it" {
+  var state = with_run(none)
+  earlier = state.new_stamp(key.1 + 1h)
+  shift = each(-1us, 0us, 1us, 2us)
+  expect (shift == 1us) == is_allowed(state, after => {
+    _ = after.new_stamp(key.1)  // The clock has been set back.
+    after.runs.put(key, RunRow { finished_at: key.1, exit: 1, finish_stamp: earlier + shift })
+  })
+
+  expect not is_allowed(state, after => after.last_stamp = earlier - 1us)
+}
+
 test "every run has its job" {
   expect rule_broken(State {}, state => state.runs.insert(key, RunRow {}))
     == "every run has its job"

@@ -10,6 +10,7 @@ import server/auth
 import server/config
 import server/http
 import server/saved_state
+import ./alerts
 import ./deletion
 import ./pings
 import ./pins
@@ -23,6 +24,7 @@ fn add_routes(edit router: http.Router<()>) {
   router.with(http.Options { memory: 2 << 30, cpu: 30s, time_limit: 5m }, group => {
     pins.add_routes(edit group)
     report.add_routes(edit group)
+    alerts.add_routes(edit group)
     deletion.add_routes(edit group)
   })
 

@@ -692,3 +692,93 @@ test "a failed run overlaps, and gives a follower its slot" {
       == `["2027-03-01T04:30:00.000Z","2027-03-01T03:00:00.000Z"]`
   })
 }
+
+fn alerts() -> Text { get("/alerts").json_at("alerts") }
+
+// Returns the list's lines as text, without the mark's.
+fn alert_lines() -> Text {
+  get("/alerts?format=text").body.lines().filter(line => not line.starts_with("mark ")).join("\n")
+}
+
+test "a job's failures make one alert, as JSON or as text" {
+  with_server(() => {
+    set_clock("2027-01-08 12:00")
+    expect alerts() == "[]"
+    empty = get("/alerts?format=text")
+    expect empty.status() == 200 and empty.body == ""
+
+    failing_backup()
+    expect alerts()
+      == `[{"job":"backup","kind":"failed","count":5,`
+        + `"first":"2027-01-04T02:00:00.000Z","latest":"2027-01-08T02:00:00.000Z"}]`
+    text = get("/alerts?format=text")
+    expect text.header("content-type").starts_with("text/plain")
+    expect text.body.starts_with("backup failed 5 2027-01-08T02:00:00.000Z\nmark ")
+    expect text.body.ends_with("\n") and text.body.lines().size == 2
+    for format in ["json", "TEXT", ""] { expect get("/alerts?format={format}").status() == 400 }
+
+    // Neither a success nor age clears it.
+    set_clock("2028-01-08 12:00")
+    run_for("backup", at("2028-01-08 02:00"), 1m)
+    expect alert_lines().starts_with("backup failed 5 2027-01-08T02:00:00.000Z\n")
+  })
+}
+
+test "a run that has hung is listed until it finishes" {
+  (length, in_time, too_late) = each((20m, "02:39", "02:40"), (1m, "02:09", "02:10"))
+  with_server(() => {
+    set_clock("2027-01-08 02:01")
+    starts = due_on("0 2 * * *", "2027-01-01", "2027-01-08")
+    start_at("never-finishes", starts)
+    for night in starts[..7] {
+      if night == starts[2] {
+        run_for("sync", night, 3h, 1)
+      } else {
+        run_for("sync", night, length, none)
+      }
+    }
+
+    start_at("sync", starts[7..])
+    failure = "sync failed 1 2027-01-03T02:00:00.000Z"
+    move_clock(at("2027-01-08 {in_time}") + 59s - Clock.now())
+    expect alert_lines() == failure
+    move_clock(at("2027-01-08 {too_late}") + 1s - Clock.now())
+    expect alert_lines() == "{failure}\nsync stuck 1 2027-01-08T02:00:00.000Z"
+    set_clock("2027-01-08 02:50")
+    expect post("/jobs/sync/finish").status() == 200
+    expect alert_lines() == failure
+  })
+}
+
+// Sends a nightly job's runs, apart from those on some dates.
+fn nightly(job: Str, without: [Str] = []) {
+  for night in nights() {
+    if not without.any(date => night == at("{date} 02:00")) { run_for(job, night, 1m) }
+  }
+}
+
+// `b` fails once. `a` misses a night, and runs twice on another.
+fn troubled_pair() {
+  nightly("b", without: ["2027-01-06"])
+  run_for("b", at("2027-01-06 02:00"), 1m, 1)
+  nightly("a", without: ["2027-01-05"])
+  run_for("a", at("2027-01-07 02:00") + 30s, 1m)
+}
+
+test "alerts are in order of kind and then of job, and an unscheduled run raises none" {
+  with_server(() => {
+    set_clock("2027-01-08 12:00")
+    troubled_pair()
+    expected = """
+      b failed 1 2027-01-06T02:00:00.000Z
+      a missed 1 2027-01-05T02:00:00.000Z
+      a overlap 1 2027-01-07T02:00:30.000Z
+      a doubled 1 2027-01-07T02:00:30.000Z
+      """
+    expect alert_lines() == expected
+
+    run_for("a", at("2027-01-08 09:00"), 1m, 1)
+    expect get("/jobs/a").int_at("unscheduled.count") == 1
+    expect alert_lines() == "a failed 1 2027-01-08T09:00:00.000Z\n{expected}"
+  })
+}

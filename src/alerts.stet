@@ -1,0 +1,76 @@
+// The short list of what needs attention now.
+import json { Json }
+import settings
+import zone { Zone }
+import server/http { Anyone, Request, Response }
+import server/saved_state
+import server/verbs { Verbs }
+import ./account { account_of, Account }
+import ./board { Board }
+import ./mark { Mark }
+import ./state { database, State }
+import ./stuck { stuck_runs }
+
+pub fn add_routes(edit router: http.Router<()>) { router.read("GET /alerts", list) }
+
+// Alerts are listed in this order.
+type Kind = failed | stuck | missed | overlap | doubled
+
+data Alert { job: Text, kind: Kind, count: Int, first: Moment, latest: Moment }
+
+// Sums up a job's findings of one kind, if it has any.
+fn alert_of(job: Str, kind: Kind, times: [Moment]) -> Alert? {
+  Alert { job, kind, count: times.size, first: try times.min(), latest: try times.max() }
+}
+
+fn alerts_on(board: Board, job: Str, now: Moment) -> List<Alert> {
+  history = board.history(job)
+  account = if board.verdict(job).schedule() is some(schedule) {
+    account_of(schedule, board.zone, board.leader_finishes(schedule.pattern), history.starts, now)
+  } else {
+    Account {}
+  }
+
+  Kind.all.filter_map(kind => {
+    times = match kind {
+      :failed => history.failed()
+      :stuck => stuck_runs(history, now).map(run => run.started_at)
+      :missed => account.missed
+      :overlap => history.overlaps().map(overlap => overlap.started_at)
+      :doubled => account.doubled
+    }
+
+    alert_of(job, kind, times)
+  })
+}
+
+fn alerts_in(state: State, zone: Zone, now: Moment) -> List<Alert> {
+  board = state.board(zone)
+  alerts = board.histories.keys().flat_map(job => alerts_on(board, job, now))
+  alerts.sorted_by(alert => (Int(alert.kind), alert.job[..]))
+}
+
+data AlertList is Json { alerts: List<Alert>, mark: Text }
+
+// It's empty when all is well, so that cron has nothing to mail.
+fn AlertList.as_text(self) -> Text {
+  if @alerts.is_empty() { return "" }
+  lines = @alerts.map(alert => "{alert.job} {alert.kind} {alert.count} {alert.latest}\n")
+  "{lines.join("")}mark {@mark}\n"
+}
+
+type Format = text
+
+data Wanted { format: Format? }
+Wanted is http.Query { null_is_none = false }
+
+fn list(_: Anyone, request: Request, wanted: Wanted) -> Response {
+  zone = settings.Given<Zone>.get()
+
+  // The clock is read second, so that no ping in the list arrived after the mark's time.
+  saved = database.state()
+  mark = Mark { stamp: saved.last_stamp, read_at: Clock.now() }
+  alerts = saved_state.read(request, saved, state => alerts_in(state, zone, mark.read_at))
+  reply = AlertList { alerts, mark: mark.text() }
+  if wanted.format is none { http.json_of(200, reply) } else { http.text(200, reply.as_text()) }
+}

@@ -10,4 +10,5 @@ limits src/main.stet
   only src/pings may use src/state.State.add_job
   only src/pins may use src/state.State.set_pin
   only src/deletion may use src/state.State.mark_deleted, src/state.State.remove_job
+  only src/acks may use src/state.State.acknowledge
   nobody may use saved_state.Tx.skip_proof

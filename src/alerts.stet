@@ -23,30 +23,32 @@ fn alert_of(job: Str, kind: Kind, times: [Moment]) -> Alert? {
   Alert { job, kind, count: times.size, first: try times.min(), latest: try times.max() }
 }
 
-fn alerts_on(board: Board, job: Str, now: Moment) -> List<Alert> {
+// `board` is the state's own.
+fn alerts_on(state: State, board: Board, job: Str, now: Moment) -> List<Alert> {
   history = board.history(job)
-  account = if board.verdict(job).schedule() is some(schedule) {
-    account_of(schedule, board.zone, board.leader_finishes(schedule.pattern), history.starts, now)
-  } else {
-    Account {}
+  acknowledged = state.acknowledged_of(job)
+  var account = Account {}
+  if board.verdict(job).schedule() is some(schedule) {
+    account =
+      account_of(schedule, board.zone, board.leader_finishes(schedule.pattern), history.starts, now)
+    account.missed.retain(due => not acknowledged.covers_miss(due, schedule.tolerance_seconds))
+    account.doubled.retain(started_at => not acknowledged.covers_doubled(started_at))
   }
 
-  Kind.all.filter_map(kind => {
-    times = match kind {
-      :failed => history.failed()
-      :stuck => stuck_runs(history, now).map(run => run.started_at)
-      :missed => account.missed
-      :overlap => history.overlaps().map(overlap => overlap.started_at)
-      :doubled => account.doubled
-    }
-
-    alert_of(job, kind, times)
+  stuck = stuck_runs(history, now).filter(run => not acknowledged.covers_stuck(run))
+  overlaps = history.overlaps().filter(overlap => not acknowledged.covers_overlap(overlap))
+  Kind.all.filter_map(kind => match kind {
+    :failed => alert_of(job, kind, state.open_failures(job))
+    :stuck => alert_of(job, kind, stuck.map(run => run.started_at))
+    :missed => alert_of(job, kind, account.missed)
+    :overlap => alert_of(job, kind, overlaps.map(overlap => overlap.started_at))
+    :doubled => alert_of(job, kind, account.doubled)
   })
 }
 
 fn alerts_in(state: State, zone: Zone, now: Moment) -> List<Alert> {
   board = state.board(zone)
-  alerts = board.histories.keys().flat_map(job => alerts_on(board, job, now))
+  alerts = board.histories.keys().flat_map(job => alerts_on(state, board, job, now))
   alerts.sorted_by(alert => (Int(alert.kind), alert.job[..]))
 }
 

@@ -1,9 +1,12 @@
+import ./acknowledged { Acknowledged }
+import ./mark { first_stamp }
 import ./state { RunRow }
 
 test "a deleted job's runs go in batches, and no other job's go with them" {
   var state = State.empty()
   for job in ["a", "ab"] {
-    state.add_job(job)
+    state.add_job(job, first_stamp)
+    state.acknowledge(job, Acknowledged {})
     for run in 0..5 { state.runs.insert((job, Moment.epoch(), "{run}"), RunRow {}) }
   }
 
@@ -12,4 +15,5 @@ test "a deleted job's runs go in batches, and no other job's go with them" {
   expect purge_some(edit state, "a", 2) and state.runs.size() == 8
   while purge_some(edit state, "a", 2) {}
   expect not state.jobs.has("a") and state.runs.size() == 5 and state.runs.count_under("ab") == 5
+  expect state.acknowledged.all().keys() == ["ab"]
 }

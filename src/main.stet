@@ -10,6 +10,7 @@ import server/auth
 import server/config
 import server/http
 import server/saved_state
+import ./acks
 import ./alerts
 import ./deletion
 import ./pings
@@ -25,6 +26,7 @@ fn add_routes(edit router: http.Router<()>) {
     pins.add_routes(edit group)
     report.add_routes(edit group)
     alerts.add_routes(edit group)
+    acks.add_routes(edit group)
     deletion.add_routes(edit group)
   })
 

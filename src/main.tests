@@ -3,6 +3,7 @@
 import json
 import tasks
 import server/scenarios { Reply, anonymous, kill, move_clock, power_loss, start, wait }
+import ./mark { Mark }
 import ./samples { at, cron, utc }
 
 with scenarios
@@ -780,5 +781,135 @@ test "alerts are in order of kind and then of job, and an unscheduled run raises
     run_for("a", at("2027-01-08 09:00"), 1m, 1)
     expect get("/jobs/a").int_at("unscheduled.count") == 1
     expect alert_lines() == "a failed 1 2027-01-08T09:00:00.000Z\n{expected}"
+  })
+}
+
+fn new_mark() -> Text { get("/alerts").text_at("mark") }
+fn ack(mark: Str) { expect post("/alerts/ack?mark={mark}").status() == 204 }
+
+fn restart() {
+  power_loss()
+  start([])
+}
+
+test "acknowledging empties the list for good, and changes no report, ping or pin" {
+  with_server(() => {
+    set_clock("2027-01-08 12:00")
+    failing_backup()
+    if each(false, true) { _ = post("/jobs/backup/pin") }
+    (report, runs) = (get("/jobs/backup").body, get("/jobs/backup/runs").body)
+    mark = get("/alerts?format=text").body.lines()[1].trim_prefix("mark ")
+    restart()
+    expect get("/alerts").int_at("alerts.size") == 1
+
+    ack(mark)
+    for _ in 0..2 {
+      expect alerts() == "[]" and get("/alerts?format=text").body == ""
+      expect get("/jobs/backup").body == report and get("/jobs/backup/runs").body == runs
+      restart()
+    }
+  })
+}
+
+test "a mark covers only the slots that had run out, and an older one brings none back" {
+  with_server(() => {
+    set_clock("2027-01-08 02:10")
+    nightly("backup", without: ["2027-01-05", "2027-01-08"])
+    expect alert_lines() == "backup missed 1 2027-01-05T02:00:00.000Z"
+    older = new_mark()
+    set_clock("2027-01-08 03:00")
+    ack(older)
+    expect alert_lines() == "backup missed 1 2027-01-08T02:00:00.000Z"
+    expect get("/alerts").text_at("alerts.0.first") == "2027-01-08T02:00:00.000Z"
+    for mark in [new_mark(), older] {
+      ack(mark)
+      expect alerts() == "[]"
+    }
+  })
+}
+
+test "a failure that arrives after a list isn't covered by its mark, whatever time it gives" {
+  with_server(() => {
+    set_clock("2027-01-08 09:00")
+    start_at("export", [at("2027-01-08 02:00")])
+    expect alerts() == "[]"
+    mark = new_mark()
+    is_early = each(true, false)
+    set_clock("2027-01-08 09:01")
+    if is_early { ack(mark) }
+    set_clock(each("2027-01-08 09:05", "2027-01-08 08:00"))  // The clock may have been set back.
+    expect post("/jobs/export/finish?at=2027-01-08T02:01:00Z&exit=1").status() == 200
+    set_clock("2027-01-08 09:10")
+    if not is_early { ack(mark) }
+    for _ in 0..2 {
+      expect alert_lines() == "export failed 1 2027-01-08T02:00:00.000Z"
+      restart()
+    }
+  })
+}
+
+test "one job can be acknowledged alone, but not an unknown one, or with a bad mark" {
+  with_server(() => {
+    set_clock("2027-01-08 12:00")
+    troubled_pair()
+    mark = new_mark()
+    ack("{mark}&job=a")
+    for job in ["c", "", "a%20b"] {
+      expect post("/alerts/ack?mark={mark}&job={job}").status() == 404
+    }
+
+    ahead = Mark { stamp: Clock.now() + 1h, read_at: Clock.now() }.text()
+    for query in ["", "?job=b", "?mark=", "?mark=junk", "?mark={mark}0", "?mark={ahead}"] {
+      expect post("/alerts/ack{query}").status() == 400
+    }
+
+    expect alert_lines() == "b failed 1 2027-01-06T02:00:00.000Z"
+  })
+}
+
+test "a miss stays acknowledged when its slot moves, but not for a new job with the same name" {
+  with_server(() => {
+    set_clock("2027-01-08 12:00")
+    nightly("backup", without: ["2027-01-05"])
+    mark = new_mark()
+    ack(mark)
+    _ = pin("backup", `{"pattern":{"kind":"times_of_day","times":["02:05"]}}`)
+    expect get("/jobs/backup").json_at("missed.latest") == `["2027-01-05T02:05:00.000Z"]`
+    expect alerts() == "[]"
+
+    expect delete("/jobs/backup").status() == 204
+    nightly("backup", without: ["2027-01-05"])
+    expect alert_lines() == "backup missed 1 2027-01-05T02:00:00.000Z"
+    ack(mark)
+    ack("{mark}&job=backup")
+    expect alert_lines() == "backup missed 1 2027-01-05T02:00:00.000Z"
+  })
+}
+
+test "an overlap isn't acknowledged until the earlier run has finished" {
+  with_server(() => {
+    set_clock("2027-01-08 09:00")
+    _ = post("/jobs/new/start?run=x&at=2027-01-08T08:00:00Z")
+    run_for("new", at("2027-01-08 08:30"), 5m)
+    expect alerts() == "[]"
+    ack(new_mark())
+    set_clock("2027-01-08 09:30")
+    _ = post("/jobs/new/finish?run=x")
+    expect alert_lines() == "new overlap 1 2027-01-08T08:30:00.000Z"
+    ack(new_mark())
+    expect alerts() == "[]"
+  })
+}
+
+test "a list that was read while the clock was fast doesn't silence what's still to come" {
+  with_server(() => {
+    set_clock("2027-01-08 12:00")
+    nightly("backup")
+    set_clock("2028-01-08 12:00")
+    mark = new_mark()
+    set_clock("2027-01-08 12:05")
+    ack(mark)
+    set_clock("2027-01-09 12:00")
+    expect alert_lines() == "backup missed 1 2027-01-09T02:00:00.000Z"
   })
 }

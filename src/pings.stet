@@ -43,7 +43,7 @@ pub fn checked_time(given: Moment?, now: Moment) -> Moment {
 }
 
 fn start(_: Anyone<NoLimit>, request: Request, job: Name, ping: Ping) -> Response {
-  claim before State.add_job(_, name) { name == job }
+  claim before State.add_job(_, name, _) { name == job }
 
   database.write(request, rules.no_caller(), (state, tx) => {
     record_start(edit state, job, ping.run else tx.new_id(), ping.at, tx.now)
@@ -73,15 +73,15 @@ fn record_start(edit state: State, job: Name, id: Text, given: Moment?, now: Mom
     fail error.conflict("Another run has that id.", code: "run_id_taken")
   }
 
+  start_stamp = state.new_stamp(now)
   if not state.jobs.has(job) {
     if state.jobs.size() >= max_jobs {
       fail error.conflict("There's no room for another job.", code: "too_many_jobs")
     }
 
-    state.add_job(job)
+    state.add_job(job, start_stamp)
   }
 
-  start_stamp = state.new_stamp(now)
   state.runs.insert((job, at, id), RunRow { start_stamp })
   Created(RunReply { run: id, started_at: at, finished_at: none, exit: none }).respond()
 }

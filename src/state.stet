@@ -1,8 +1,9 @@
-// The stored data, and the rules that every change to it follows. Only pings and pins are stored.
-// Everything else is worked out from them when it's read.
+// The stored data, and the rules that every change to it follows. Only pings, pins and
+// acknowledgements are stored. Everything else is worked out from them when it's read.
 import zone { Zone }
 import server/saved_state { Tx }
 import server/store
+import ./acknowledged { Acknowledged }
 import ./board { Board }
 import ./history { History, Run }
 import ./mark { first_stamp, Stamp }
@@ -48,11 +49,12 @@ RunIndexes is store.Indexes<RunKey, RunRow> {
 
 pub const max_jobs = 500
 
-pub data Job { pin: Schedule? = none, is_deleted: Bool = false }
+pub data Job { pin: Schedule? = none, is_deleted: Bool = false, stamp: Stamp = first_stamp }
 
 pub type State {
   pub readonly jobs: store.Table<Text, Job> = store.Table(),
   pub runs: store.Table<RunKey, RunRow, store.InMemory, RunIndexes> = store.Table(),
+  pub readonly acknowledged: store.Table<Text, Acknowledged> = store.Table(),
   pub readonly last_stamp: Stamp = first_stamp,
 }
 
@@ -74,6 +76,11 @@ pub fn State.new_stamp(edit self, now: Moment) -> Stamp {
 
 pub fn State.has_job(self, name: Str) -> Bool { @jobs.get(name)?.is_deleted == false }
 
+// Whether the job was there by this stamp, and isn't another that has taken its name since.
+pub fn State.had_job(self, name: Str, stamp: Stamp) -> Bool {
+  @jobs.get(name) is some(job) and not job.is_deleted and job.stamp <= stamp
+}
+
 pub fn State.is_pinned_leader(self, name: Str) -> Bool {
   @jobs.all()
     .values()
@@ -92,18 +99,19 @@ pub proof fn new_state_has_all_leaders() { claim State {}.has_all_leaders() }
 
 // These four are the only ways to edit a job's row, and package.stet says which modules may call
 // them. Each leaves every other job, and every run, as it was.
-pub fn State.add_job(edit self, name: Text) {
+pub fn State.add_job(edit self, name: Text, stamp: Stamp) {
   claim @changes_only_job(old self, name)
-  claim (old @jobs).row(name) is none and @jobs.row(name) == Job {}
+  claim (old @jobs).row(name) is none and @jobs.row(name) == Job { stamp }
 
-  @jobs.insert(name, Job {})
+  @jobs.insert(name, Job { stamp })
 }
 
 // Returns false if there's no such job.
 pub fn State.set_pin(edit self, name: Text, pin: Schedule?) -> Bool {
   claim @changes_only_job(old self, name)
   claim result == (old self).has_job(name)
-  claim @jobs.row(name) == if result { Job { pin } } else { (old @jobs).row(name) }
+  claim @jobs.row(name)
+    == (old @jobs).row(name).map(job => if result { Job { ..job, pin } } else { job })
 
   @has_job(name) and @jobs.update(name, job => { job.pin = pin })
 }
@@ -120,11 +128,32 @@ pub fn State.remove_job(edit self, name: Text) {
   claim @changes_only_job(old self, name) and @jobs.row(name) is none
 
   @jobs.remove(name)
+  @acknowledged.remove(name)
 }
 
 spec fn State.changes_only_job(self, before: State, name: Text) -> Bool {
   identical(@runs, before.runs)
     and every other: Text { other == name or @jobs.row(other) == before.jobs.row(other) }
+}
+
+pub fn State.acknowledged_of(self, job: Str) -> Acknowledged {
+  @acknowledged.get(job) else Acknowledged {}
+}
+
+pub fn State.acknowledge(edit self, job: Text, more: Acknowledged) {
+  @acknowledged.put(job, @acknowledged_of(job).merged(more))
+}
+
+// Returns the starts of the job's failures that haven't been acknowledged.
+pub fn State.open_failures(self, job: Str) -> List<Moment> {
+  acknowledged = @acknowledged_of(job).stamp
+  var starts = List<Moment>()
+  for stored in @runs.all().under(job) {
+    row = stored.value()
+    if row.has_failed() and row.finish_stamp > acknowledged { starts.push(stored.key().1) }
+  }
+
+  starts
 }
 
 // Returns a job's runs, as they're stored.
@@ -176,7 +205,7 @@ pub fn State.board(self, zone: Zone) -> Board {
 
 pub State is saved_state.Stored {
   fn rules(before: State, after: State, edit tx: Tx) {
-    State { jobs, runs, last_stamp } = after
+    State { jobs, runs, acknowledged, last_stamp } = after
 
     is_kept = runs.all_changes(before.runs, (key, old_row, new_row) => {
       was = old_row else return true
@@ -204,6 +233,23 @@ pub State is saved_state.Stored {
 
     kept_stamps = tx.keeps_rule("a failure is stamped later than all before it", are_stamped)
     proved require kept_stamps
+
+    // So a failure that arrives later isn't covered by an acknowledgement that's already stored.
+    is_of_past = acknowledged.all_changes(before.acknowledged, (job, was, row) => {
+      stamp = row?.stamp else return not jobs.has(job)
+      after.has_job(job) and (stamp <= before.last_stamp or stamp == was?.stamp)
+    })
+
+    kept_past =
+      tx.keeps_rule("only what has arrived is acknowledged, until its job goes", is_of_past)
+    proved require kept_past
+
+    is_only_ack = acknowledged.all_changes(before.acknowledged, (_, _, row) => row is none)
+      or (runs.all_changes(before.runs, (_, _, _) => false)
+        and jobs.all_changes(before.jobs, (_, _, _) => false))
+
+    kept_rest = tx.keeps_rule("acknowledging changes no ping or pin", is_only_ack)
+    proved require kept_rest
 
     have_jobs = runs.all_changes(before.runs, (key, _, row) => row is none or jobs.has(key.0))
       and jobs.all_changes(

@@ -96,7 +96,7 @@ test "a pin only follows a job that exists" {
 
 test "a change to one job leaves the others alone" {
   var state = with_run(none)
-  state.add_job("upload")
+  state.add_job("upload", first_stamp)
   pattern: schedule.Pattern = :interval(schedule.Interval { every_seconds: 1h, anchor: key.1 })
   pin = Schedule { pattern, days: [:mon], tolerance_seconds: 1m, since: key.1 }
   expect state.set_pin("upload", pin)
@@ -118,4 +118,33 @@ test "a deleted job takes no pings, and doesn't come back" {
   expect not is_allowed(state, after => after.runs.insert(later, RunRow {}))
   expect not is_allowed(state, after => after.runs.put(key, RunRow { finished_at: key.1 }))
   expect not is_allowed(state, after => after.jobs.put("backup", Job {}))
+}
+
+test "only what has arrived is acknowledged, until its job goes" {
+  var state = State {}
+  stamp = state.new_stamp(key.1)
+  state.add_job("backup", stamp)
+  expect is_allowed(state, after => after.acknowledge("backup", Acknowledged { stamp }))
+  expect not is_allowed(state, after => after.acknowledge("other", Acknowledged { stamp }))
+  expect not is_allowed(state, after => after.acknowledge("backup", Acknowledged {
+    stamp: stamp + 1us,
+  }))
+
+  state.acknowledge("backup", Acknowledged { stamp })
+  expect not is_allowed(state, after => after.acknowledged.remove("backup"))
+  expect is_allowed(state, after => after.remove_job("backup"))
+}
+
+test "acknowledging changes no ping or pin" {
+  pattern: schedule.Pattern = :interval(schedule.Interval { every_seconds: 1h, anchor: key.1 })
+  pin = Schedule { pattern, days: [:mon], tolerance_seconds: 1m, since: key.1 }
+  finishes = each(true, false)
+  expect "acknowledging changes no ping or pin" == rule_broken(with_run(none), after => {
+    after.acknowledge("backup", Acknowledged {})
+    if finishes {
+      after.runs.put(key, RunRow { finished_at: key.1 })
+    } else {
+      _ = after.set_pin("backup", pin)
+    }
+  })
 }

@@ -1,0 +1,24 @@
+// Which of a job's findings the developer has dealt with.
+import ./history { Overlap }
+import ./mark { first_stamp, Stamp }
+import ./stuck { StuckRun }
+
+// Failures go by `stamp`, which is when they arrived. The rest go by `through`, which is when they
+// happened. The defaults cover nothing.
+pub data Acknowledged { stamp: Stamp = first_stamp, through: Moment = Moment.epoch() }
+
+pub fn Acknowledged.covers_stuck(self, run: StuckRun) -> Bool { run.allowed_until < @through }
+
+pub fn Acknowledged.covers_miss(self, due: Moment, tolerance: Duration) -> Bool {
+  due + tolerance < @through
+}
+
+pub fn Acknowledged.covers_overlap(self, overlap: Overlap) -> Bool {
+  overlap.earlier_finished_at <= @through
+}
+
+pub fn Acknowledged.covers_doubled(self, started_at: Moment) -> Bool { started_at <= @through }
+
+pub fn Acknowledged.merged(self, other: Acknowledged) -> Acknowledged {
+  Acknowledged { stamp: max(@stamp, other.stamp), through: max(@through, other.through) }
+}

@@ -5,9 +5,16 @@ import ./stuck { StuckRun }
 
 // Failures go by `stamp`, which is when they arrived. The rest go by `through`, which is when they
 // happened. The defaults cover nothing.
-pub data Acknowledged { stamp: Stamp = first_stamp, through: Moment = Moment.epoch() }
+pub data Acknowledged {
+  stamp: Stamp = first_stamp,
+  through: Moment = Moment.epoch(),
+  // The starts of the runs that were listed as stuck, which may since have been allowed longer.
+  stuck: Set<Moment> = Set(),
+}
 
-pub fn Acknowledged.covers_stuck(self, run: StuckRun) -> Bool { run.allowed_until < @through }
+pub fn Acknowledged.covers_stuck(self, run: StuckRun) -> Bool {
+  run.allowed_until < @through or @stuck.has(run.started_at)
+}
 
 pub fn Acknowledged.covers_miss(self, due: Moment, tolerance: Duration) -> Bool {
   due + tolerance < @through
@@ -20,5 +27,9 @@ pub fn Acknowledged.covers_overlap(self, overlap: Overlap) -> Bool {
 pub fn Acknowledged.covers_doubled(self, started_at: Moment) -> Bool { started_at <= @through }
 
 pub fn Acknowledged.merged(self, other: Acknowledged) -> Acknowledged {
-  Acknowledged { stamp: max(@stamp, other.stamp), through: max(@through, other.through) }
+  Acknowledged {
+    stamp: max(@stamp, other.stamp),
+    through: max(@through, other.through),
+    stuck: @stuck.union(other.stuck),
+  }
 }

@@ -1,11 +1,15 @@
 // The route that acknowledges a list of alerts.
 import error
+import settings
+import zone { Zone }
 import server/http { Anyone, NoLimit, Request, Response }
 import server/rules
 import server/verbs { Verbs }
 import ./acknowledged { Acknowledged }
+import ./board { Board }
 import ./mark { Mark }
 import ./state { database, State }
+import ./stuck { stuck_runs }
 
 pub fn add_routes(edit router: http.Router<()>) { router.write("POST /alerts/ack", ack) }
 
@@ -26,15 +30,35 @@ fn covered_jobs(state: State, mark: Mark, named: Text?) -> List<Text> {
     .filter(job => (named is none or named == job) and state.had_job(job, mark.stamp))
 }
 
-fn ack(_: Anyone<NoLimit>, request: Request, given: Ack) -> Response {
-  mark = Mark.parse(given.mark) else fail bad_mark()
-  database.write(request, rules.no_caller(), (state, _) => {
-    // A list that was read while the clock was fast mustn't silence what's still to come.
-    through = min(mark.read_at, Clock.now())
-    for job in covered_jobs(state, mark, given.job) {
-      state.acknowledge(job, Acknowledged { stamp: mark.stamp, through })
-    }
+// Returns what a mark acknowledges of a job. `listed` is the board that its list was made from.
+fn acknowledged_by(mark: Mark, listed: Board, job: Str) -> Acknowledged {
+  stuck = stuck_runs(listed.history(job), mark.read_at).map(run => run.started_at)
+  Acknowledged { stamp: mark.stamp, through: mark.read_at, stuck: Set.of(stuck) }
+}
 
+// This is worked out in a read, so that pings needn't wait for it.
+fn draft(state: State, zone: Zone, mark: Mark, named: Text?) -> Map<Text, Acknowledged> {
+  jobs = covered_jobs(state, mark, named)
+  listed = state.board_at(zone, mark.stamp)
+  Map.of(jobs, job => (job, acknowledged_by(mark, listed, job)))
+}
+
+// A job may have been deleted since the draft was made, and another given its name.
+fn save(edit state: State, drafted: Map<Text, Acknowledged>) {
+  for job, acknowledged in drafted {
+    if state.had_job(job, acknowledged.stamp) { state.acknowledge(job, acknowledged) }
+  }
+}
+
+fn ack(_: Anyone<NoLimit>, request: Request, given: Ack) -> Response {
+  zone = settings.Given<Zone>.get()
+  sent = Mark.parse(given.mark) else fail bad_mark()
+
+  // A list that was read while the clock was fast mustn't silence what's still to come.
+  mark = Mark { ..sent, read_at: min(sent.read_at, Clock.now()) }
+  drafted = database.read(request, state => draft(state, zone, mark, given.job))
+  database.write(request, rules.no_caller(), (state, _) => {
+    save(edit state, drafted)
     http.empty(204)
   })
 }

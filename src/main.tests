@@ -913,3 +913,25 @@ test "a list that was read while the clock was fast doesn't silence what's still
     expect alert_lines() == "backup missed 1 2027-01-09T02:00:00.000Z"
   })
 }
+
+test "a stuck run stays acknowledged, though it's then allowed longer" {
+  with_server(() => {
+    set_clock("2027-01-08 09:00")
+    run_for("sync", at("2027-01-08 07:00"), 1m)
+    for (id, time) in [("x", "08:00"), ("y", "08:30"), ("z", "08:55")] {
+      _ = post("/jobs/sync/start?run={id}&at=2027-01-08T{time}:00Z")
+    }
+
+    expect alert_lines() == "sync stuck 2 2027-01-08T08:30:00.000Z"
+    mark = new_mark()
+    is_early = each(true, false)
+    if is_early { ack(mark) }
+
+    // This finish was held up. It gives `y` and `z` an hour and a half each.
+    _ = post("/jobs/sync/finish?run=x&at=2027-01-08T08:45:00Z")
+    if not is_early { ack(mark) }
+    if each(true, false) { ack(new_mark()) }
+    set_clock("2027-01-08 12:00")
+    expect alert_lines() == "sync stuck 1 2027-01-08T08:55:00.000Z"
+  })
+}

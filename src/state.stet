@@ -35,6 +35,12 @@ fn RunRow.run(self, started_at: Moment) -> Run {
   Run { started_at, finished_at: @finished_at, has_failed: @has_failed() }
 }
 
+// Returns the run as it was stored at this stamp, if it had started.
+fn RunRow.run_at(self, started_at: Moment, stamp: Stamp) -> Run? {
+  if @start_stamp > stamp { return none }
+  if @finish_stamp > stamp { Run { started_at, finished_at: none } } else { @run(started_at) }
+}
+
 pub data RunIndexes {
   id: store.Index<(Text, Text)>,            // by job and id
   unfinished: store.Index<(Text, Moment)>,  // by job and start
@@ -198,6 +204,19 @@ pub fn State.board(self, zone: Zone) -> Board {
     if stored.is_deleted { continue }
     if stored.pin is some(pin) { pins[job] = pin }
     histories[job] = History(@runs_of(job))
+  }
+
+  Board { zone, histories, pins }
+}
+
+// Returns the board as it was at this stamp, without the jobs that have been deleted since.
+pub fn State.board_at(self, zone: Zone, stamp: Stamp) -> Board {
+  var histories = Map<Text, History>(), pins = Map<Text, Schedule>()
+  for (job, stored) in @jobs.all().to_list() {
+    if not @had_job(job, stamp) { continue }
+    if stored.pin is some(pin) { pins[job] = pin }
+    histories[job] =
+      History(@runs.all().under(job).filter_map(run => run.value().run_at(run.key().1, stamp)))
   }
 
   Board { zone, histories, pins }

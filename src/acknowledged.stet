@@ -10,6 +10,10 @@ pub data Acknowledged {
   through: Moment = Moment.epoch(),
   // The starts of the runs that were listed as stuck, which may since have been allowed longer.
   stuck: Set<Moment> = Set(),
+  // The last slot that had run out and the first that hadn't, by the schedule of the time. These
+  // keep their side of the line if the tolerance changes.
+  last_past_slot: Moment = Moment.epoch(),
+  first_open_slot: Moment = Moment.epoch(),
 }
 
 pub fn Acknowledged.covers_stuck(self, run: StuckRun) -> Bool {
@@ -17,7 +21,7 @@ pub fn Acknowledged.covers_stuck(self, run: StuckRun) -> Bool {
 }
 
 pub fn Acknowledged.covers_miss(self, due: Moment, tolerance: Duration) -> Bool {
-  due + tolerance < @through
+  due <= @last_past_slot or (due < @first_open_slot and due + tolerance < @through)
 }
 
 pub fn Acknowledged.covers_overlap(self, overlap: Overlap) -> Bool {
@@ -31,5 +35,7 @@ pub fn Acknowledged.merged(self, other: Acknowledged) -> Acknowledged {
     stamp: max(@stamp, other.stamp),
     through: max(@through, other.through),
     stuck: @stuck.union(other.stuck),
+    last_past_slot: max(@last_past_slot, other.last_past_slot),
+    first_open_slot: max(@first_open_slot, other.first_open_slot),
   }
 }

@@ -7,6 +7,7 @@ import server/rules
 import server/verbs { Verbs }
 import ./acknowledged { Acknowledged }
 import ./board { Board }
+import ./calendar { day }
 import ./mark { Mark }
 import ./state { database, State }
 import ./stuck { stuck_runs }
@@ -30,10 +31,29 @@ fn covered_jobs(state: State, mark: Mark, named: Text?) -> List<Text> {
     .filter(job => (named is none or named == job) and state.had_job(job, mark.stamp))
 }
 
+data RecentSlot { due: Moment, is_past: Bool }
+
+// Returns a job's slots of the past day, which is longer than any tolerance.
+fn recent_slots(board: Board, job: Str, now: Moment) -> List<RecentSlot> {
+  schedule = board.verdict(job).schedule() else return []
+
+  // The leader of a pin that has been replaced may have been deleted too.
+  if schedule.pattern.leader() is some(leader) and not board.histories.has(leader) { return [] }
+  slots = schedule.slots(board.zone, board.leader_finishes(schedule.pattern), now - day, now)
+  slots.map(due => RecentSlot { due, is_past: now - due > schedule.tolerance_seconds })
+}
+
 // Returns what a mark acknowledges of a job. `listed` is the board that its list was made from.
 fn acknowledged_by(mark: Mark, listed: Board, job: Str) -> Acknowledged {
   stuck = stuck_runs(listed.history(job), mark.read_at).map(run => run.started_at)
-  Acknowledged { stamp: mark.stamp, through: mark.read_at, stuck: Set.of(stuck) }
+  slots = recent_slots(listed, job, mark.read_at)
+  Acknowledged {
+    stamp: mark.stamp,
+    through: mark.read_at,
+    stuck: Set.of(stuck),
+    last_past_slot: slots.last_where(slot => slot.is_past)?.due else Moment.epoch(),
+    first_open_slot: slots.first_where(slot => not slot.is_past)?.due else mark.read_at,
+  }
 }
 
 // This is worked out in a read, so that pings needn't wait for it.

@@ -35,6 +35,7 @@ fn purge(job: Text) {
 // Returns whether there may be more to remove.
 fn purge_some(edit state: State, job: Text, limit: Int) -> Bool {
   if state.jobs.get(job)?.is_deleted != true { return false }
+  if not state.replaced_pins.remove_range(:under(job), limit).is_empty() { return true }
   if state.runs.count_under(job) == 0 {
     state.remove_job(job)
     return false

@@ -935,3 +935,53 @@ test "a stuck run stays acknowledged, though it's then allowed longer" {
     expect alert_lines() == "sync stuck 1 2027-01-08T08:55:00.000Z"
   })
 }
+
+fn pin_at(job: Str, time: Str, tolerance: Duration) {
+  pattern = json.object().put("kind", "times_of_day").put("times", [time])
+  body = json.object().object("pattern", pattern).put("tolerance_seconds", tolerance.seconds())
+  expect pin(job, body.finish()).status() == 200
+}
+
+// The list is read with 15 minutes of tolerance for 02:00, and today's run never comes.
+test "a slot is acknowledged by the tolerance that it had when the list was read" {
+  (read_at, time, tolerance, is_covered) = each(
+    ("02:20", "02:00", 2h, true),
+    ("02:10", "02:00", 1m, false),
+    ("03:00", "02:30", 20m, true),
+    ("03:00", "02:30", 40m, false),
+  )
+
+  (was_pinned, is_early) = (each(true, false), each(true, false))
+  with_server(() => {
+    set_clock("2027-01-08 {read_at}")
+    start_at("backup", due_on("0 2 * * *", "2027-01-01", "2027-01-07"))
+    if was_pinned { pin_at("backup", "02:00", 15m) }
+    mark = new_mark()
+    if is_early { ack(mark) }
+    pin_at("backup", "01:00", 1m)
+    pin_at("backup", time, tolerance)
+    if not is_early { ack(mark) }
+
+    set_clock("2027-01-08 12:00")
+    expect get("/jobs/backup").text_at("missed.latest.0") == "2027-01-08T{time}:00.000Z"
+    expect alert_lines()
+      == if is_covered { "" } else { "backup missed 1 2027-01-08T{time}:00.000Z" }
+  })
+}
+
+test "a job that had no schedule, or followed a job that's gone, has its past slots acknowledged" {
+  with_server(() => {
+    set_clock("2027-01-08 02:10")
+    for job in ["dump", "upload"] { start_at(job, [at("2027-01-05 02:00")]) }
+    if each(true, false) {
+      _ = pin("upload", `{"pattern":{"kind":"after_job","job":"dump","delay_seconds":0}}`)
+    }
+
+    mark = new_mark()
+    pin_at("upload", "02:00", 15m)
+    expect delete("/jobs/dump").status() == 204
+    set_clock("2027-01-08 12:00")
+    ack(mark)
+    expect alert_lines() == "upload missed 1 2027-01-08T02:00:00.000Z"
+  })
+}

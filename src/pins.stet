@@ -73,7 +73,7 @@ fn Draft.checked(self, state: State, job: Name) -> Schedule {
 }
 
 fn pin_given(_: Anyone<NoLimit>, request: Request, job: Name, given: GivenPin) -> Response {
-  claim before State.set_pin(_, name, _) { name == job }
+  claim before State.set_pin(_, name, _, _) { name == job }
 
   zone = settings.Given<Zone>.get()
   now = Clock.now()
@@ -81,15 +81,15 @@ fn pin_given(_: Anyone<NoLimit>, request: Request, job: Name, given: GivenPin) -
     Draft(state, job, given.schedule_for(state.board(zone), job, now))
   })
 
-  database.write(request, rules.no_caller(), (state, _) => {
-    save(edit state, job, draft.checked(state, job))
+  database.write(request, rules.no_caller(), (state, tx) => {
+    save(edit state, job, draft.checked(state, job), tx.now)
   })
 }
 
 // A job that's already pinned keeps its pin, so a retry can't swap it for a newer guess. Only the
 // write looks for that pin, since one that the read saw may be gone by then.
 fn pin_learned(_: Anyone<NoLimit>, request: Request, job: Name) -> Response {
-  claim before State.set_pin(state, name, pin) {
+  claim before State.set_pin(state, name, pin, _) {
     name == job and if state.jobs.row(job)?.pin is some(kept) { pin == kept }
   }
 
@@ -100,29 +100,29 @@ fn pin_learned(_: Anyone<NoLimit>, request: Request, job: Name) -> Response {
     unpinned.verdict(job).schedule().map(schedule => Draft(state, job, schedule))
   })
 
-  database.write(request, rules.no_caller(), (state, _) => {
+  database.write(request, rules.no_caller(), (state, tx) => {
     if not state.has_job(job) { fail error.not_found() }
-    if state.jobs.get(job)?.pin is some(kept) { return save(edit state, job, kept) }
+    if state.jobs.get(job)?.pin is some(kept) { return save(edit state, job, kept, tx.now) }
     draft = learned else fail error.conflict("No schedule has been learned.", code: "no_schedule")
-    save(edit state, job, draft.checked(state, job))
+    save(edit state, job, draft.checked(state, job), tx.now)
   })
 }
 
-fn save(edit state: State, job: Name, pin: Schedule) -> Response {
+fn save(edit state: State, job: Name, pin: Schedule, now: Moment) -> Response {
   if pin.pattern.leader() is some(leader) and not state.has_job(leader) { fail unknown_leader() }
-  set_pin(edit state, job, pin)
+  set_pin(edit state, job, pin, now)
   http.json_of(200, pin)
 }
 
 fn unpin(_: Anyone<NoLimit>, request: Request, job: Name) -> Response {
-  claim before State.set_pin(_, name, _) { name == job }
+  claim before State.set_pin(_, name, _, _) { name == job }
 
-  database.write(request, rules.no_caller(), (state, _) => {
-    set_pin(edit state, job, none)
+  database.write(request, rules.no_caller(), (state, tx) => {
+    set_pin(edit state, job, none, tx.now)
     http.empty(204)
   })
 }
 
-fn set_pin(edit state: State, job: Name, pin: Schedule?) {
-  if not state.set_pin(job, pin) { fail error.not_found() }
+fn set_pin(edit state: State, job: Name, pin: Schedule?, now: Moment) {
+  if not state.set_pin(job, pin, now) { fail error.not_found() }
 }

@@ -57,9 +57,14 @@ pub const max_jobs = 500
 
 pub data Job { pin: Schedule? = none, is_deleted: Bool = false, stamp: Stamp = first_stamp }
 
+// What a job's pin was until it was changed, so that a mark can be read by the schedule of its
+// time.
+pub data ReplacedPin { pin: Schedule? }
+
 pub type State {
   pub readonly jobs: store.Table<Text, Job> = store.Table(),
   pub runs: store.Table<RunKey, RunRow, store.InMemory, RunIndexes> = store.Table(),
+  pub replaced_pins: store.Table<(Text, Stamp), ReplacedPin> = store.Table(),
   pub readonly acknowledged: store.Table<Text, Acknowledged> = store.Table(),
   pub readonly last_stamp: Stamp = first_stamp,
 }
@@ -113,13 +118,20 @@ pub fn State.add_job(edit self, name: Text, stamp: Stamp) {
 }
 
 // Returns false if there's no such job.
-pub fn State.set_pin(edit self, name: Text, pin: Schedule?) -> Bool {
+pub fn State.set_pin(edit self, name: Text, pin: Schedule?, now: Moment) -> Bool {
   claim @changes_only_job(old self, name)
   claim result == (old self).has_job(name)
   claim @jobs.row(name)
     == (old @jobs).row(name).map(job => if result { Job { ..job, pin } } else { job })
 
-  @has_job(name) and @jobs.update(name, job => { job.pin = pin })
+  if not @has_job(name) { return false }
+  was = @jobs.get(name)?.pin
+  if was != pin {
+    stamp = @new_stamp(now)
+    @replaced_pins.put((name, stamp), ReplacedPin { pin: was })
+  }
+
+  @jobs.update(name, job => { job.pin = pin })
 }
 
 // Returns false if there's no such job, not even one that's still being deleted.
@@ -214,7 +226,9 @@ pub fn State.board_at(self, zone: Zone, stamp: Stamp) -> Board {
   var histories = Map<Text, History>(), pins = Map<Text, Schedule>()
   for (job, stored) in @jobs.all().to_list() {
     if not @had_job(job, stamp) { continue }
-    if stored.pin is some(pin) { pins[job] = pin }
+    replaced = @replaced_pins.all().under(job).after((job, stamp)).limit(1).values()
+    pinned = if replaced.first() is some(earlier) { earlier.pin } else { stored.pin }
+    if pinned is some(pin) { pins[job] = pin }
     histories[job] =
       History(@runs.all().under(job).filter_map(run => run.value().run_at(run.key().1, stamp)))
   }
@@ -224,7 +238,7 @@ pub fn State.board_at(self, zone: Zone, stamp: Stamp) -> Board {
 
 pub State is saved_state.Stored {
   fn rules(before: State, after: State, edit tx: Tx) {
-    State { jobs, runs, acknowledged, last_stamp } = after
+    State { jobs, runs, replaced_pins: _, acknowledged, last_stamp } = after
 
     is_kept = runs.all_changes(before.runs, (key, old_row, new_row) => {
       was = old_row else return true

@@ -99,14 +99,14 @@ test "a change to one job leaves the others alone" {
   state.add_job("upload", first_stamp)
   pattern: schedule.Pattern = :interval(schedule.Interval { every_seconds: 1h, anchor: key.1 })
   pin = Schedule { pattern, days: [:mon], tolerance_seconds: 1m, since: key.1 }
-  expect state.set_pin("upload", pin)
+  expect state.set_pin("upload", pin, key.1)
 
-  expect is_allowed(state, after => _ = after.set_pin("backup", pin))
+  expect is_allowed(state, after => _ = after.set_pin("backup", pin, key.1))
   expect is_allowed(state, after => _ = after.mark_deleted("backup"))
   deletes = each(true, false)
   expect not is_allowed(state, after => {
-    _ = if deletes { after.mark_deleted("backup") } else { after.set_pin("backup", pin) }
-    _ = after.set_pin("upload", none)
+    _ = if deletes { after.mark_deleted("backup") } else { after.set_pin("backup", pin, key.1) }
+    _ = after.set_pin("upload", none, key.1)
   })
 }
 
@@ -144,7 +144,7 @@ test "acknowledging changes no ping or pin" {
     if finishes {
       after.runs.put(key, RunRow { finished_at: key.1 })
     } else {
-      _ = after.set_pin("backup", pin)
+      _ = after.set_pin("backup", pin, key.1)
     }
   })
 }

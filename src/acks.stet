@@ -44,12 +44,15 @@ fn recent_slots(board: Board, job: Str, now: Moment) -> List<RecentSlot> {
 }
 
 // Returns what a mark acknowledges of a job. `listed` is the board that its list was made from.
-fn acknowledged_by(mark: Mark, listed: Board, job: Str) -> Acknowledged {
+fn acknowledged_by(mark: Mark, state: State, listed: Board, job: Str) -> Acknowledged {
   stuck = stuck_runs(listed.history(job), mark.read_at).map(run => run.started_at)
   slots = recent_slots(listed, job, mark.read_at)
+
+  // A ping that was still being saved wasn't in the list, though its time had come.
+  unsaved = state.first_ping_after(job, mark.stamp).map(at => at - 1us)
   Acknowledged {
     stamp: mark.stamp,
-    through: mark.read_at,
+    through: min(mark.read_at, unsaved else mark.read_at),
     stuck: Set.of(stuck),
     last_past_slot: slots.last_where(slot => slot.is_past)?.due else Moment.epoch(),
     first_open_slot: slots.first_where(slot => not slot.is_past)?.due else mark.read_at,
@@ -60,7 +63,7 @@ fn acknowledged_by(mark: Mark, listed: Board, job: Str) -> Acknowledged {
 fn draft(state: State, zone: Zone, mark: Mark, named: Text?) -> Map<Text, Acknowledged> {
   jobs = covered_jobs(state, mark, named)
   listed = state.board_at(zone, mark.stamp)
-  Map.of(jobs, job => (job, acknowledged_by(mark, listed, job)))
+  Map.of(jobs, job => (job, acknowledged_by(mark, state, listed, job)))
 }
 
 // A job may have been deleted since the draft was made, and another given its name.
@@ -76,6 +79,10 @@ fn ack(_: Anyone<NoLimit>, request: Request, given: Ack) -> Response {
 
   // A list that was read while the clock was fast mustn't silence what's still to come.
   mark = Mark { ..sent, read_at: min(sent.read_at, Clock.now()) }
+
+  // An empty change waits for those before it, so the draft sees each ping that the list just
+  // missed.
+  database.change(rules.no_caller(), (_, _) => {})
   drafted = database.read(request, state => draft(state, zone, mark, given.job))
   database.write(request, rules.no_caller(), (state, _) => {
     save(edit state, drafted)

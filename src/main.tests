@@ -985,3 +985,35 @@ test "a job that had no schedule, or followed a job that's gone, has its past sl
     expect alert_lines() == "upload missed 1 2027-01-08T02:00:00.000Z"
   })
 }
+
+fn kinds_in(list: Reply) -> List<Text> {
+  List.filled_by(list.int_at("alerts.size"), alert => list.text_at("alerts.{alert}.kind"))
+}
+
+test "what arrives while a list is read and acknowledged is in that list or the next" {
+  with_server(() => {
+    set_clock("2027-01-08 02:05")
+    _ = post("/jobs/a/start?run=x&at=2027-01-08T02:00:00Z")
+    run_for("a", at("2027-01-08 02:01"), 1m)
+    start_at("b", [at("2027-01-08 02:00")])
+    pin_at("b", "02:00", 15m)
+
+    delay = each(0us, 200us, 1ms, 3ms)
+    seen = simulate(only: [], () => tasks.map_index(3, i => {
+      match i {
+        0 => expect post("/jobs/a/finish?run=x&exit=1").status() == 200
+        1 => expect post("/jobs/b/start").status() == 201
+        else => {
+          wait(delay)
+          list = get("/alerts")
+          ack(list.text_at("mark"))
+          return kinds_in(list)
+        }
+      }
+
+      List<Text>()
+    }))
+
+    expect (seen[2] + kinds_in(get("/alerts"))).sorted().join(" ") == "doubled failed overlap"
+  })
+}

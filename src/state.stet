@@ -174,6 +174,23 @@ pub fn State.open_failures(self, job: Str) -> List<Moment> {
   starts
 }
 
+// Returns the earliest time of the job's pings since this stamp, leaving out history that was sent
+// late.
+pub fn State.first_ping_after(self, job: Str, stamp: Stamp) -> Moment? {
+  var times = List<Moment>()
+  for stored in @runs.all().under(job) {
+    row = stored.value()
+    for (time, arrived) in [
+      (some(stored.key().1), row.start_stamp),
+      (row.finished_at, row.finish_stamp),
+    ] {
+      if arrived > stamp and time is some(at) and at >= arrived.round_down(1ms) { times.push(at) }
+    }
+  }
+
+  times.min()
+}
+
 // Returns a job's runs, as they're stored.
 fn State.runs_of(self, job: Str) -> List<Run> {
   claim result.size == @runs.count_under(job)

@@ -1017,3 +1017,96 @@ test "what arrives while a list is read and acknowledged is in that list or the 
     expect (seen[2] + kinds_in(get("/alerts"))).sorted().join(" ") == "doubled failed overlap"
   })
 }
+
+type Event =
+  | fail_run(JobName)
+  | read_list
+  | ack_list(u8, JobName?)
+  | delete(JobName)
+  | move_clock(i8)
+  | power_cut
+
+type Events = List<Event> where it.size <= 16
+
+// A failure's number is never used again, even by a job with the same name.
+data Failure { job: JobName, number: Int }
+data ReadList { mark: Text, failures: List<Failure> }
+
+test "a failure is listed until a list that had it is acknowledged, or its job is deleted" (
+  events: Events,
+) {
+  set_time_limit(120s)
+  with_server(() => {
+    var open = List<Failure>(), lists = List<ReadList>(), jobs = List<JobName>()
+    start_of = at("2027-02-01 00:00")
+    opening: List<Event> = [:fail_run(:a), :read_list]
+    for number, event in opening + events {
+      match event {
+        :fail_run(job) => {
+          // Each failure is older than the last, and they're too uneven to have a schedule.
+          run_for(job.name, start_of - 1h * number.pow(3), 1s, 1)
+          open.push(Failure { job, number })
+          jobs.push_unique(job)
+        }
+        :read_list => lists.push(ReadList { mark: new_mark(), failures: open })
+        :ack_list(pick, named) => {
+          list = lists[Int(pick) % lists.size]
+          reply = post("/alerts/ack?mark={list.mark}{named.map(job => "&job={job}") else ""}")
+          expect reply.status() == if named is some(job) and not jobs.has(job) { 404 } else { 204 }
+          open.retain(
+            failure => not list.failures.has(failure) or (named else failure.job) != failure.job
+          )
+        }
+        :delete(job) => {
+          _ = delete("/jobs/{job}")
+          open.retain(failure => failure.job != job)
+          jobs.retain(other => other != job)
+        }
+        :move_clock(minutes) => move_clock(1m * Int(minutes))
+        :power_cut => restart()
+      }
+
+      expected = JobName.all.filter_map(job => {
+        latest = try open.first_where(failure => failure.job == job)
+        count = open.count(failure => failure.job == job)
+        "{job} failed {count} {start_of - 1h * latest.number.pow(3)}"
+      })
+
+      expect alert_lines() == expected.join("\n")
+    }
+  })
+}
+
+test "whatever fails, an acknowledgement is kept for every job or for none" {
+  with_server(() => {
+    for job in ["a", "b"] { run_for(job, at("2027-03-01 02:00"), 1m, 1) }
+    mark = new_mark()
+    run_for("b", at("2027-03-01 01:00"), 1m, 1)
+    before = alert_lines()
+    reply = simulate(() => post("/alerts/ack?mark={mark}"))
+    restart()
+
+    after = "b failed 1 2027-03-01T01:00:00.000Z"
+    expect alert_lines() == after or (alert_lines() == before and reply.end is not :status(204))
+  })
+}
+
+test "acknowledgements that arrive together, as a job is replaced, each cover only their own list" {
+  with_server(() => {
+    var marks = List<Text>()
+    for hour in 1..=3 {
+      for job in ["kept", "replaced"] { run_for(job, at("2027-03-01 0{hour}:00"), 1m, 1) }
+      marks.push(new_mark())
+    }
+
+    _ = simulate(only: [], () => tasks.map_index(3, i => {
+      if i < 2 { return ack(marks[i]) }
+      expect delete("/jobs/replaced").status() == 204
+      start_at("replaced", [at("2027-03-01 01:00")])
+    }))
+
+    pin_at("replaced", "02:00", 15m)
+    expect alert_lines()
+      == "kept failed 1 2027-03-01T03:00:00.000Z\nreplaced missed 1 2027-03-01T02:00:00.000Z"
+  })
+}

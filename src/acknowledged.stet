@@ -30,7 +30,29 @@ pub fn Acknowledged.covers_overlap(self, overlap: Overlap) -> Bool {
 
 pub fn Acknowledged.covers_doubled(self, started_at: Moment) -> Bool { started_at <= @through }
 
+pub spec fn Acknowledged.covers_all_of(self, other: Acknowledged) -> Bool {
+  other.stamp <= @stamp
+    and every run: StuckRun {
+      if other.covers_stuck(run) { @covers_stuck(run) }
+    }
+    and every due: Moment {
+      every tolerance: Duration {
+        if other.covers_miss(due, tolerance) { @covers_miss(due, tolerance) }
+      }
+    }
+    and every overlap: Overlap {
+      if other.covers_overlap(overlap) { @covers_overlap(overlap) }
+    }
+    and every start: Moment {
+      if other.covers_doubled(start) { @covers_doubled(start) }
+    }
+}
+
 pub fn Acknowledged.merged(self, other: Acknowledged) -> Acknowledged {
+  // Marks can come in any order, and none brings back what another acknowledged.
+  claim result.covers_all_of(self) and result.covers_all_of(other)
+  claim result.stamp == @stamp or result.stamp == other.stamp
+
   Acknowledged {
     stamp: max(@stamp, other.stamp),
     through: max(@through, other.through),

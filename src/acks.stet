@@ -9,7 +9,7 @@ import ./acknowledged { Acknowledged }
 import ./board { Board }
 import ./calendar { day }
 import ./mark { Mark }
-import ./state { database, State }
+import ./state { database, RunKey, State }
 import ./stuck { stuck_runs }
 
 pub fn add_routes(edit router: http.Router<()>) { router.write("POST /alerts/ack", ack) }
@@ -61,6 +61,12 @@ fn acknowledged_by(mark: Mark, state: State, listed: Board, job: Str) -> Acknowl
 
 // This is worked out in a read, so that pings needn't wait for it.
 fn draft(state: State, zone: Zone, mark: Mark, named: Text?) -> Map<Text, Acknowledged> {
+  claim if succeeds {
+    every job, acknowledged in result {
+      acknowledged.stamp == mark.stamp and (named is none or named == job)
+    }
+  }
+
   jobs = covered_jobs(state, mark, named)
   listed = state.board_at(zone, mark.stamp)
   Map.of(jobs, job => (job, acknowledged_by(mark, state, listed, job)))
@@ -68,6 +74,15 @@ fn draft(state: State, zone: Zone, mark: Mark, named: Text?) -> Map<Text, Acknow
 
 // A job may have been deleted since the draft was made, and another given its name.
 fn save(edit state: State, drafted: Map<Text, Acknowledged>) {
+  // A failure that arrived after the list, or whose job isn't in the draft, stays open.
+  claim every key: RunKey {
+    if (old state).is_open_failure(key) and not state.is_open_failure(key) {
+      drafted.get(key.0) is some(acknowledged)
+        and state.runs.row(key) is some(row)
+        and row.finish_stamp <= acknowledged.stamp
+    }
+  }
+
   for job, acknowledged in drafted {
     if state.had_job(job, acknowledged.stamp) { state.acknowledge(job, acknowledged) }
   }

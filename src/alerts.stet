@@ -8,7 +8,7 @@ import server/verbs { Verbs }
 import ./account { account_of, Account }
 import ./board { Board }
 import ./mark { Mark }
-import ./state { database, State }
+import ./state { database, RunKey, State }
 import ./stuck { stuck_runs }
 
 pub fn add_routes(edit router: http.Router<()>) { router.read("GET /alerts", list) }
@@ -18,13 +18,31 @@ type Kind = failed | stuck | missed | overlap | doubled
 
 data Alert { job: Text, kind: Kind, count: Int, first: Moment, latest: Moment }
 
+spec fn Alert.spans(self, job: Str, kind: Kind, time: Moment) -> Bool {
+  @job == job and @kind == kind and @first <= time <= @latest
+}
+
 // Sums up a job's findings of one kind, if it has any.
 fn alert_of(job: Str, kind: Kind, times: [Moment]) -> Alert? {
+  claim (result is none) == times.is_empty()
+  claim if result is some(alert) {
+    alert.count == times.size
+      and times.has(alert.first)
+      and times.has(alert.latest)
+      and every time in times { alert.spans(job, kind, time) }
+  }
+
   Alert { job, kind, count: times.size, first: try times.min(), latest: try times.max() }
 }
 
 // `board` is the state's own.
 fn alerts_on(state: State, board: Board, job: Str, now: Moment) -> List<Alert> {
+  claim every key: RunKey {
+    if key.0 == job and state.is_open_failure(key) {
+      result.any(alert => alert.spans(job, :failed, key.1))
+    }
+  }
+
   history = board.history(job)
   acknowledged = state.acknowledged_of(job)
   var account = Account {}
@@ -47,6 +65,14 @@ fn alerts_on(state: State, board: Board, job: Str, now: Moment) -> List<Alert> {
 }
 
 fn alerts_in(state: State, zone: Zone, now: Moment) -> List<Alert> {
+  // No failure that hasn't been acknowledged is left out, whatever the time or the job has done
+  // since.
+  claim every key: RunKey {
+    if state.has_job(key.0) and state.is_open_failure(key) {
+      result.any(alert => alert.spans(key.0, :failed, key.1))
+    }
+  }
+
   board = state.board(zone)
   alerts = board.histories.keys().flat_map(job => alerts_on(state, board, job, now))
   alerts.sorted_by(alert => (Int(alert.kind), alert.job[..]))

@@ -107,6 +107,8 @@ fn report_on(
     result.slots.past == 0 and result.shows(Account {}, wanted)
   }
 
+  claim wanted.selects(result.failed, board.history(job).failed())
+
   // Its numbers agree.
   claim result.missed.count == result.slots.missed
   claim result.slots.past == result.slots.filled + result.slots.missed

@@ -159,14 +159,43 @@ pub fn State.acknowledged_of(self, job: Str) -> Acknowledged {
 }
 
 pub fn State.acknowledge(edit self, job: Text, more: Acknowledged) {
+  require more.stamp <= @last_stamp
+  claim @acknowledged_of(job).covers_all_of((old self).acknowledged_of(job))
+  claim @acknowledged_of(job).covers_all_of(more)
+  claim @acknowledged.row(job)?.stamp == max((old self).acknowledged_of(job).stamp, more.stamp)
+  claim @acknowledged.differs_only_at(old @acknowledged, job)
+  claim identical(self, State { ..old self, acknowledged: @acknowledged })
+
   @acknowledged.put(job, @acknowledged_of(job).merged(more))
+}
+
+// Whether the run has an exit code above 0, which arrived after the latest list that was
+// acknowledged for its job.
+pub spec fn State.is_open_failure(self, key: RunKey) -> Bool {
+  @runs.row(key) is some(row)
+    and row.exit is some(1..=255)
+    and row.finish_stamp > (@acknowledged.row(key.0)?.stamp else first_stamp)
 }
 
 // Returns the starts of the job's failures that haven't been acknowledged.
 pub fn State.open_failures(self, job: Str) -> List<Moment> {
+  claim every key: RunKey {
+    if key.0 == job and @is_open_failure(key) { result.has(key.1) }
+  }
+
+  claim every start in result {
+    any key: RunKey { key.0 == job and key.1 == start and @is_open_failure(key) }
+  }
+
   acknowledged = @acknowledged_of(job).stamp
   var starts = List<Moment>()
   for stored in @runs.all().under(job) {
+    invariant every key: RunKey {
+      if key.0 == job and @is_open_failure(key) {
+        _rest.rows_left().get(key) == @runs.row(key) or starts.has(key.1)
+      }
+    }
+
     row = stored.value()
     if row.has_failed() and row.finish_stamp > acknowledged { starts.push(stored.key().1) }
   }
@@ -287,7 +316,7 @@ pub State is saved_state.Stored {
     // So a failure that arrives later isn't covered by an acknowledgement that's already stored.
     is_of_past = acknowledged.all_changes(before.acknowledged, (job, was, row) => {
       stamp = row?.stamp else return not jobs.has(job)
-      after.has_job(job) and (stamp <= before.last_stamp or stamp == was?.stamp)
+      after.has_job(job) and (stamp <= before.last_stamp or stamp == (was?.stamp else first_stamp))
     })
 
     kept_past =

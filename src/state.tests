@@ -126,7 +126,7 @@ test "only what has arrived is acknowledged, until its job goes" {
   state.add_job("backup", stamp)
   expect is_allowed(state, after => after.acknowledge("backup", Acknowledged { stamp }))
   expect not is_allowed(state, after => after.acknowledge("other", Acknowledged { stamp }))
-  expect not is_allowed(state, after => after.acknowledge("backup", Acknowledged {
+  expect not is_allowed(state, after => after.acknowledged.put("backup", Acknowledged {
     stamp: stamp + 1us,
   }))
 

@@ -1,15 +1,15 @@
 // Which of a job's findings the developer has dealt with.
 import ./history { Overlap }
 import ./mark { first_stamp, Stamp }
-import ./stuck { StuckRun }
+import ./stuck { Spans, StuckRun }
 
 // Failures go by `stamp`, which is when they arrived. The rest go by `through`, which is when they
 // happened. The defaults cover nothing.
 pub data Acknowledged {
   stamp: Stamp = first_stamp,
   through: Moment = Moment.epoch(),
-  // The starts of the runs that were listed as stuck, which may since have been allowed longer.
-  stuck: Set<Moment> = Set(),
+  // The runs that were listed as stuck, which may since have been allowed longer.
+  stuck: Spans = Map(),
   // The last slot that had run out and the first that hadn't, by the schedule of the time. These
   // keep their side of the line if the tolerance changes.
   last_past_slot: Moment = Moment.epoch(),
@@ -17,7 +17,7 @@ pub data Acknowledged {
 }
 
 pub fn Acknowledged.covers_stuck(self, run: StuckRun) -> Bool {
-  run.allowed_until < @through or @stuck.has(run.started_at)
+  run.allowed_until < @through or @stuck.any((first, last) => first <= run.started_at <= last)
 }
 
 pub fn Acknowledged.covers_miss(self, due: Moment, tolerance: Duration) -> Bool {
@@ -53,10 +53,20 @@ pub fn Acknowledged.merged(self, other: Acknowledged) -> Acknowledged {
   claim result.covers_all_of(self) and result.covers_all_of(other)
   claim result.stamp == @stamp or result.stamp == other.stamp
 
+  var stuck = copy @stuck
+  for first, last in other.stuck {
+    invariant every from, to in @stuck { stuck.get(from) is some(end) and to <= end }
+    invariant every from, to in other.stuck {
+      _rest.has(from) or (stuck.get(from) is some(end) and to <= end)
+    }
+
+    stuck[first] = max(last, stuck.get(first) else last)
+  }
+
   Acknowledged {
     stamp: max(@stamp, other.stamp),
     through: max(@through, other.through),
-    stuck: @stuck.union(other.stuck),
+    stuck,
     last_past_slot: max(@last_past_slot, other.last_past_slot),
     first_open_slot: max(@first_open_slot, other.first_open_slot),
   }

@@ -10,7 +10,7 @@ import ./board { Board }
 import ./calendar { day }
 import ./mark { Mark }
 import ./state { database, RunKey, State }
-import ./stuck { stuck_runs }
+import ./stuck { stuck_spans }
 
 pub fn add_routes(edit router: http.Router<()>) { router.write("POST /alerts/ack", ack) }
 
@@ -45,7 +45,6 @@ fn recent_slots(board: Board, job: Str, now: Moment) -> List<RecentSlot> {
 
 // Returns what a mark acknowledges of a job. `listed` is the board that its list was made from.
 fn acknowledged_by(mark: Mark, state: State, listed: Board, job: Str) -> Acknowledged {
-  stuck = stuck_runs(listed.history(job), mark.read_at).map(run => run.started_at)
   slots = recent_slots(listed, job, mark.read_at)
 
   // A ping that was still being saved wasn't in the list, though its time had come.
@@ -53,7 +52,7 @@ fn acknowledged_by(mark: Mark, state: State, listed: Board, job: Str) -> Acknowl
   Acknowledged {
     stamp: mark.stamp,
     through: min(mark.read_at, unsaved else mark.read_at),
-    stuck: Set.of(stuck),
+    stuck: stuck_spans(listed.history(job), mark.read_at),
     last_past_slot: slots.last_where(slot => slot.is_past)?.due else Moment.epoch(),
     first_open_slot: slots.first_where(slot => not slot.is_past)?.due else mark.read_at,
   }

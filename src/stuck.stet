@@ -19,3 +19,18 @@ pub fn stuck_runs(history: History, now: Moment) -> List<StuckRun> {
     if now > allowed_until { StuckRun { started_at, allowed_until } } else { none }
   })
 }
+
+// The first and the last start of each unbroken series of stuck runs. A job that stops sending its
+// finishes may have millions of stuck runs, but they make just one series.
+pub type Spans = Map<Moment, Moment>
+
+pub fn stuck_spans(history: History, now: Moment) -> Spans {
+  stuck = Set.of(stuck_runs(history, now).map(run => run.started_at))
+  unfinished = history.unfinished()
+  var spans = Spans()
+  for series in unfinished.chunks_by(start => stuck.has(start)) {
+    if stuck.has(series[0]) { spans[series[0]] = series[series.size - 1] }
+  }
+
+  spans
+}

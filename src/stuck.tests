@@ -63,4 +63,22 @@ test "stuck runs agree with looking at each run by itself" (
   })
 
   expect stuck_runs(history, now).map(run => run.started_at) == expected.map(run => run.started_at)
+  series = stuck_spans(history, now)
+  expect expected == history.runs.filter(run => {
+    run.finished_at is none and series.any((first, last) => first <= run.started_at <= last)
+  })
+}
+
+test "a run that still has time isn't in a span with the stuck runs around it" {
+  lengths: List<Duration?> =
+    [some(1m), none, none, some(day * 99), none] + List.filled(50, some(1m)) + [none]
+  starts = List.filled_by(lengths.size, run => last_start + day * run)
+  history = History(List.filled_by(lengths.size, run => {
+    Run { started_at: starts[run], finished_at: lengths[run].map(length => starts[run] + length) }
+  }))
+
+  expect stuck_spans(history, last_start + day * 110)
+      .entry_list()
+      .map(span => (span.key, span.value))
+    == [(starts[1], starts[2]), (starts[55], starts[55])]
 }

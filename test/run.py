@@ -1,5 +1,6 @@
 #!/usr/bin/env python3
-"""Sends the built server a history with as many jobs as it allows, kills it, and reads the reports.
+"""Sends the built server a history with as many jobs as it allows, kills it, and reads the reports
+and the alerts.
 
 DAYS sets how long the job that runs every minute has been going.
 """
@@ -64,12 +65,13 @@ def send_runs(runs):
         status, run = send(connection, "POST", f"/jobs/{job}/start?at={stamp(start)}")
         assert status == 201, run
         if finish:
-            path = f"/jobs/{job}/finish?run={run['run']}&at={stamp(finish)}"
+            path = f"/jobs/{job}/finish?run={run['run']}&at={stamp(finish)}&exit={int(job == 'upload')}"
             assert send(connection, "POST", path)[0] == 200
 
 
 def history():
     runs = [("poll", NOW - MINUTE * ago, None) for ago in range(1, DAYS * 1440) if ago != 100]
+    runs[-1] = ("poll", runs[-1][1], runs[-1][1])  # Only its first run finishes, so the rest get stuck.
     long_ago = NOW - DAY * 1820
     runs.append(("ancient", long_ago - DAY * ((long_ago.weekday() + 1) % 7), None))  # on a Sunday
     for ago in range(1, 21):
@@ -92,6 +94,24 @@ def pin_while_replaced(job):
         assert send(connect(), "POST", f"/jobs/{job}/start")[0] == 201
     assert pinning.result()[0] in (200, 404, 409)  # before the deletion, after it, or after the start
     assert send(connect(), "GET", f"/jobs/{job}")[1]["basis"] == "too_few_runs"
+
+
+def read_alerts():
+    reply = call("GET", "/alerts", 200)
+    return {(alert["job"], alert["kind"]): alert for alert in reply["alerts"]}, reply["mark"]
+
+
+def acknowledge_everything():
+    alerts, mark = read_alerts()
+    assert alerts["upload", "failed"]["count"] == 20
+    assert alerts["ancient", "missed"]["count"] > 2_600_000
+    assert alerts["poll", "stuck"]["count"] >= DAYS * 1440 - 13
+    call("POST", f"/alerts/ack?mark={mark}&job=poll", 204)
+    call("POST", f"/alerts/ack?mark={mark}", 204)
+
+    # Time goes on, so there may be new findings, but none of those that were listed.
+    for key, alert in read_alerts()[0].items():
+        assert key not in alerts or alert["first"] > alerts[key]["latest"], alert
 
 
 server = start_server()
@@ -122,6 +142,7 @@ try:
     assert stamp(NOW - MINUTE * 100) in call("GET", "/jobs/poll?limit=1000", 200)["missed"]["latest"]
     call("GET", "/jobs/dump", 200)
     assert len(call("GET", "/jobs/poll/runs?limit=1000", 200)["runs"]) == 1000
+    acknowledge_everything()
     for job in range(1, 40, 2):
         pin_while_replaced(f"job-{job}")
     call("DELETE", "/jobs/poll", 204)

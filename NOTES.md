@@ -100,6 +100,7 @@ None.
   - each doubled run whose start had come.
 - If the schedule has changed since the list, the slots up to the last that had run out are acknowledged,
   and those from the first that still had time aren't. A new slot between them goes by its own tolerance.
+- A ping that gives the present time, and just misses a list, isn't acknowledged by that list's mark.
 - An acknowledged overlap is listed again if another earlier run finishes after the list, since that
   gives it a new `earlier_finished_at`.
 - A mark doesn't cover a job that was created since its list, even under a deleted job's name. Naming

@@ -2,7 +2,7 @@
 
 An HTTP service that learns when your background jobs run. Each script sends a ping as it starts and
 finishes. The service picks the simplest schedule that explains them, and reports missed, doubled,
-overlapping and slowing runs, and the next expected start.
+overlapping and slowing runs, and the next expected start. One short list says what needs attention now.
 
 ## Running it
 
@@ -13,12 +13,29 @@ It listens on 127.0.0.1:8080 (`HOST`, `PORT`) and keeps its data in data/ (`DATA
 weekends and month ends are read in `TIME_ZONE`, which is UTC unless you set it. **Nobody signs in,**
 so anyone who can reach it can read and change everything. Keep it on a private network.
 
-In a script:
+In a script, send the finish from a trap, so that it goes with its exit code even when the work fails:
 
+    #!/bin/sh
+    job=127.0.0.1:8080/jobs/report
     run=$(date +%s)-$$
-    curl -X POST "127.0.0.1:8080/jobs/report/start?run=$run"
+    curl -fsS -o /dev/null -X POST "$job/start?run=$run"
+    trap 'curl -fsS -o /dev/null -X POST "$job/finish?run=$run&exit=$?" || true' EXIT
+    set -e
     # … the work …
-    curl -X POST "127.0.0.1:8080/jobs/report/finish?run=$run"
+
+In your crontab, to be mailed the list each morning, unless it's empty:
+
+    MAILTO=you@example.com
+    0 8 * * * curl -fsS "127.0.0.1:8080/alerts?format=text"
+
+The mail has a line for each alert, with its job, kind, count and latest time, and then a mark:
+
+    backup failed 5 2027-01-08T02:00:00.000Z
+    mark 80066484e2a1c700-80066489eaef8000
+
+Once you've dealt with them, acknowledge that list. Add `&job=backup` to cover just one job.
+
+    curl -X POST "127.0.0.1:8080/alerts/ack?mark=80066484e2a1c700-80066489eaef8000"
 
 To see it learn at once, send ten nights of history with one left out, and then pin the result:
 
@@ -38,17 +55,20 @@ If you know a schedule already, pin it by hand:
 | Route | What it does |
 |-|-|
 | `POST /jobs/:job/start` | Records a start, and creates the job if it's new |
-| `POST /jobs/:job/finish` | Records a finish |
+| `POST /jobs/:job/finish` | Records a finish, and its `exit` if it has one |
 | `GET /jobs`, `GET /jobs/:job` | Reports on every job, or on one. `limit` (10) and `skip` page each list of findings |
 | `GET /jobs/:job/runs` | Lists runs, newest first. Pass a page's `next` as `from` |
 | `POST /jobs/:job/pin` | Pins the schedule that was learned |
 | `PUT /jobs/:job/pin` | Pins a `pattern`, with optional `days`, `tolerance_seconds` and `since` |
 | `DELETE /jobs/:job/pin` | Goes back to learning |
 | `DELETE /jobs/:job` | Deletes a job and its history |
+| `GET /alerts` | Lists the `alerts` that you haven't acknowledged, and gives a `mark`. `format=text` is for mail |
+| `POST /alerts/ack` | Acknowledges what had happened when the list with this `mark` was read, for all jobs or one `job` |
 
 A ping may have `run`, an id that pairs a finish with its start and makes a retry harmless, and `at`,
 an RFC 3339 time to use in place of the present (write a `+` as `%2B`). An id can be used again by a
-run that starts over an hour before or after the others that have it.
+run that starts over an hour before or after the others that have it. A finish may have `exit`, from 0 to
+255, and the run has failed if that's above 0.
 
 | A report's field | What it says |
 |-|-|
@@ -61,7 +81,8 @@ run that starts over an hour before or after the others that have it.
 | `unscheduled` | Runs that were on time for no slot |
 | `overlaps` | Runs that started before an earlier one finished |
 | `unfinished` | Runs with no finish, which are still going or have crashed |
-| `duration` | `slowing`, `steady` or `speeding_up`, with the earlier and the recent length of a run |
+| `failed` | Runs that finished with an `exit` above 0 |
+| `duration` | `slowing`, `steady` or `speeding_up`, with the earlier and the recent length of a run that didn't fail |
 
 | A pattern's `kind` | Its other fields |
 |-|-|
@@ -72,8 +93,20 @@ run that starts over an hour before or after the others that have it.
 | `day_of_month` | `time` and `day` |
 | `after_job` | `job`, and `delay_seconds` after each of its finishes |
 
+There's one alert for each `job` and `kind`, with the `count` of its findings and the `first` and `latest`
+of their times. A miss has its slot's time, and the rest have the run's start. A later success doesn't
+clear an alert, and nor does age. They come in the order below, and then by job.
+
+| An alert's `kind` | Its findings |
+|-|-|
+| `failed` | The report's failed runs |
+| `stuck` | Unfinished runs that have lasted over ten minutes, and over twice the longest of the latest 50 earlier runs that finished without failing. With no such run, a run is never stuck |
+| `missed`, `overlap`, `doubled` | The report's own |
+
 ## Limits
 
+- **In history that's sent after an acknowledgement, only the failures are sure to raise an alert.** The
+  other kinds are acknowledged by when they happened, and not by when the service heard of them.
 - **Without ids, finishes are paired by guess.** Each goes to the latest unfinished run. So if a daily job
   overlaps its next run, the late finish gets 404 and no overlap is shown. A finish that's sent twice can
   go to a run that crashed earlier that day, which then seems to overlap those since. A start that's
@@ -89,7 +122,7 @@ run that starts over an hour before or after the others that have it.
   or quarters, are `irregular`.
 - **A schedule takes five repetitions,** so a monthly job takes five months, unless you send in its
   history or pin it by hand.
-- **A run that hangs overlaps nothing until it finishes.** Until then it's only listed as unfinished.
+- **A run that hangs overlaps nothing until it finishes.** Until then it's unfinished, and in time stuck.
 - **No weekend slot is missed until a job has run on a weekend,** even if it's pinned to one.
 
 NOTES.md has the finer rules.
@@ -121,8 +154,9 @@ zone and time, and write its answer as JSON, is only tested.
 Proved, of every route that writes:
 - No ping changes a pin or deletes a job. Pinning, unpinning and deleting touch only the job in the
   path, and pinning the learned schedule keeps an existing pin.
-- No stored ping is rewritten, or removed before its job is deleted. A job that's being deleted takes
-  no pings, and doesn't come back with part of its history.
+- No stored ping is rewritten, or removed before its job is deleted, and a finished run's exit code never
+  changes. A job that's being deleted takes no pings, and doesn't come back with part of its history.
+- Acknowledging changes no ping or pin.
 - The run that's picked for a finish is one of its own job's, and no run finishes before it starts.
 - Every run has its job, and a pin only follows a job that exists.
 
@@ -130,8 +164,20 @@ That a valid ping or pin is accepted, and saved as it was sent, is only tested, 
 is which run a reused id stands for, and that two calls on one job's pin end as if one came after the
 other. The proofs take Stet's store and time zone library at their word, and cover calls that return.
 
+Proved, of alerts:
+- Each stored failure is within its job's `failed` alert, between `first` and `latest`, unless it arrived
+  before a list that was acknowledged for that job. Neither age nor any other run changes that.
+- A failure is stamped as arriving later than all that was stored before it, and no acknowledgement is
+  ahead of what's stored. An acknowledgement is only removed with its job.
+- Saving an acknowledgement clears no failure that arrived after its mark, and none of another job than
+  the one that was named. It leaves acknowledged all that was before, in whatever order marks come.
+
+That a list's mark matches what the list had is only tested, against a plain model and with callers that
+act together. So are an alert's `count`, the order of alerts, the other four kinds and which of those a
+mark covers.
+
 Checked on every call: a learned schedule has at least five filled slots.
 
-Only tested: which schedule is learned and from when, telling a move from drift, overlaps, unfinished
-runs, trends, the next start, and what survives crashes, disk faults and callers that act together.
+Only tested: which schedule is learned and from when, telling a move from drift, overlaps, unfinished,
+failed and stuck runs, trends, the next start, and what survives crashes, disk faults and callers that act together.
 Slots are also compared with cron's. test/run.py runs the built server with 500 jobs.

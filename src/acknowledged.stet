@@ -55,7 +55,6 @@ pub fn Acknowledged.merged(self, other: Acknowledged) -> Acknowledged {
 
   var stuck = copy @stuck
   for first, last in other.stuck {
-    invariant every from, to in @stuck { stuck.get(from) is some(end) and to <= end }
     invariant every from, to in other.stuck {
       _rest.has(from) or (stuck.get(from) is some(end) and to <= end)
     }

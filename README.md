@@ -172,9 +172,9 @@ Proved, of alerts:
 - Saving an acknowledgement clears no failure that arrived after its mark, and none of another job than
   the one that was named. It leaves acknowledged all that was before, in whatever order marks come.
 
-That a list's mark matches what the list had is only tested, against a plain model and with callers that
-act together. So are an alert's `count`, the order of alerts, the other four kinds and which of those a
-mark covers.
+These proofs also stop at the functions that the routes call. That a list's mark matches what the list had
+is only tested, against a plain model and with callers that act together. So are an alert's `count`, the
+order of alerts, the other four kinds and which of those a mark covers.
 
 Checked on every call: a learned schedule has at least five filled slots.
 

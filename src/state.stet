@@ -32,6 +32,9 @@ pub data RunRow {
 pub fn RunRow.has_failed(self) -> Bool { @exit is some(code) and code > 0 }
 
 fn RunRow.run(self, started_at: Moment) -> Run {
+  claim result.started_at == started_at and result.finished_at == @finished_at
+  claim result.has_failed == (@exit is some(1..=255))
+
   Run { started_at, finished_at: @finished_at, has_failed: @has_failed() }
 }
 

@@ -17,7 +17,10 @@ None.
    the list and my acknowledgement are timed.
 9. Acknowledging changes no report, ping or pin.
 10. An older mark never brings back what a newer one acknowledged.
-11. Data that an earlier version wrote still opens.
+11. Data that an earlier version wrote still opens, and a mark that it gave still works.
+12. A narrowed list has every alert of the whole list that matches, with the same count and times, and
+    no other.
+13. Reading a list changes nothing.
 
 ## Other rules
 
@@ -92,7 +95,11 @@ None.
 ### Alerts
 - The earlier runs that a stuck run is measured against are those that started before it, whenever they
   finished. So it can stop being stuck for a while, if one of them finishes after a long time.
-- A mark acknowledges what had happened when its list was read:
+- A list's `job` or `kind` that's given twice, as in `kind=failed&kind=stuck`, gets 400.
+- A narrowed list's mark covers only that list's job and kinds, so that nothing is cleared unseen (rule 8).
+  Acknowledging it with a `job` narrows it further, so naming another job than the list's gets 204 and
+  does nothing. So does a mark whose one job has been deleted.
+- Of its jobs and kinds, a mark acknowledges what had happened when its list was read:
   - each failure whose finish had arrived, whatever its `at`;
   - each slot whose tolerance had run out, even if the schedule changes later;
   - each run that had been going long enough to be stuck, even if it's given longer later;

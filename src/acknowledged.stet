@@ -1,13 +1,17 @@
 // Which of a job's findings the developer has dealt with.
+import server/store
 import ./history { Overlap }
 import ./mark { first_stamp, Stamp }
 import ./stuck { Spans, StuckRun }
 
-// Failures go by `stamp`, which is when they arrived. The rest go by `through`, which is when they
-// happened. The defaults cover nothing.
+// Failures go by `stamp`, which is when they arrived. The rest go by when they happened. No two
+// kinds share a field, so that one can be acknowledged alone. The defaults cover nothing.
 pub data Acknowledged {
   stamp: Stamp = first_stamp,
-  through: Moment = Moment.epoch(),
+  stuck_through: Moment = Moment.epoch(),
+  missed_through: Moment = Moment.epoch(),
+  overlap_through: Moment = Moment.epoch(),
+  doubled_through: Moment = Moment.epoch(),
   // The runs that were listed as stuck, which may since have been allowed longer.
   stuck: Spans = Map(),
   // The last slot that had run out and the first that hadn't, by the schedule of the time. These
@@ -16,19 +20,48 @@ pub data Acknowledged {
   first_open_slot: Moment = Moment.epoch(),
 }
 
+pub Acknowledged is store.Row {
+  version = 2
+  fn upgrade(take old: AcknowledgedV1) -> Acknowledged {
+    Acknowledged {
+      stamp: old.stamp,
+      stuck_through: old.through,
+      missed_through: old.through,
+      overlap_through: old.through,
+      doubled_through: old.through,
+      stuck: old.stuck,
+      last_past_slot: old.last_past_slot,
+      first_open_slot: old.first_open_slot,
+    }
+  }
+}
+
+// This is how it was saved while all kinds were acknowledged together.
+data AcknowledgedV1 {
+  stamp: Stamp = first_stamp,
+  through: Moment = Moment.epoch(),
+  stuck: Spans = Map(),
+  last_past_slot: Moment = Moment.epoch(),
+  first_open_slot: Moment = Moment.epoch(),
+}
+
+pub AcknowledgedV1 is store.Row
+
 pub fn Acknowledged.covers_stuck(self, run: StuckRun) -> Bool {
-  run.allowed_until < @through or @stuck.any((first, last) => first <= run.started_at <= last)
+  run.allowed_until < @stuck_through or @stuck.any((first, last) => first <= run.started_at <= last)
 }
 
 pub fn Acknowledged.covers_miss(self, due: Moment, tolerance: Duration) -> Bool {
-  due <= @last_past_slot or (due < @first_open_slot and due + tolerance < @through)
+  due <= @last_past_slot or (due < @first_open_slot and due + tolerance < @missed_through)
 }
 
 pub fn Acknowledged.covers_overlap(self, overlap: Overlap) -> Bool {
-  overlap.earlier_finished_at <= @through
+  overlap.earlier_finished_at <= @overlap_through
 }
 
-pub fn Acknowledged.covers_doubled(self, started_at: Moment) -> Bool { started_at <= @through }
+pub fn Acknowledged.covers_doubled(self, started_at: Moment) -> Bool {
+  started_at <= @doubled_through
+}
 
 pub spec fn Acknowledged.covers_all_of(self, other: Acknowledged) -> Bool {
   other.stamp <= @stamp
@@ -64,7 +97,10 @@ pub fn Acknowledged.merged(self, other: Acknowledged) -> Acknowledged {
 
   Acknowledged {
     stamp: max(@stamp, other.stamp),
-    through: max(@through, other.through),
+    stuck_through: max(@stuck_through, other.stuck_through),
+    missed_through: max(@missed_through, other.missed_through),
+    overlap_through: max(@overlap_through, other.overlap_through),
+    doubled_through: max(@doubled_through, other.doubled_through),
     stuck,
     last_past_slot: max(@last_past_slot, other.last_past_slot),
     first_open_slot: max(@first_open_slot, other.first_open_slot),

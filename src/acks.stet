@@ -49,9 +49,13 @@ fn acknowledged_by(mark: Mark, state: State, listed: Board, job: Str) -> Acknowl
 
   // A ping that was still being saved wasn't in the list, though its time had come.
   unsaved = state.first_ping_after(job, mark.stamp).map(at => at - 1us)
+  through = min(mark.read_at, unsaved else mark.read_at)
   Acknowledged {
     stamp: mark.stamp,
-    through: min(mark.read_at, unsaved else mark.read_at),
+    stuck_through: through,
+    missed_through: through,
+    overlap_through: through,
+    doubled_through: through,
     stuck: stuck_spans(listed.history(job), mark.read_at),
     last_past_slot: slots.last_where(slot => slot.is_past)?.due else Moment.epoch(),
     first_open_slot: slots.first_where(slot => not slot.is_past)?.due else mark.read_at,

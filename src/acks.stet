@@ -28,6 +28,7 @@ fn covered_jobs(state: State, mark: Mark, named: Text?) -> List<Text> {
   if named is some(job) and not state.has_job(job) { fail error.not_found() }
   state.jobs.all()
     .keys()
+    .filter(job => mark.scope.has_job(job))
     .filter(job => (named is none or named == job) and state.had_job(job, mark.stamp))
 }
 

@@ -1,4 +1,5 @@
 // The short list of what needs attention now.
+import error
 import json { Json }
 import settings
 import zone { Zone }
@@ -8,7 +9,8 @@ import server/verbs { Verbs }
 import ./account { account_of, Account }
 import ./board { Board }
 import ./mark { Mark }
-import ./state { database, RunKey, State }
+import ./scope { Scope }
+import ./state { database, Name, RunKey, State }
 import ./stuck { stuck_runs }
 
 pub fn add_routes(edit router: http.Router<()>) { router.read("GET /alerts", list) }
@@ -78,6 +80,11 @@ fn alerts_in(state: State, zone: Zone, now: Moment) -> List<Alert> {
   alerts.sorted_by(alert => (Int(alert.kind), alert.job[..]))
 }
 
+// Every job is still looked at, since one that's left out may lead one that's kept.
+fn alerts_within(scope: Scope, state: State, zone: Zone, now: Moment) -> List<Alert> {
+  alerts_in(state, zone, now).filter(alert => scope.has_job(alert.job))
+}
+
 data AlertList is Json { alerts: List<Alert>, mark: Text }
 
 // It's empty when all is well, so that cron has nothing to mail.
@@ -89,16 +96,23 @@ fn AlertList.as_text(self) -> Text {
 
 type Format = text
 
-data Wanted { format: Format? }
+data Wanted { format: Format?, job: Text? }
 Wanted is http.Query { null_is_none = false }
+
+fn Wanted.scope(self, state: State) -> Scope {
+  job = @job else return Scope {}
+  if not state.has_job(job) { fail error.not_found() }
+  Scope { job: Name.of(job) else panic("a stored job has a valid name") }
+}
 
 fn list(_: Anyone, request: Request, wanted: Wanted) -> Response {
   zone = settings.Given<Zone>.get()
 
   // The clock is read second, so that no ping in the list arrived after the mark's time.
   saved = database.state()
-  mark = Mark { stamp: saved.last_stamp, read_at: Clock.now() }
-  alerts = saved_state.read(request, saved, state => alerts_in(state, zone, mark.read_at))
+  mark = Mark { stamp: saved.last_stamp, read_at: Clock.now(), scope: wanted.scope(saved) }
+  alerts =
+    saved_state.read(request, saved, state => alerts_within(mark.scope, state, zone, mark.read_at))
   reply = AlertList { alerts, mark: mark.text() }
   if wanted.format is none { http.json_of(200, reply) } else { http.text(200, reply.as_text()) }
 }

@@ -1110,3 +1110,90 @@ test "acknowledgements that arrive together, as a job is replaced, each cover on
       == "kept failed 1 2027-03-01T03:00:00.000Z\nreplaced missed 1 2027-03-01T02:00:00.000Z"
   })
 }
+
+// Like `troubled_pair`, but `a` fails once too, and all is well with `c`.
+fn troubled_trio() {
+  set_clock("2027-01-08 12:00")
+  nightly("a", without: ["2027-01-03", "2027-01-05"])
+  run_for("a", at("2027-01-03 02:00"), 1m, 1)
+  run_for("a", at("2027-01-07 02:00") + 30s, 1m)
+  nightly("b", without: ["2027-01-06"])
+  run_for("b", at("2027-01-06 02:00"), 1m, 1)
+  nightly("c")
+}
+
+const all_of_trio = "a failed, b failed, a missed, a overlap, a doubled"
+
+// Returns the job and the kind of each alert in a list.
+fn listed(query: Str = "") -> Text {
+  list = get("/alerts?{query}")
+  List
+    .filled_by(list.int_at("alerts.size"), alert => {
+      "{list.text_at("alerts.{alert}.job")} {list.text_at("alerts.{alert}.kind")}"
+    })
+    .join(", ")
+}
+
+fn mark_for(query: Str) -> Text { get("/alerts?{query}").text_at("mark") }
+
+test "a list can be narrowed to one job that exists, and reading it changes nothing" {
+  with_server(() => {
+    troubled_trio()
+    whole = alerts()
+    expect listed("job=a") == "a failed, a missed, a overlap, a doubled"
+    expect get("/alerts?job=b").json_at("alerts")
+      == `[{"job":"b","kind":"failed","count":1,`
+        + `"first":"2027-01-06T02:00:00.000Z","latest":"2027-01-06T02:00:00.000Z"}]`
+    expect get("/alerts?job=c").json_at("alerts") == "[]"
+    empty = get("/alerts?job=c&format=text")
+    expect empty.status() == 200 and empty.body == ""
+    for job in ["d", "", "a%20b", "a,b"] { expect get("/alerts?job={job}").status() == 404 }
+    expect get("/alerts?job=a&job=b").status() == 400
+    expect alerts() == whole and listed() == all_of_trio
+  })
+}
+
+test "a follower's miss is in its own list, and not in its leader's" {
+  with_server(() => {
+    set_clock("2027-01-08 12:00")
+    nightly("dump")
+    for night in nights() {
+      if night != at("2027-01-05 02:00") { run_for("upload", night + 2m, 1m) }
+    }
+
+    _ = pin("upload", `{"pattern":{"kind":"after_job","job":"dump","delay_seconds":60}}`)
+    expect get("/jobs/upload").text_at("basis") == "pinned"
+    expect get("/alerts?job=upload").json_at("alerts")
+      == `[{"job":"upload","kind":"missed","count":1,`
+        + `"first":"2027-01-05T02:02:00.000Z","latest":"2027-01-05T02:02:00.000Z"}]`
+    expect get("/alerts?job=dump").json_at("alerts") == "[]"
+    ack(mark_for("job=upload"))
+    expect alerts() == "[]"
+  })
+}
+
+test "the mark of one job's list acknowledges no other job, even one that's named with it" {
+  with_server(() => {
+    troubled_trio()
+    mark = mark_for("job=a")
+    ack(mark_for("job=c"))
+    ack("{mark}&job=b")
+    expect post("/alerts/ack?mark={mark}&job=d").status() == 404
+    expect listed() == all_of_trio
+    ack("{mark}{each("", "&job=a")}")
+    expect listed() == "b failed"
+  })
+}
+
+test "the mark of one job's list does nothing once that job is deleted" {
+  with_server(() => {
+    for job in ["a", "b"] { run_for(job, at("2027-03-01 02:00"), 1m, 1) }
+    mark = mark_for("job=a")
+    expect delete("/jobs/a").status() == 204
+    expect get("/alerts?job=a").status() == 404
+    ack(mark)
+    run_for("a", at("2027-03-01 02:00"), 1m, 1)
+    ack(mark)
+    expect listed() == "a failed, b failed"
+  })
+}

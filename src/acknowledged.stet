@@ -2,6 +2,7 @@
 import server/store
 import ./history { Overlap }
 import ./mark { first_stamp, Stamp }
+import ./scope { Kind, Kinds }
 import ./stuck { Spans, StuckRun }
 
 // Failures go by `stamp`, which is when they arrived. The rest go by when they happened. No two
@@ -63,46 +64,59 @@ pub fn Acknowledged.covers_doubled(self, started_at: Moment) -> Bool {
   started_at <= @doubled_through
 }
 
-pub spec fn Acknowledged.covers_all_of(self, other: Acknowledged) -> Bool {
-  other.stamp <= @stamp
-    and every run: StuckRun {
+pub spec fn Acknowledged.covers_all_of(self, other: Acknowledged, kind: Kind) -> Bool {
+  match kind {
+    :failed => other.stamp <= @stamp
+    :stuck => every run: StuckRun {
       if other.covers_stuck(run) { @covers_stuck(run) }
     }
-    and every due: Moment {
+    :missed => every due: Moment {
       every tolerance: Duration {
         if other.covers_miss(due, tolerance) { @covers_miss(due, tolerance) }
       }
     }
-    and every overlap: Overlap {
+    :overlap => every overlap: Overlap {
       if other.covers_overlap(overlap) { @covers_overlap(overlap) }
     }
-    and every start: Moment {
+    :doubled => every start: Moment {
       if other.covers_doubled(start) { @covers_doubled(start) }
     }
+  }
 }
 
-pub fn Acknowledged.merged(self, other: Acknowledged) -> Acknowledged {
+// Adds what `other` covers of these kinds.
+pub fn Acknowledged.merged(self, other: Acknowledged, kinds: Kinds) -> Acknowledged {
   // Marks can come in any order, and none brings back what another acknowledged.
-  claim result.covers_all_of(self) and result.covers_all_of(other)
+  claim every kind: Kind { result.covers_all_of(self, kind) }
+  claim every kind in kinds { result.covers_all_of(other, kind) }
   claim result.stamp == @stamp or result.stamp == other.stamp
 
-  var stuck = copy @stuck
-  for first, last in other.stuck {
-    invariant every from, to in other.stuck {
-      _rest.has(from) or (stuck.get(from) is some(end) and to <= end)
+  var merged = copy self
+  if kinds.has(:failed) { merged.stamp = max(@stamp, other.stamp) }
+  if kinds.has(:stuck) {
+    merged.stuck_through = max(@stuck_through, other.stuck_through)
+    for first, last in other.stuck {
+      invariant every from, to in other.stuck {
+        _rest.has(from) or (merged.stuck.get(from) is some(end) and to <= end)
+      }
+
+      merged.stuck[first] = max(last, merged.stuck.get(first) else last)
     }
-
-    stuck[first] = max(last, stuck.get(first) else last)
   }
 
-  Acknowledged {
-    stamp: max(@stamp, other.stamp),
-    stuck_through: max(@stuck_through, other.stuck_through),
-    missed_through: max(@missed_through, other.missed_through),
-    overlap_through: max(@overlap_through, other.overlap_through),
-    doubled_through: max(@doubled_through, other.doubled_through),
-    stuck,
-    last_past_slot: max(@last_past_slot, other.last_past_slot),
-    first_open_slot: max(@first_open_slot, other.first_open_slot),
+  if kinds.has(:missed) {
+    merged.missed_through = max(@missed_through, other.missed_through)
+    merged.last_past_slot = max(@last_past_slot, other.last_past_slot)
+    merged.first_open_slot = max(@first_open_slot, other.first_open_slot)
   }
+
+  if kinds.has(:overlap) {
+    merged.overlap_through = max(@overlap_through, other.overlap_through)
+  }
+
+  if kinds.has(:doubled) {
+    merged.doubled_through = max(@doubled_through, other.doubled_through)
+  }
+
+  merged
 }

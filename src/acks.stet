@@ -9,6 +9,7 @@ import ./acknowledged { Acknowledged }
 import ./board { Board }
 import ./calendar { day }
 import ./mark { Mark }
+import ./scope { Kinds }
 import ./state { database, RunKey, State }
 import ./stuck { stuck_spans }
 
@@ -44,7 +45,8 @@ fn recent_slots(board: Board, job: Str, now: Moment) -> List<RecentSlot> {
   slots.map(due => RecentSlot { due, is_past: now - due > schedule.tolerance_seconds })
 }
 
-// Returns what a mark acknowledges of a job. `listed` is the board that its list was made from.
+// Returns what had happened to a job by a mark, of every kind. `listed` is the board that the
+// mark's list was made from.
 fn acknowledged_by(mark: Mark, state: State, listed: Board, job: Str) -> Acknowledged {
   slots = recent_slots(listed, job, mark.read_at)
 
@@ -77,7 +79,7 @@ fn draft(state: State, zone: Zone, mark: Mark, named: Text?) -> Map<Text, Acknow
 }
 
 // A job may have been deleted since the draft was made, and another given its name.
-fn save(edit state: State, drafted: Map<Text, Acknowledged>) {
+fn save(edit state: State, drafted: Map<Text, Acknowledged>, kinds: Kinds) {
   // A failure that arrived after the list, or whose job isn't in the draft, stays open.
   claim every key: RunKey {
     if (old state).is_open_failure(key) and not state.is_open_failure(key) {
@@ -88,7 +90,7 @@ fn save(edit state: State, drafted: Map<Text, Acknowledged>) {
   }
 
   for job, acknowledged in drafted {
-    if state.had_job(job, acknowledged.stamp) { state.acknowledge(job, acknowledged) }
+    if state.had_job(job, acknowledged.stamp) { state.acknowledge(job, acknowledged, kinds) }
   }
 }
 
@@ -104,7 +106,7 @@ fn ack(_: Anyone<NoLimit>, request: Request, given: Ack) -> Response {
   database.change(rules.no_caller(), (_, _) => {})
   drafted = database.read(request, state => draft(state, zone, mark, given.job))
   database.write(request, rules.no_caller(), (state, _) => {
-    save(edit state, drafted)
+    save(edit state, drafted, mark.scope.kinds)
     http.empty(204)
   })
 }

@@ -9,14 +9,11 @@ import server/verbs { Verbs }
 import ./account { account_of, Account }
 import ./board { Board }
 import ./mark { Mark }
-import ./scope { Scope }
+import ./scope { all_kinds, parse_kinds, Kind, Scope }
 import ./state { database, Name, RunKey, State }
 import ./stuck { stuck_runs }
 
 pub fn add_routes(edit router: http.Router<()>) { router.read("GET /alerts", list) }
-
-// Alerts are listed in this order.
-type Kind = failed | stuck | missed | overlap | doubled
 
 data Alert { job: Text, kind: Kind, count: Int, first: Moment, latest: Moment }
 
@@ -82,7 +79,8 @@ fn alerts_in(state: State, zone: Zone, now: Moment) -> List<Alert> {
 
 // Every job is still looked at, since one that's left out may lead one that's kept.
 fn alerts_within(scope: Scope, state: State, zone: Zone, now: Moment) -> List<Alert> {
-  alerts_in(state, zone, now).filter(alert => scope.has_job(alert.job))
+  alerts_in(state, zone, now)
+    .filter(alert => scope.has_job(alert.job) and scope.kinds.has(alert.kind))
 }
 
 data AlertList is Json { alerts: List<Alert>, mark: Text }
@@ -96,13 +94,15 @@ fn AlertList.as_text(self) -> Text {
 
 type Format = text
 
-data Wanted { format: Format?, job: Text? }
+data Wanted { format: Format?, job: Text?, kind: Text? }
 Wanted is http.Query { null_is_none = false }
 
 fn Wanted.scope(self, state: State) -> Scope {
-  job = @job else return Scope {}
+  kinds = (if @kind is some(names) { parse_kinds(names) } else { some(all_kinds) })
+    else fail error.bad_request("A kind is failed, stuck, missed, overlap or doubled.")
+  job = @job else return Scope { kinds }
   if not state.has_job(job) { fail error.not_found() }
-  Scope { job: Name.of(job) else panic("a stored job has a valid name") }
+  Scope { job: Name.of(job) else panic("a stored job has a valid name"), kinds }
 }
 
 fn list(_: Anyone, request: Request, wanted: Wanted) -> Response {

@@ -1,12 +1,13 @@
 import ./acknowledged { Acknowledged }
 import ./mark { first_stamp }
+import ./scope { all_kinds }
 import ./state { ReplacedPin, RunRow }
 
 test "a deleted job's runs go in batches, and no other job's go with them" {
   var state = State.empty()
   for job in ["a", "ab"] {
     state.add_job(job, first_stamp)
-    state.acknowledge(job, Acknowledged {})
+    state.acknowledge(job, Acknowledged {}, all_kinds)
     for run in 0..5 { state.runs.insert((job, Moment.epoch(), "{run}"), RunRow {}) }
   }
 

@@ -1197,3 +1197,64 @@ test "the mark of one job's list does nothing once that job is deleted" {
     expect listed() == "a failed, b failed"
   })
 }
+
+test "a list can be narrowed to some kinds, in any order, and to a job as well" {
+  with_server(() => {
+    troubled_trio()
+    lines = get("/alerts?kind=failed,stuck&format=text").body.lines().map(line => copy line)
+    expect lines.size == 3 and lines[2].starts_with("mark ")
+    expect lines[0] == "a failed 1 2027-01-03T02:00:00.000Z"
+    expect lines[1] == "b failed 1 2027-01-06T02:00:00.000Z"
+    expect listed("kind=doubled,missed,doubled") == "a missed, a doubled"
+    expect listed("kind=doubled%2Cmissed") == "a missed, a doubled"
+    expect get("/alerts?kind=stuck").json_at("alerts") == "[]"
+    expect get("/alerts?kind=stuck&format=text").body == ""
+    expect listed("job=a&kind=failed,overlap") == "a failed, a overlap"
+    expect get("/alerts?job=b&kind=missed").json_at("alerts") == "[]"
+    expect listed() == all_of_trio
+
+    ack(lines[2].trim_prefix("mark "))
+    expect listed() == "a missed, a overlap, a doubled"
+  })
+}
+
+test "an empty or unknown kind is refused, whatever the job is" {
+  with_server(() => {
+    _ = post("/jobs/a/start")
+    kinds = ["", "late", "Failed", "failed,", ",failed", "failed,,stuck", "failed,%20stuck"]
+    for kind in kinds[..] + ["failed_stuck", "failed,late", "failed&kind=stuck"] {
+      for job in ["", "job=a&", "job=d&", "job=&", "job=a%20b&"] {
+        expect get("/alerts?{job}kind={kind}").status() == 400
+      }
+    }
+
+    expect get("/alerts?job=d&kind=failed").status() == 404
+  })
+}
+
+test "a narrowed list's mark is good after a restart" {
+  with_server(() => {
+    set_clock("2027-01-08 12:00")
+    nightly("backup", without: ["2027-01-08"])
+    run_for("backup", at("2027-01-08 02:00"), 1m, 2)
+    query = "job=backup&kind=failed"
+    expect listed(query) == "backup failed"
+    mark = mark_for(query)
+    restart()
+    ack(mark)
+    expect listed(query) == "" and alerts() == "[]"
+  })
+}
+
+test "each kind can be acknowledged alone, and the rest stay as they were" {
+  kind = each("failed", "stuck", "missed", "overlap", "doubled")
+  with_server(() => {
+    troubled_trio()
+    start_at("a", [at("2027-01-08 09:00")])
+    whole = alert_lines()
+    expect listed("job=a") == "a failed, a stuck, a missed, a overlap, a doubled"
+    ack(mark_for("kind={kind}"))
+    restart()
+    expect alert_lines() == whole.lines().filter(line => not line.contains(" {kind} ")).join("\n")
+  })
+}

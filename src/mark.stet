@@ -1,6 +1,6 @@
 // Names a list of alerts, by when it was read and what it was narrowed to.
 import codec
-import ./scope { Scope }
+import ./scope { parse_kinds, Kind, Scope }
 import ./state { Name }
 
 // Puts what's stored in the order that it arrived, whatever times the pings gave. A stamp is the
@@ -18,13 +18,17 @@ pub data Mark { stamp: Stamp, read_at: Moment, scope: Scope = Scope {} }
 // short can't pass for another.
 pub fn Mark.text(self) -> Text {
   (stamp, read_at) = (@stamp.sort_key(), @read_at.sort_key())
-  job = @scope.job else return "{stamp}-{read_at}"
-  "{stamp}_{codec.hex(job)}_{read_at}"
+  if @scope == Scope {} { return "{stamp}-{read_at}" }
+  kinds = Kind.all.filter(kind => @scope.kinds.has(kind)).map(kind => kind.name)
+  "{stamp}_{codec.hex(@scope.job else "")}_{kinds.join("_")}_{read_at}"
 }
 
 fn parse_scope(text: Str) -> Scope? {
-  name = try (try codec.from_hex(text)).into_text()
-  Scope { job: try Name.of(name) }
+  (job, names) = text.cut('_')
+  kinds = try parse_kinds((try names).replace("_", ","))
+  if job.is_empty() { return Scope { kinds } }
+  name = try (try codec.from_hex(job)).into_text()
+  Scope { job: try Name.of(name), kinds }
 }
 
 fn mark_of(stamp: Str, read_at: Str, scope: Scope) -> Mark? {
@@ -50,9 +54,11 @@ test "a mark that an earlier version gave is a whole list's" {
   expect Mark.parse("80066484e2a1c700-80066489eaef8000") is some(mark) and mark.scope == Scope {}
 }
 
-test "no part of a narrowed list's mark is a mark, even if its job's name looks like one" {
-  job: Name = each("a", "a_b:c.d", "zip-logs", "80066484e2a1c700-80066489eaef8000")
-  mark = Mark { stamp: first_stamp + 1h, read_at: first_stamp + 2h, scope: Scope { job } }
+test "no part of a mark is a mark, even if its job's name looks like one" {
+  job = Name.of(each("", "a", "a_b:c.d", "zip-logs", "80066484e2a1c700-80066489eaef8000"))
+  kinds = parse_kinds(each("failed", "doubled,stuck", "failed,stuck,missed,overlap,doubled"))
+    else panic("those are kinds")
+  mark = Mark { stamp: first_stamp + 1h, read_at: first_stamp + 2h, scope: Scope { job, kinds } }
   text = mark.text()
   expect Mark.parse(text) == mark and text.percent_encode() == text
   for from in 0..text.size {

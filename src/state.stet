@@ -8,6 +8,7 @@ import ./board { Board }
 import ./history { History, Run }
 import ./mark { first_stamp, Stamp }
 import ./schedule { Schedule }
+import ./scope { Kind, Kinds }
 
 const name_bytes =
   ascii_set_where(c => c is 'a'..='z' | 'A'..='Z' | '0'..='9' | '-' | '_' | '.' | ':')
@@ -161,15 +162,17 @@ pub fn State.acknowledged_of(self, job: Str) -> Acknowledged {
   @acknowledged.get(job) else Acknowledged {}
 }
 
-pub fn State.acknowledge(edit self, job: Text, more: Acknowledged) {
+pub fn State.acknowledge(edit self, job: Text, more: Acknowledged, kinds: Kinds) {
   require more.stamp <= @last_stamp
-  claim @acknowledged_of(job).covers_all_of((old self).acknowledged_of(job))
-  claim @acknowledged_of(job).covers_all_of(more)
-  claim @acknowledged.row(job)?.stamp == max((old self).acknowledged_of(job).stamp, more.stamp)
+  spec was = (old self).acknowledged_of(job)
+  claim every kind: Kind { @acknowledged_of(job).covers_all_of(was, kind) }
+  claim every kind in kinds { @acknowledged_of(job).covers_all_of(more, kind) }
+  claim @acknowledged.row(job)?.stamp
+    == if kinds.has(:failed) { max(was.stamp, more.stamp) } else { was.stamp }
   claim @acknowledged.differs_only_at(old @acknowledged, job)
   claim identical(self, State { ..old self, acknowledged: @acknowledged })
 
-  @acknowledged.put(job, @acknowledged_of(job).merged(more))
+  @acknowledged.put(job, @acknowledged_of(job).merged(more, kinds))
 }
 
 // Whether the run has an exit code above 0, which arrived after the latest list that was

@@ -1,6 +1,7 @@
 // Each test breaks a rule on purpose, so that it's noticed if the rule is weakened or removed.
 import time
 import ./schedule
+import ./scope { all_kinds }
 
 // Returns the name of the first rule that the change breaks.
 fn rule_broken(before: State, change: fn(edit State)) -> Text? {
@@ -124,13 +125,16 @@ test "only what has arrived is acknowledged, until its job goes" {
   var state = State {}
   stamp = state.new_stamp(key.1)
   state.add_job("backup", stamp)
-  expect is_allowed(state, after => after.acknowledge("backup", Acknowledged { stamp }))
-  expect not is_allowed(state, after => after.acknowledge("other", Acknowledged { stamp }))
+  expect is_allowed(state, after => after.acknowledge("backup", Acknowledged { stamp }, all_kinds))
+  expect not is_allowed(
+    state,
+    after => after.acknowledge("other", Acknowledged { stamp }, all_kinds),
+  )
   expect not is_allowed(state, after => after.acknowledged.put("backup", Acknowledged {
     stamp: stamp + 1us,
   }))
 
-  state.acknowledge("backup", Acknowledged { stamp })
+  state.acknowledge("backup", Acknowledged { stamp }, all_kinds)
   expect not is_allowed(state, after => after.acknowledged.remove("backup"))
   expect is_allowed(state, after => after.remove_job("backup"))
 }
@@ -140,7 +144,7 @@ test "acknowledging changes no ping or pin" {
   pin = Schedule { pattern, days: [:mon], tolerance_seconds: 1m, since: key.1 }
   finishes = each(true, false)
   expect "acknowledging changes no ping or pin" == rule_broken(with_run(none), after => {
-    after.acknowledge("backup", Acknowledged {})
+    after.acknowledge("backup", Acknowledged {}, all_kinds)
     if finishes {
       after.runs.put(key, RunRow { finished_at: key.1 })
     } else {

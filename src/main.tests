@@ -1258,3 +1258,110 @@ test "each kind can be acknowledged alone, and the rest stay as they were" {
     expect alert_lines() == whole.lines().filter(line => not line.contains(" {kind} ")).join("\n")
   })
 }
+
+// A round of trouble takes two days, and gives a job that's pinned to 02:00 one finding of each
+// kind. This is how far into the round each is, in the order that they're listed.
+table Trouble | after: Duration {
+  failed      | 26h
+  stuck       | 33h
+  missed      | 2h
+  overlap     | 26h + 30s
+  doubled     | 26h + 30s
+}
+
+fn Trouble.time_in(self, round: Int) -> Moment { at("2027-03-02 00:00") + 48h * round + @after }
+
+fn send_trouble(round: Int) {
+  move_clock(Trouble.stuck.time_in(round) + 1h - Clock.now())
+  for job in JobName.all {
+    run_for(job.name, Trouble.failed.time_in(round), 1m, 1)
+    run_for(job.name, Trouble.doubled.time_in(round), 1m)
+    start_at(job.name, [Trouble.stuck.time_in(round)])
+  }
+}
+
+fn begin_trouble() {
+  for job in JobName.all {
+    for date in ["2027-02-28", "2027-03-01"] { run_for(job.name, at("{date} 02:00"), 1m) }
+    pin_at(job.name, "02:00", 15m)
+  }
+
+  send_trouble(0)
+}
+
+// With no kinds, the query leaves `kind` out.
+data Narrowing { job: JobName?, kinds: List<Trouble> }
+
+fn Narrowing.query(self) -> Text {
+  kinds = if @kinds.is_empty() { "" } else { "kind={@kinds.map(kind => kind.name).join(",")}" }
+  "{@job.map(job => "job={job}&") else ""}{kinds}"
+}
+
+data Finding { job: JobName, kind: Trouble, time: Moment }
+
+fn findings_in(round: Int) -> List<Finding> {
+  JobName.all.flat_map(job => Trouble.all.map(kind => Finding {
+    job,
+    kind,
+    time: kind.time_in(round),
+  }))
+}
+
+// Reads a list, compares it with the open findings that match, and returns its mark and those.
+fn check_list(narrowing: Narrowing, open: [Finding]) -> (Text, List<Finding>) {
+  matching = open
+    .filter(found => (narrowing.job else found.job) == found.job)
+    .filter(found => narrowing.kinds.is_empty() or narrowing.kinds.has(found.kind))
+  expected = Trouble.all.flat_map(kind => JobName.all.filter_map(job => {
+    times =
+      matching.filter(found => found.job == job and found.kind == kind).map(found => found.time)
+    alert = json.object().put("job", job.name).put("kind", kind.name).put("count", times.size)
+    alert.put("first", try times.first()).put("latest", try times.last()).finish()
+  }))
+
+  list = get("/alerts?{narrowing.query()}")
+  expect list.json_at("alerts") == "[{expected.join(",")}]"
+  (list.text_at("mark"), matching)
+}
+
+type Turn = more_trouble | read_list(Narrowing) | ack_list(u8, JobName?) | power_cut
+type Turns = List<Turn> where it.size <= 12
+
+test "a list has just the findings that match, and its mark clears just those" (
+  first: Narrowing,
+  turns: Turns,
+) {
+  set_time_limit(120s)
+  with_server(() => {
+    begin_trouble()
+    var rounds = 1, open = findings_in(0)
+    var lists: List<(Text, List<Finding>)> = [check_list(first, open)]
+    for turn in turns {
+      match turn {
+        :more_trouble => {
+          send_trouble(rounds)
+          open += findings_in(rounds)
+          rounds += 1
+        }
+        :read_list(narrowing) => lists.push(check_list(narrowing, open))
+        :ack_list(pick, named) => {
+          (mark, had) = lists[Int(pick) % lists.size]
+          ack("{mark}{named.map(job => "&job={job}") else ""}")
+          open.retain(found => not had.has(found) or (named else found.job) != found.job)
+        }
+        :power_cut => restart()
+      }
+
+      _ = check_list(Narrowing { job: none, kinds: [] }, open)
+    }
+  })
+}
+
+test "narrowed lists that are read and acknowledged together each clear their own alerts" {
+  with_server(() => {
+    begin_trouble()
+    queries = ["kind=failed,stuck", "job=a&kind=missed", "job=a&kind=doubled,stuck"]
+    _ = simulate(only: [], () => tasks.map_index(3, i => ack(mark_for(queries[i]))))
+    expect listed() == "ab missed, a overlap, ab overlap, ab doubled"
+  })
+}

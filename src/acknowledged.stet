@@ -91,6 +91,9 @@ pub fn Acknowledged.merged(self, other: Acknowledged, kinds: Kinds) -> Acknowled
   claim every kind in kinds { result.covers_all_of(other, kind) }
   claim result.stamp == @stamp or result.stamp == other.stamp
 
+  // No finding of another kind is cleared.
+  claim every kind: Kind { kinds.has(kind) or @covers_all_of(result, kind) }
+
   var merged = copy self
   if kinds.has(:failed) { merged.stamp = max(@stamp, other.stamp) }
   if kinds.has(:stuck) {

@@ -9,7 +9,7 @@ import ./acknowledged { Acknowledged }
 import ./board { Board }
 import ./calendar { day }
 import ./mark { Mark }
-import ./scope { Kinds }
+import ./scope { Kind, Kinds }
 import ./state { database, RunKey, State }
 import ./stuck { stuck_spans }
 
@@ -69,7 +69,9 @@ fn acknowledged_by(mark: Mark, state: State, listed: Board, job: Str) -> Acknowl
 fn draft(state: State, zone: Zone, mark: Mark, named: Text?) -> Map<Text, Acknowledged> {
   claim if succeeds {
     every job, acknowledged in result {
-      acknowledged.stamp == mark.stamp and (named is none or named == job)
+      acknowledged.stamp == mark.stamp
+        and (named is none or named == job)
+        and (mark.scope.job is none or mark.scope.job == job)
     }
   }
 
@@ -80,12 +82,21 @@ fn draft(state: State, zone: Zone, mark: Mark, named: Text?) -> Map<Text, Acknow
 
 // A job may have been deleted since the draft was made, and another given its name.
 fn save(edit state: State, drafted: Map<Text, Acknowledged>, kinds: Kinds) {
-  // A failure that arrived after the list, or whose job isn't in the draft, stays open.
+  // A failure stays open if it arrived after the list, or the list left out its job or its kind.
   claim every key: RunKey {
     if (old state).is_open_failure(key) and not state.is_open_failure(key) {
-      drafted.get(key.0) is some(acknowledged)
+      kinds.has(:failed)
+        and drafted.get(key.0) is some(acknowledged)
         and state.runs.row(key) is some(row)
         and row.finish_stamp <= acknowledged.stamp
+    }
+  }
+
+  // Nor is anything else cleared, of a job or a kind that the list left out.
+  claim every job: Text {
+    every kind: Kind {
+      (drafted.has(job) and kinds.has(kind))
+        or (old state).acknowledged_of(job).covers_all_of(state.acknowledged_of(job), kind)
     }
   }
 

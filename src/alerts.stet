@@ -79,6 +79,21 @@ fn alerts_in(state: State, zone: Zone, now: Moment) -> List<Alert> {
 
 // Every job is still looked at, since one that's left out may lead one that's kept.
 fn alerts_within(scope: Scope, state: State, zone: Zone, now: Moment) -> List<Alert> {
+  // It's the whole list's alerts that match, unchanged and in the same order.
+  claim result == alerts_in(state, zone, now).filter(alert => {
+    (scope.job is none or scope.job == alert.job) and scope.kinds.has(alert.kind)
+  })
+
+  // Whoever asks for a job's failures is told of each that's open.
+  claim every key: RunKey {
+    if (scope.job is none or scope.job == key.0)
+        and scope.kinds.has(:failed)
+        and state.has_job(key.0)
+        and state.is_open_failure(key) {
+      result.any(alert => alert.spans(key.0, :failed, key.1))
+    }
+  }
+
   alerts_in(state, zone, now)
     .filter(alert => scope.has_job(alert.job) and scope.kinds.has(alert.kind))
 }

@@ -18,4 +18,7 @@ pub fn parse_kinds(text: Str) -> Kinds? {
 // The defaults are the whole list.
 pub data Scope { job: Name? = none, kinds: Kinds = all_kinds }
 
+// So a list that isn't narrowed leaves no kind out.
+claim every kind: Kind { all_kinds.has(kind) }
+
 pub fn Scope.has_job(self, job: Str) -> Bool { @job is none or @job == job }

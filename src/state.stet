@@ -167,6 +167,10 @@ pub fn State.acknowledge(edit self, job: Text, more: Acknowledged, kinds: Kinds)
   spec was = (old self).acknowledged_of(job)
   claim every kind: Kind { @acknowledged_of(job).covers_all_of(was, kind) }
   claim every kind in kinds { @acknowledged_of(job).covers_all_of(more, kind) }
+  claim every kind: Kind {
+    kinds.has(kind) or was.covers_all_of(@acknowledged_of(job), kind)
+  }
+
   claim @acknowledged.row(job)?.stamp
     == if kinds.has(:failed) { max(was.stamp, more.stamp) } else { was.stamp }
   claim @acknowledged.differs_only_at(old @acknowledged, job)

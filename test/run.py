@@ -96,9 +96,26 @@ def pin_while_replaced(job):
     assert send(connect(), "GET", f"/jobs/{job}")[1]["basis"] == "too_few_runs"
 
 
-def read_alerts():
-    reply = call("GET", "/alerts", 200)
+def read_alerts(query=""):
+    reply = call("GET", f"/alerts{query}", 200)
     return {(alert["job"], alert["kind"]): alert for alert in reply["alerts"]}, reply["mark"]
+
+
+def acknowledge_narrowed():
+    whole = read_alerts()[0]
+    urgent = read_alerts("?kind=failed,stuck")[0]
+    assert list(urgent) == [("upload", "failed"), ("poll", "stuck")]
+    assert urgent["upload", "failed"] == whole["upload", "failed"]
+
+    missed, mark = read_alerts("?job=poll&kind=missed")
+    assert list(missed) == [("poll", "missed")]
+    call("POST", f"/alerts/ack?mark={mark}", 204)
+    after = read_alerts()[0]
+    for key, alert in whole.items():
+        if key not in missed:
+            assert after[key]["first"] == alert["first"], alert
+        elif key in after:
+            assert after[key]["first"] > missed[key]["latest"], alert
 
 
 def acknowledge_everything():
@@ -142,6 +159,7 @@ try:
     assert stamp(NOW - MINUTE * 100) in call("GET", "/jobs/poll?limit=1000", 200)["missed"]["latest"]
     call("GET", "/jobs/dump", 200)
     assert len(call("GET", "/jobs/poll/runs?limit=1000", 200)["runs"]) == 1000
+    acknowledge_narrowed()
     acknowledge_everything()
     for job in range(1, 40, 2):
         pin_while_replaced(f"job-{job}")

@@ -23,17 +23,21 @@ In a script, send the finish from a trap, so that it goes with its exit code eve
     set -e
     # … the work …
 
-In your crontab, to be mailed the list each morning, unless it's empty:
+In your crontab, to be mailed the list each morning, and its failed and stuck runs each hour, unless
+there's nothing to list:
 
     MAILTO=you@example.com
     0 8 * * * curl -fsS "127.0.0.1:8080/alerts?format=text"
+    0 * * * * curl -fsS "127.0.0.1:8080/alerts?kind=failed,stuck&format=text"
 
 The mail has a line for each alert, with its job, kind, count and latest time, and then a mark:
 
     backup failed 5 2027-01-08T02:00:00.000Z
     mark 80066484e2a1c700-80066489eaef8000
 
-Once you've dealt with them, acknowledge that list. Add `&job=backup` to cover just one job.
+Once you've dealt with them, acknowledge that list, or they're mailed again. A mark covers only the jobs
+and kinds that its list was asked for, so the hourly mail's leaves the rest for the morning. Add
+`&job=backup` to cover just one job.
 
     curl -X POST "127.0.0.1:8080/alerts/ack?mark=80066484e2a1c700-80066489eaef8000"
 
@@ -62,8 +66,8 @@ If you know a schedule already, pin it by hand:
 | `PUT /jobs/:job/pin` | Pins a `pattern`, with optional `days`, `tolerance_seconds` and `since` |
 | `DELETE /jobs/:job/pin` | Goes back to learning |
 | `DELETE /jobs/:job` | Deletes a job and its history |
-| `GET /alerts` | Lists the `alerts` that you haven't acknowledged, and gives a `mark`. `format=text` is for mail |
-| `POST /alerts/ack` | Acknowledges what had happened when the list with this `mark` was read, for all jobs or one `job` |
+| `GET /alerts` | Lists the `alerts` that you haven't acknowledged, and gives a `mark`. `job` and `kind` narrow it, and `format=text` is for mail |
+| `POST /alerts/ack` | Acknowledges what had happened when the list with this `mark` was read, for all of that list or one `job` |
 
 A ping may have `run`, an id that pairs a finish with its start and makes a retry harmless, and `at`,
 an RFC 3339 time to use in place of the present (write a `+` as `%2B`). An id can be used again by a
@@ -102,6 +106,13 @@ clear an alert, and nor does age. They come in the order below, and then by job.
 | `failed` | The report's failed runs |
 | `stuck` | Unfinished runs that have lasted over ten minutes, and over twice the longest of the latest 50 earlier runs that finished without failing. With no such run, a run is never stuck |
 | `missed`, `overlap`, `doubled` | The report's own |
+
+| A list's parameter | What it keeps |
+|-|-|
+| `job` | One job's alerts, as in `/alerts?job=backup`. An unknown or empty name gets 404 |
+| `kind` | Alerts of one or more kinds, with commas between them, in any order. An empty or unknown kind gets 400, whatever `job` is |
+
+With both, an alert has to match both.
 
 ## Limits
 
@@ -171,10 +182,13 @@ Proved, of alerts:
   ahead of what's stored. An acknowledgement is only removed with its job.
 - Saving an acknowledgement clears no failure that arrived after its mark, and none of another job than
   the one that was named. It leaves acknowledged all that was before, in whatever order marks come.
+- A narrowed list is just the whole list's alerts that match, unchanged and in the same order.
+- Saving an acknowledgement clears nothing of a job or a kind that its mark leaves out.
 
-These proofs also stop at the functions that the routes call. That a list's mark matches what the list had
-is only tested, against a plain model and with callers that act together. So are an alert's `count`, the
-order of alerts, the other four kinds and which of those a mark covers.
+These proofs also stop at the functions that the routes call. That a list's mark matches what the list had,
+including its job and kinds, is only tested, against plain models and with callers that act together. So
+are reading `job` and `kind`, an alert's `count`, the order of alerts, finding the other four kinds and
+which of those findings a mark covers.
 
 Checked on every call: a learned schedule has at least five filled slots.
 

@@ -1365,3 +1365,14 @@ test "narrowed lists that are read and acknowledged together each clear their ow
     expect listed() == "ab missed, a overlap, ab overlap, ab doubled"
   })
 }
+
+test "when two kinds of one job are acknowledged at once, neither undoes the other" {
+  with_server(() => {
+    run_for("a", at("2027-03-01 02:00"), 1h, 1)
+    start_at("a", [at("2027-03-01 02:30")])
+    expect listed() == "a failed, a overlap"
+    marks = [mark_for("kind=failed"), mark_for("kind=overlap")]
+    _ = simulate(only: [], () => tasks.map_index(2, i => ack(marks[i])))
+    expect listed() == ""
+  })
+}

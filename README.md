@@ -151,7 +151,7 @@ Proved, of a schedule's slots:
 
 Proved, of a report:
 - Its `slots`, `missed`, `doubled` and `unscheduled` come from the schedule that it shows, and from
-  all of the job's stored pings, and its leader's. `limit` and `skip` choose the right part of each list.
+  all of the job's stored pings, and its leader's. `limit` and `skip` choose the right part of those lists.
 - `filled` and `missed` add up to `past`, and `slots.missed` is the `count` of the `missed` list.
 - Each run since the schedule began is exactly one of filling a slot, doubled and unscheduled. A doubled
   run shared a slot with another, and an unscheduled one was on time for none. An earlier run is never
@@ -159,8 +159,9 @@ Proved, of a report:
 - A job that has only started on weekdays has no missed slot on a weekend.
 - A job with a stored pin is held to that pin, whatever its history.
 
-These proofs stop at the function that both report routes call. That the routes pass it the right job,
-zone and time, and write its answer as JSON, is only tested.
+All of that is about the schedule that the report shows now. Unless it's pinned, later runs can change
+that schedule, move its `since` or leave the job with none. Earlier misses can then drop out of the report
+and the alerts, though you never acknowledged them.
 
 Proved, of every route that writes:
 - No ping changes a pin or deletes a job. Pinning, unpinning and deleting touch only the job in the
@@ -173,22 +174,24 @@ Proved, of every route that writes:
 
 That a valid ping or pin is accepted, and saved as it was sent, is only tested, against plain models. So
 is which run a reused id stands for, and that two calls on one job's pin end as if one came after the
-other. The proofs take Stet's store and time zone library at their word, and cover calls that return.
+other.
 
 Proved, of alerts:
-- Each stored failure is within its job's `failed` alert, between `first` and `latest`, unless it arrived
-  before a list that was acknowledged for that job. Neither age nor any other run changes that.
-- A failure is stamped as arriving later than all that was stored before it, and no acknowledgement is
-  ahead of what's stored. An acknowledgement is only removed with its job.
-- Saving an acknowledgement clears no failure that arrived after its mark, and none of another job than
-  the one that was named. It leaves acknowledged all that was before, in whatever order marks come.
+- A stored failure stays in its job's `failed` alert, between `first` and `latest`, however old it is and
+  whatever the job does next. It only goes if you delete the job, or acknowledge a mark from after the
+  failure arrived.
+- Acknowledging clears nothing of a job or a kind that the mark leaves out. If you name a `job`, it clears
+  nothing of any other.
+- No mark undoes what another acknowledged, in whatever order you send them.
 - A narrowed list is just the whole list's alerts that match, unchanged and in the same order.
-- Saving an acknowledgement clears nothing of a job or a kind that its mark leaves out.
 
-These proofs also stop at the functions that the routes call. That a list's mark matches what the list had,
-including its job and kinds, is only tested, against plain models and with callers that act together. So
-are reading `job` and `kind`, an alert's `count`, the order of alerts, finding the other four kinds and
-which of those findings a mark covers.
+That a mark matches its list, and that acknowledging it does clear that list, is only tested, against plain
+models and with callers that act together. So are an alert's `count`, the order of alerts, and which
+`stuck`, `missed`, `overlap` and `doubled` alerts are listed.
+
+The proofs of reports and alerts stop at the functions that the routes call. That a route reads its
+parameters, passes on the right job, kinds, mark, zone and time, and writes out the answer, is only tested.
+All the proofs take Stet's store and time zone library at their word, and cover only calls that return.
 
 Checked on every call: a learned schedule has at least five filled slots.
 

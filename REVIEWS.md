@@ -85,3 +85,75 @@ Named in README.md or NOTES.md:
 
 The store's own behaviour: with its journal cut in half, the server starts with the half that's left,
 and says so only in its log.
+
+## 2027-01-09, a second look, at 0f581e8
+
+The code is the same as above, so that review's bugs are still open. I ran the built server on what it
+left out: trends, retries, rare calendars, changes among leaders, upgrades, deletion, and many busy jobs.
+
+These held up:
+- Data from the builds at 25383ed and 460aa8e opened with the same reports or alerts, and an old mark
+  cleared only what it had listed.
+- Deleting 150,000 runs, cut short by `kill -9` at three points, left no trace and freed the name. An
+  older mark didn't clear a failure of the new job with that name.
+- Weekly, monthly, month-end and last-weekday jobs had the right slots and next start over four years, in
+  UTC, Berlin, Santiago, Lord Howe, Kathmandu and Kiritimati. So did a follower that was down for 41 nights.
+- Jobs that always start twice, jobs that follow each other, pins with far-off anchors, odd times and
+  exit codes, and paging through tied starts while more arrive.
+
+### Bugs, worst first
+
+All are in UTC, and were read at about 04:15 on 2027-01-09. Nothing is pinned or acknowledged.
+
+**6. One night of retries turns a nightly job into an every-minute one, for three weeks.**
+- Input: a job starts at 02:00 each day from 2026-10-01 to 2027-01-09, except on 11-10. Each run takes
+  20 s. It has `missed` 1. Add 480 runs with `exit=1` on 12-20, one a minute from 02:01 to 10:00, as when
+  something keeps restarting it.
+- Right: 02:00 each day, with 100 filled, 1 missed, 15 doubled and 465 unscheduled, and next on 01-10.
+  SPEC.md asks for the simplest schedule that explains the history. It kept 02:00 for 79 nights before,
+  and for all 20 since.
+- Seen: an interval of 60 s since 12-20, with a `missed` alert of 28,434 that grows each minute. The next
+  start is within the minute, and the real miss is gone. It's nightly again by the 23rd night. With 120
+  retries it's nightly by the seventh, but only since 12-21, so the real miss is lost as in bug 2.
+
+**7. A job that gets slower every night is called `steady`, once that has gone on for a year.**
+- Input: a job starts at 02:00 on each of the 365 days up to 2027-01-09. Its first run takes 60 s, and
+  each takes 10 s more than the one before, so the last takes 3,700 s. All have `exit=0`.
+- Right: `slowing`. SPEC.md asks for slowing runs, and it has never stopped slowing. NOTES.md asks for
+  over a quarter more than "the earlier median", and the median of its earlier runs is 1,860 s. Nothing
+  tells a user that only the later ones count. (The owner may choose to have that said instead.)
+- Seen: `steady`, from 2,960 s to 3,680 s. After 100 or 300 such nights it's `slowing`, so the warning goes
+  as the job gets worse. One that grew by 0.3% a night for three years, from 1 to 27 minutes, is `steady` too.
+
+**8. A job that's always busier by day is called `slowing` every afternoon.**
+- Input: a job starts each hour from 2026-11-01T00:00 to 2027-01-08T13:00. The runs from 09:00 to 16:00
+  take 300 s, and the rest take 10 s. All have `exit=0`.
+- Right: `steady`. All 69 days are alike, and NOTES.md says that a change has to be "well over the job's
+  usual variation". A third of its runs have always taken 300 s.
+- Seen: `slowing`, from 10 s to 300 s. It's the same if the history ends at 11:00 or 17:00, and `steady`
+  if it ends at 08:00 or 20:00.
+
+### Gaps for the owner to decide
+
+I saw each of these. They may be deliberate, but could hurt.
+
+Not in README.md's limits:
+- **If the server hangs, README.md's script holds up the job itself.** With the server frozen by SIGSTOP,
+  the script hadn't begun its work when I ended it after 90 s.
+- **A body is ignored without a word.** `curl -d exit=1 …/finish` gets 200 and raises no alert, and JSON
+  is dropped too. A pattern that's sent to `POST …/pin`, and not `PUT`, gets 200 and pins the learned one.
+- **Dozens of frequent jobs with wandering starts make every list slow.** I used jobs that work for 1 to
+  10 s and then sleep for 60, with 23 days of history. `GET /alerts` took 15 s with 24 of them, and 45 s with
+  48. So did `GET /jobs` and `?job=backup&kind=failed`, and with 48 an acknowledgement. Pinned, it took 0.2 s.
+- **A job can be said to follow its sibling, and then isn't missed.** `b` starts 5 s after `a` finishes
+  and takes 2 s, and `c` starts 600 s after `a` finishes. When both stopped for eight nights while `a` went
+  on, only `b` had an alert.
+
+Named in README.md:
+- Pinging one job can erase another's misses. A follower had five from July. When its leader's pings
+  began, on 31 October, and had run for 70 nights, its slots counted from then and the alert was gone.
+- Calendars with no pattern:
+  - In Berlin, a job at 04:00 every third day only counts from the last clock change, so losing all of
+    September raised nothing. A fortnightly one is `irregular`.
+  - A job that follows just the Monday to Friday runs of a nightly leader, which finishes on either side of
+    midnight, had 9 false misses in seven months, and its next start was given as a Saturday night.

@@ -1376,3 +1376,73 @@ test "when two kinds of one job are acknowledged at once, neither undoes the oth
     expect listed() == ""
   })
 }
+
+// Sends runs of 20 seconds, to be read at noon on 2027-01-09.
+fn send_runs(starts: [Moment], exit: Int = 0) {
+  set_clock("2027-01-09 12:00")
+  for time in starts { run_for("job", time, 20s, exit) }
+}
+
+fn expect_nightly(report: Reply, since: Str) {
+  expect report.text_at("basis") == "learned"
+  expect report.json_at("schedule.pattern") == `{"kind":"times_of_day","times":["02:00:00"]}`
+  expect report.json_at("schedule.days") == all_week
+  expect report.text_at("schedule.since") == "{since}T02:00:00.000Z"
+}
+
+test "a few runs by hand don't silence a job that has stopped" {
+  with_server(() => {
+    send_runs(due_on("0 2 * * *", "2026-12-01", "2026-12-20"))
+    by_hand = ["09:05", "09:20", "09:50", "10:40", "11:15", "13:30", "14:10"]
+    send_runs(by_hand.map(time => at("2026-12-21 {time}")))
+
+    report = get("/jobs/job")
+    expect_nightly(report, "2026-12-01")
+    expect report.json_at("slots") == `{"past":40,"filled":20,"missed":20}`
+    expect report.int_at("unscheduled.count") == 7
+    expect alert_lines() == "job missed 20 2027-01-09T02:00:00.000Z"
+  })
+}
+
+test "a night of retries leaves a nightly job as it was, with its one miss" {
+  set_time_limit(120s)
+  (date, retries) = each(("2026-12-20", 480), ("2027-01-08", 480), ("2026-12-20", 60))
+  with_server(() => {
+    due = due_on("0 2 * * *", "2026-10-01", "2027-01-09")
+    send_runs(due.filter(night => night != at("2026-11-10 02:00")))
+    send_runs(List.filled_by(retries, retry => at("{date} 02:01") + 1m * retry), exit: 1)
+
+    report = get("/jobs/job")
+    expect_nightly(report, "2026-10-01")
+    expect report.json_at("slots") == `{"past":101,"filled":100,"missed":1}`
+    expect report.json_at("missed.latest") == `["2026-11-10T02:00:00.000Z"]`
+    expect report.int_at("doubled.count") == 15 and report.int_at("failed.count") == retries
+    expect report.int_at("unscheduled.count") == retries - 15
+    expect report.text_at("next_start") == "2027-01-10T02:00:00.000Z"
+  })
+}
+
+test "catching up by hand doesn't erase an outage" {
+  with_server(() => {
+    send_runs(due_on("0 2 * * *", "2026-11-01", "2026-11-10"))
+    send_runs(due_on("0-18/2 14 * * *", "2026-11-20", "2026-11-20"))
+    send_runs(due_on("0 2 * * *", "2026-11-21", "2027-01-09"))
+
+    report = get("/jobs/job")
+    expect_nightly(report, "2026-11-01")
+    expect report.json_at("slots") == `{"past":70,"filled":60,"missed":10}`
+  })
+}
+
+test "a nightly job that goes on running every hour is hourly from then" {
+  set_time_limit(120s)
+  with_server(() => {
+    send_runs(due_on("0 2 * * *", "2026-10-01", "2026-12-09"))
+    send_runs(cron("0 * * * *", utc(), at("2026-12-10 00:00"), at("2027-01-09 12:00")))
+
+    report = get("/jobs/job")
+    expect report.int_at("schedule.pattern.every_seconds") == 3600
+    expect report.text_at("schedule.since") == "2026-12-10T00:00:00.000Z"
+    expect report.int_at("slots.missed") == 0
+  })
+}

@@ -21,6 +21,8 @@ None.
 12. A narrowed list has every alert of the whole list that matches, with the same count and times, and
     no other.
 13. Reading a list changes nothing.
+14. One day's extra runs never cost a job a schedule that it had kept on ten days, or a miss whose slot
+    is still empty.
 
 ## Other rules
 
@@ -43,6 +45,15 @@ None.
 - A schedule is learned from the latest 60 runs, or the latest 22 days of runs if that's more, where a
   silence counts as a day at most. If nothing explains those, fewer are tried, down to ten. Silence
   alone never changes a schedule, and nor does coming back from it.
+- Extra runs within 24 hours are a burst if they're over twice as many as on the day before and the day
+  after together, and so on for eight days each way, or for 32 if there's only one. Learning leaves out
+  every burst, and a leader's too, if that gives a schedule that was filled on ten dates. Reports don't.
+- The last 24 hours' runs are left out in the same way if they come after two missed slots or a clock
+  change, or if nothing explains the runs with them.
+- Runs that were left out count after all if their schedule has well under half the findings of the
+  other, apart from the day with the most extra runs.
+- An extra run that's on time for a free slot can't be told from the job's own. So it may shift a time
+  that wanders or drifts, and before the tenth day, it may add a day of the week.
 - A schedule explains the runs if it has three filled slots for each unscheduled run, and about two
   for each missed slot. An outage counts for much less than its length.
 - Starts that aren't punctual take twelve repetitions. Each time of day has to be seen three times.

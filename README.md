@@ -99,7 +99,10 @@ run that starts over an hour before or after the others that have it. A finish m
 
 There's one alert for each `job` and `kind`, with the `count` of its findings and the `first` and `latest`
 of their times. A miss has its slot's time, and the rest have the run's start. A later success doesn't
-clear an alert, and nor does age. They come in the order below, and then by job.
+clear an alert, and nor does age. But misses go with their schedule. Once a job has filled slots on ten
+days, extra runs that all start within 24 hours of each other leave its schedule as it is. Extra runs
+over a longer time, or sooner, may be taken for a change of schedule, which drops the earlier misses.
+A pin prevents that. Alerts come in the order below, and then by job.
 
 | An alert's `kind` | Its findings |
 |-|-|

@@ -1,6 +1,9 @@
 // Picks the simplest schedule that explains a job's history. Nothing here knows the present time,
 // so a job that falls silent keeps its schedule.
 import zone { Zone }
+import ./bursts {
+  before_new_weekday, has_enough_dates, on_calm_dates, steady_finishes, without_bursts, Faults,
+}
 import ./calendar { day, every_day, weekdays }
 import ./fit { evidence_of_move, is_much_sharper, min_repetitions, ranked, Fit }
 import ./guesses {
@@ -44,8 +47,102 @@ pub fn repetitions(schedule: Schedule, zone: Zone, finishes: [Moment], starts: [
   totals_of(audit(schedule, zone, finishes, starts, last)).filled
 }
 
-// `starts` are in order.
+// Learns without the bursts of extra runs, if that leaves a schedule that the job has kept on
+// enough days, and they weren't the beginning of another. `starts` are in order.
 pub fn learn(zone: Zone, starts: [Moment], leaders: [Leader] = []) -> Schedule? {
+  var best = best_schedule(zone, starts, leaders), runs = copy starts
+  if not has_enough_dates(zone, starts) { return best }
+  for sign in Sign.all {
+    steady = sign.steady_runs(best, zone, runs, leaders) else continue
+    if steady.size == runs.size { continue }
+    usual = best_schedule(zone, steady, leaders) else continue
+    if stands_against(usual, best, zone, runs, leaders) {
+      best = usual
+      runs = steady
+    }
+  }
+
+  best
+}
+
+// What gives a burst away. It takes several, since a burst can hide the schedule that it's extra
+// to.
+type Sign =
+  | busy_date    // It has far more runs than other days, and may have taken the schedule over.
+  | extra_runs   // It's extra to the best schedule so far.
+  | new_weekday  // It's at the usual times on a day off, so it may have added that day.
+  | last_day     // It's the latest runs, and they don't carry on from those before.
+
+// Returns the runs without the bursts that show this sign.
+fn Sign.steady_runs(
+  self,
+  best: Schedule?,
+  zone: Zone,
+  starts: [Moment],
+  leaders: [Leader],
+) -> List<Moment>? {
+  usual = match self {
+    :busy_date => {
+      // The dates that are left out mustn't pass for days off.
+      calm = try best_schedule(zone, try on_calm_dates(zone, starts), leaders)
+      Schedule { ..calm, days: every_day }
+    }
+    :extra_runs => try best
+    :new_weekday => {
+      before = try best_schedule(zone, try before_new_weekday(zone, starts), leaders)
+      Schedule { ..try best, days: before.days }
+    }
+    :last_day => return before_last_day(best, zone, starts, leaders)
+  }
+
+  ever = Schedule { ..usual, since: starts[0] - usual.tolerance_seconds }
+  finishes = steady_finishes(zone, finishes_for(usual, leaders))
+  without_bursts(starts, audit(ever, zone, finishes, starts, try starts.last()))
+}
+
+// Returns the runs before the last 24 hours', unless those carry on as `best` says. After a silence
+// or a clock change, a day's runs can suit another schedule without being extra to it.
+fn before_last_day(
+  best: Schedule?,
+  zone: Zone,
+  starts: [Moment],
+  leaders: [Leader],
+) -> List<Moment>? {
+  last = try starts.last()
+  earlier = starts[..starts.partition_point(start => last - start > day)]
+  previous = try earlier.last()
+  if best is some(schedule) and zone.offset_at(previous) == zone.offset_at(last) {
+    from = previous + schedule.tolerance_seconds
+    through = starts[earlier.size] - schedule.tolerance_seconds
+    ever = Schedule { ..schedule, since: from }
+    if ever.slots(zone, finishes_for(schedule, leaders), from, through).size < 2 { return none }
+  }
+
+  copy earlier
+}
+
+// Whether a schedule that was learned without some runs holds against the one learned with them.
+fn stands_against(
+  usual: Schedule,
+  rival: Schedule?,
+  zone: Zone,
+  starts: [Moment],
+  leaders: [Leader],
+) -> Bool {
+  finishes = finishes_for(usual, leaders)
+  if not has_enough_dates(zone, Record(usual, zone, finishes, starts).filled) { return false }
+  other = rival else return true
+  other_faults = Faults(other, zone, finishes_for(other, leaders), starts)
+  not Faults(usual, zone, finishes, starts).show_change_to(other_faults)
+}
+
+fn finishes_for(schedule: Schedule, leaders: [Leader]) -> [Moment] {
+  job = schedule.pattern.leader() else return []
+  leaders.first_where(leader => leader.job == job)?.finishes else panic("it was learned from these")
+}
+
+// Returns the schedule that best explains the runs, counting every one.
+fn best_schedule(zone: Zone, starts: [Moment], leaders: [Leader]) -> Schedule? {
   if starts.is_empty() { return none }
   var count = window_size(starts)
 
@@ -151,7 +248,7 @@ fn best_follower(
     finishes = leaders[position].finishes
     from = finishes.partition_point(finish => window[0] - finish > day * 2)
     to = finishes.partition_point(finish => finish <= window[window.size - 1])
-    fits_of(:after_job(after), :tight, zone, finishes[from..to], window)
+    fits_of(:after_job(after), :tight, zone, steady_finishes(zone, finishes[from..to]), window)
   })
 
   if clock_jitter is some(jitter) { fits.retain(fit => is_much_sharper(fit.jitter, jitter)) }

@@ -651,3 +651,37 @@ test "a follower outlasts a day of extra runs, whether its own or its leader's" 
   expect learn(utc(), (own + later(extra, 1m)).sorted(), retried) == kept
   if extra.size >= 10 { expect learn(utc(), own, retried) == kept }
 }
+
+// Whether a schedule expects just what a crontab line does, for two weeks from `now`.
+fn expects(schedule: Schedule?, line: Str, now: Moment) -> Bool {
+  (from, through) = (now + 30s, now + day * 14 + 30s)
+  schedule is some(found)
+    and found.slots(utc(), [], from, through) == cron(line, utc(), from, through)
+}
+
+test "leaving out extra runs delays a real change by a day at most" (seed: u64) {
+  set_time_limit(120s)
+  (before, after, hours) = each(
+    ("0 2 * * *", "* * * * *", 3),
+    ("0 2 * * *", "0 * * * *", 96),
+    ("0 2 * * *", "0 5 * * *", 600),
+    ("0 2 * * *", "0 2,14 * * *", 900),
+    ("0 2 * * *", "0 4 * * 0", 4000),
+    ("0 * * * *", "*/10 * * * *", 240),
+    ("0 9 * * 1-5", "0 9 * * *", 900),
+    ("*/10 * * * 1-5", "*/10 * * * *", 72),
+  )
+
+  // It changes on a Saturday.
+  var rng = random.new(seed)
+  change = monday + day * (5 + 7 * (2 + rng.below(10)))
+  now = change + 1m * rng.below(hours * 60)
+  due = cron(before, utc(), monday, change - 1s) + cron(after, utc(), change, now + day)
+  starts = delayed(due, 3s, seed)
+  counting_all = best_schedule(utc(), starts, [])
+  if expects(best_schedule(utc(), starts.filter(start => start <= now), []), after, now)
+      and expects(counting_all, after, now + day) {
+    schedule = learned(starts)
+    expect expects(schedule, after, now + day) and schedule.since == counting_all?.since
+  }
+}

@@ -1,0 +1,78 @@
+#!/usr/bin/env python3
+"""Runs README.md's script against the built server, under bash and dash, and reads what was stored."""
+import itertools
+import json
+import os
+import re
+import shutil
+import subprocess
+import textwrap
+import time
+import urllib.request
+from pathlib import Path
+
+URL = os.environ["URL"]
+SHELLS = [["bash", "--posix"], ["dash"]]
+README = (Path(__file__).resolve().parent.parent / "README.md").read_text()
+SCRIPT = textwrap.dedent(re.search(r"^    #!/bin/sh\n(    .*\n)+", README, re.M)[0])
+JOBS = (f"job-{number}" for number in itertools.count())
+
+
+def get(path):
+    with urllib.request.urlopen(URL + path) as response:
+        return json.load(response)
+
+
+def start_server():
+    server = subprocess.Popen([os.environ["PROGRAM"]], stderr=open("server.log", "a"))
+    for _ in range(600):
+        try:
+            get("/jobs")
+            return server
+        except OSError:
+            time.sleep(0.1)
+    server.kill()
+    raise SystemExit("the server didn't start")
+
+
+def write_script(work):
+    """Returns the name of a new job, which is also its script's."""
+    job = next(JOBS)
+    script = SCRIPT.replace("127.0.0.1:8080/jobs/report", f"{URL}/jobs/{job}")
+    Path(job).write_text(script.replace("# … the work …", work))
+    return job
+
+
+def stored_exit(job):
+    [run] = get(f"/jobs/{job}/runs")["runs"]
+    failures = [alert["count"] for alert in get(f"/alerts?job={job}&kind=failed")["alerts"]]
+    assert failures == ([1] if run["exit"] else []), (run, failures)
+    return run["exit"]
+
+
+def ends_by_itself(shell):
+    for work, code in [("true", 0), ("exit 0; false", 0), ("exit 3", 3), ("sh -c 'exit 3'; true", 3)]:
+        job = write_script(work)
+        assert subprocess.run(shell + [job]).returncode == code, (shell, work)
+        assert stored_exit(job) == code, (shell, work)
+
+
+def is_ended_by_timeout(shell):
+    for name in ["TERM", "INT", "HUP"]:
+        job = write_script("sleep 60")
+        ended = subprocess.run(["timeout", "--preserve-status", "-s", name, "2"] + shell + [job])
+        assert ended.returncode > 0 and stored_exit(job), (shell, name)
+
+
+if not all(map(shutil.which, ["bash", "dash", "curl", "timeout"])):
+    Path(os.environ["SKIP_FILE"]).write_text("it needs bash, dash, curl and timeout")
+    raise SystemExit
+
+server = start_server()
+try:
+    for shell in SHELLS:
+        ends_by_itself(shell)
+        is_ended_by_timeout(shell)
+finally:
+    server.kill()
+    server.wait()

@@ -4,7 +4,9 @@ import itertools
 import json
 import os
 import re
+import resource
 import shutil
+import signal
 import subprocess
 import textwrap
 import time
@@ -15,6 +17,8 @@ URL = os.environ["URL"]
 SHELLS = [["bash", "--posix"], ["dash"]]
 README = (Path(__file__).resolve().parent.parent / "README.md").read_text()
 SCRIPT = textwrap.dedent(re.search(r"^    #!/bin/sh\n(    .*\n)+", README, re.M)[0])
+HARMLESS = ["CHLD", "CONT", "STOP", "TSTP", "TTIN", "TTOU", "URG", "WINCH"]
+FATAL = [number for number in signal.Signals if number.name[3:] not in HARMLESS]
 JOBS = (f"job-{number}" for number in itertools.count())
 
 
@@ -64,6 +68,37 @@ def is_ended_by_timeout(shell):
         assert ended.returncode > 0 and stored_exit(job), (shell, name)
 
 
+def as_under_cron():
+    resource.setrlimit(resource.RLIMIT_CORE, (0, 0))
+    for number in set(FATAL) - {signal.SIGKILL}:
+        signal.signal(number, signal.SIG_DFL)
+
+
+def is_killed(shell, number, kill, ending):
+    """Signals the script as it works. Unless the signal reaches the work too, that ends well."""
+    job = write_script(f"""sh -c '{ending}; touch began; until [ -e sent ]; do sleep 0.01; done'""")
+    os.mkdir(f"{job}.d")
+    script = subprocess.Popen(
+        shell + [f"../{job}"],
+        cwd=f"{job}.d",
+        stderr=subprocess.DEVNULL,
+        start_new_session=True,
+        preexec_fn=as_under_cron,
+    )
+    try:
+        while script.poll() is None and not Path(f"{job}.d/began").exists():
+            time.sleep(0.01)
+        kill(script.pid, number)
+    finally:
+        Path(f"{job}.d/sent").touch()
+
+    code = script.wait()
+    case = (shell, number.name, kill.__name__, ending, code)
+    assert code != 0 and stored_exit(job) != 0, case
+    if number.name in ["SIGTERM", "SIGINT", "SIGHUP"]:
+        assert code > 0 and stored_exit(job), case
+
+
 if not all(map(shutil.which, ["bash", "dash", "curl", "timeout"])):
     Path(os.environ["SKIP_FILE"]).write_text("it needs bash, dash, curl and timeout")
     raise SystemExit
@@ -73,6 +108,9 @@ try:
     for shell in SHELLS:
         ends_by_itself(shell)
         is_ended_by_timeout(shell)
+        for number, kill in itertools.product(FATAL, [os.kill, os.killpg]):
+            for ending in ["true", 'trap "exit 0" HUP INT TERM']:
+                is_killed(shell, number, kill, ending)
 finally:
     server.kill()
     server.wait()

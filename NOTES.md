@@ -23,6 +23,7 @@ None.
 13. Reading a list changes nothing.
 14. One day's extra runs never cost a job a schedule that it had kept on ten days, or a miss whose slot
     is still empty.
+15. A run that was killed is never stored as a success by README.md's script.
 
 ## Other rules
 

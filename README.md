@@ -13,15 +13,22 @@ It listens on 127.0.0.1:8080 (`HOST`, `PORT`) and keeps its data in data/ (`DATA
 weekends and month ends are read in `TIME_ZONE`, which is UTC unless you set it. **Nobody signs in,**
 so anyone who can reach it can read and change everything. Keep it on a private network.
 
-In a script, send the finish from a trap, so that it goes with its exit code even when the work fails:
+In a script, send the finish from a trap, so that it goes with its exit code even when the work fails
+or is killed:
 
     #!/bin/sh
     job=127.0.0.1:8080/jobs/report
     run=$(date +%s)-$$
-    curl -fsS -o /dev/null -X POST "$job/start?run=$run"
+    signals='HUP INT TERM QUIT ALRM PIPE USR1 USR2 XCPU XFSZ VTALRM ABRT BUS FPE ILL SEGV SYS TRAP'
+    trap "trap '' $signals; exit 128" $signals
     trap 'curl -fsS -o /dev/null -X POST "$job/finish?run=$run&exit=$?" || true' EXIT
+    curl -fsS -o /dev/null -X POST "$job/start?run=$run"
     set -e
     # … the work …
+
+Keep the first trap, or bash reports a killed run as a success. A signal that reaches only the script
+takes effect once its current command has ended. Any that isn't listed, such as KILL, leaves the run
+unfinished.
 
 In your crontab, to be mailed the list each morning, and its failed and stuck runs each hour, unless
 there's nothing to list:

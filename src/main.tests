@@ -1446,3 +1446,30 @@ test "a nightly job that goes on running every hour is hourly from then" {
     expect report.int_at("slots.missed") == 0
   })
 }
+
+test "a job with a random delay of up to half an hour is missed on just the nights that it lost" {
+  with_server(() => {
+    lost = due_on("0 2 * * *", "2026-10-05", "2026-10-07")
+    for n, night in due_on("0 2 * * *", "2026-07-01", "2027-01-09") {
+      if not lost.has(night) { send_runs([night + 1s * (106 * n * n % 1801)]) }
+    }
+
+    report = get("/jobs/job")
+    expect report.json_at("slots") == `{"past":193,"filled":190,"missed":3}`
+    expect report.int_at("unscheduled.count") == 0
+    for skip, night in lost.reversed() {
+      expect report.text_at("missed.latest.{skip}").starts_with("{night}".first_bytes(13))
+    }
+  })
+}
+
+test "a punctual job's late run is unscheduled, and its slot is missed" {
+  with_server(() => {
+    due = due_on("0 2 * * *", "2026-12-01", "2027-01-09")
+    send_runs(due.map(night => if night == at("2026-12-15 02:00") { night + 20m } else { night }))
+
+    report = get("/jobs/job")
+    expect report.json_at("slots") == `{"past":40,"filled":39,"missed":1}`
+    expect report.json_at("unscheduled.latest") == `["2026-12-15T02:20:00.000Z"]`
+  })
+}

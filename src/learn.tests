@@ -685,3 +685,34 @@ test "leaving out extra runs delays a real change by a day at most" (seed: u64) 
     expect expects(schedule, after, now + day) and schedule.since == counting_all?.since
   }
 }
+
+test "however far its starts wander, a job is missed on just the runs that it lost" (seed: u64) {
+  set_time_limit(120s)
+  var rng = random.new(seed)
+  (period, longest) = each((day, 1h), (1h, 20m))
+  saturday = monday + day * 5 + 1m * rng.below(1200)  // so that no weekend slot is excused
+  var due = repeating(period, 63 + rng.below(300), from: saturday)
+  outage = 2 + rng.below(due.size - 6)
+  lost = copy due[outage..outage + 1 + rng.below(3)]
+  due.retain(slot => not lost.has(slot))
+
+  for step in 1..=12 {
+    most_late = longest * step / 12
+    starts = delayed(due, most_late, seed)
+    account = account_of(learned(starts), utc(), [], starts, starts[starts.size - 1])
+    expect account.slots.filled == due.size and account.missed.size == lost.size
+    for at, missed in account.missed { expect (missed - lost[at]).abs() <= most_late + 1m }
+  }
+}
+
+test "a job that keeps within five minutes is told of each late run" (seed: u64) {
+  var rng = random.new(seed), late = List<Moment>()
+  var starts = delayed(repeating(day, 60 + rng.below(100)), 1s + 1s * rng.below(300), seed)
+  for run in 5..starts.size - 5 by 20 {
+    starts[run] += 21m + 1m * rng.below(100)
+    late.push(starts[run])
+  }
+
+  account = account_of(learned(starts), utc(), [], starts, starts[starts.size - 1])
+  expect account.unscheduled == late
+}

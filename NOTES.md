@@ -62,6 +62,9 @@ None.
   delay at most a day.
 - The tolerance is a twelfth of the time between slots, from 1 to 15 minutes. If starts wander, it's up
   to two hours. A learned one is never over a quarter of the time between slots.
+- README.md's rule for when a daily job wanders holds for any job on the clock, in proportion to the
+  smaller tolerance. A job also wanders if many runs need the slack, and its starts differ from one run to
+  the next by half of that tolerance on average.
 - A job is said to follow another only if the clock doesn't explain it, or predicts it far less closely.
 - A job whose slots are eight days apart or more is learned as due on any day, or on weekdays only.
 - Month ends that were all weekdays are read as the last weekday, if the job has never run on a weekend.

@@ -141,6 +141,11 @@ With both, an alert has to match both.
   first five days of each month are learned as a daily job that's missed for the rest, and hourly on the
   1st as hourly. Cron's "every other day" is relearned as months turn. Others, such as the 1st and 15th,
   or quarters, are `irregular`.
+- **A daily job whose starts wander may be two hours late before it's missed.** It wanders if fewer than
+  half of its latest 60 starts are within three minutes of its usual time, and two are over ten minutes
+  from it. A random delay of up to about 20 minutes is on the line. Starts that creep by under 90 seconds a
+  day, or that bunch up with a few stragglers, may be held to 15 minutes or read as drift, with false
+  misses. Pin such a job with a `tolerance_seconds` of your own.
 - **A schedule takes five repetitions,** so a monthly job takes five months, unless you send in its
   history or pin it by hand.
 - **A run that hangs overlaps nothing until it finishes.** Until then it's unfinished, and in time stuck.

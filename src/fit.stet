@@ -2,8 +2,8 @@
 import time { TimeOfDay }
 import ./calendar { every_day, weekdays }
 import ./ledger { find_extras, Slot }
-import ./schedule { Schedule, Slack }
-import ./stats { gaps, mean_deviation }
+import ./schedule { Pattern, Schedule, Slack }
+import ./stats { gaps, mean_deviation, median, spread }
 
 pub const min_repetitions = 5
 
@@ -20,6 +20,7 @@ pub data Fit {
   outages: List<Int>,  // the length of each stretch of missed slots
   jitter: Duration,    // how much the lateness of the runs varies
   wander: Duration,    // how much it changes from one run to the next
+  is_scattered: Bool,  // whether it varies too much for a tight tolerance to be safe
 }
 
 pub fn Fit.new(schedule: Schedule, slack: Slack, slots: [Slot], starts: [Moment]) -> Fit {
@@ -42,7 +43,18 @@ pub fn Fit.new(schedule: Schedule, slack: Slack, slots: [Slot], starts: [Moment]
     outages,
     jitter: mean_deviation(lateness),
     wander: wander_of(lateness),
+    is_scattered: is_scattered(lateness, schedule.pattern),
   }
+}
+
+// Starts that use most of a tight tolerance will overrun it sooner or later, even if these didn't.
+// This goes by medians, which late runs, a move and a slow drift leave small.
+fn is_scattered(lateness: [Duration], pattern: Pattern) -> Bool {
+  if pattern is :after_job(_) { return false }  // A follower's tolerance is always tight.
+  tight = Slack.tight.tolerance(pattern.spacing([]))
+  if lateness.count(late => late.abs() > tight * 2 / 3) < 2 { return false }
+  changes = List.filled_by(lateness.size - 1, at => (lateness[at + 1] - lateness[at]).abs())
+  spread(lateness) > tight / 5 and median(changes) > tight / 10
 }
 
 // Leaves out the largest change, since a single one is a move to another time.
@@ -74,7 +86,8 @@ pub fn Fit.errors(self) -> Int { @doubled + @unscheduled + @outages.sum(outage_c
 // counts as a single miss, since a job doesn't lose its schedule by being broken for a while.
 pub fn Fit.explains(self, spacing: Duration) -> Bool {
   // Slack is for starts that wander, and mustn't paper over a job that was moved.
-  if @slack is :loose and @wander < Slack.tight.tolerance(spacing) / 2 { return false }
+  wanders = @is_scattered or @wander >= Slack.tight.tolerance(spacing) / 2
+  if @slack is :loose and not wanders { return false }
 
   needed = if @jitter <= max(spacing / 50, 2s) { min_repetitions } else { min_ragged_repetitions }
   excused = if @outages.max() is some(longest) { outage_cost(longest) - 1 } else { 0 }
@@ -92,7 +105,17 @@ pub fn ranked(fits: [Fit]) -> List<Fit> {
 // Among enough runs, a late one may suit the blunter fit by chance, and save it two errors.
 fn Fit.outclasses(self, other: Fit) -> Bool {
   leeway = if @filled >= 2 * min_ragged_repetitions { 2 } else { 0 }
-  @errors() <= other.errors() + leeway and is_much_sharper(@jitter, other.jitter)
+  @errors() <= other.errors() + leeway
+    and (is_much_sharper(@jitter, other.jitter) or @gives_needed_slack(other))
+}
+
+// Scattered starts need their slack, unless a tight fit is simpler or predicts them clearly better.
+fn Fit.gives_needed_slack(self, other: Fit) -> Bool {
+  @is_scattered
+    and @slack is :loose
+    and other.slack is :tight
+    and complexity(@schedule) <= complexity(other.schedule)
+    and @jitter * 3 < other.jitter * 4
 }
 
 // The lowest cost wins. It's in units of one error, so a schedule that's more complex than another

@@ -175,7 +175,7 @@ fn clock_fits(zone: Zone, window: [Moment]) -> List<Fit> {
       fits.append(fits_of(pattern, slack, zone, [], window))
     }
 
-    if fits.any(fit => fit.errors() == 0) { break }
+    if fits.any(fit => fit.errors() == 0) and not fits.any(fit => fit.is_scattered) { break }
   }
 
   ranked(fits)

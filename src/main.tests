@@ -1473,3 +1473,34 @@ test "a punctual job's late run is unscheduled, and its slot is missed" {
     expect report.json_at("unscheduled.latest") == `["2026-12-15T02:20:00.000Z"]`
   })
 }
+
+test "an acknowledgement with a parameter that it doesn't take clears nothing" {
+  with_server(() => {
+    run_for("backup", at("2027-03-01 02:00"), 20s, 1)
+    mark = new_mark()
+    for (name, value) in [("kind", "overlap"), ("jobs", "backup")] {
+      refused = post("/alerts/ack?mark={mark}&{name}={value}")
+      expect refused.status() == 400 and refused.text_at("message").contains(name)
+      expect alert_lines() == "backup failed 1 2027-03-01T02:00:00.000Z"
+    }
+
+    ack(mark)
+    expect alerts() == "[]"
+  })
+}
+
+test "an exit code that's sent the wrong way is refused, and so are other stray parameters" {
+  with_server(() => {
+    _ = post("/jobs/a/start")
+    expect post("/jobs/a/finish?code=1").status() == 400
+    expect anonymous().post("/jobs/a/finish", "exit=1", :form).status() == 400
+    expect anonymous().post("/jobs/a/finish", `{"exit":1}`).status() == 400
+    expect get("/jobs/a").int_at("unfinished.count") == 1
+
+    expect anonymous().post("/jobs/a/finish?exit=1", "", :form).status() == 200
+    expect get("/jobs/a").int_at("failed.count") == 1
+    expect post("/jobs/b/start?exit=0").status() == 400 and get("/jobs/b").status() == 404
+    expect delete("/jobs/a?run=1").status() == 400 and get("/jobs/a").status() == 200
+    expect get("/alerts?colour=red").status() == 200
+  })
+}

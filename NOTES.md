@@ -24,6 +24,8 @@ None.
 14. One day's extra runs never cost a job a schedule that it had kept on ten days, or a miss whose slot
     is still empty.
 15. A run that was killed is never stored as a success by README.md's script.
+16. A call that changes something never ignores part of what I sent: it takes all of it, or is refused and
+    changes nothing.
 
 ## Other rules
 
@@ -39,7 +41,7 @@ None.
 - A finish with no id goes to the latest unfinished run, unless that's over a day old and another has
   started since. A finish with no run to go to gets 404.
 - A finish for a finished run gets 409 if it gives another time, or an `exit` that the run doesn't have.
-  An empty `exit` gets 400.
+  An empty `exit` gets 400. An empty `run` or `at` is the same as none.
 - A job can't be deleted while another is pinned to follow it.
 
 ### Learning

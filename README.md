@@ -81,6 +81,10 @@ an RFC 3339 time to use in place of the present (write a `+` as `%2B`). An id ca
 run that starts over an hour before or after the others that have it. A finish may have `exit`, from 0 to
 255, and the run has failed if that's above 0.
 
+Parameters go in the address. A POST, PUT or DELETE gets 400, and changes nothing, if it has a parameter
+that it doesn't take, which the message names, or any body, except on `PUT /jobs/:job/pin`. An
+acknowledgement takes just `mark` and `job`. A read ignores parameters that it doesn't know.
+
 | A report's field | What it says |
 |-|-|
 | `basis` | `learned` or `pinned`, or why there's no schedule: `too_few_runs` or `irregular` |
@@ -186,6 +190,8 @@ Proved, of every route that writes:
 - Acknowledging changes no ping or pin.
 - The run that's picked for a finish is one of its own job's, and no run finishes before it starts.
 - Every run has its job, and a pin only follows a job that exists.
+- Its parameters are checked before it makes its change. That the check refuses just the ones that the
+  route doesn't take, and that a stray body is refused, is only tested.
 
 That a valid ping or pin is accepted, and saved as it was sent, is only tested, against plain models. So
 is which run a reused id stands for, and that two calls on one job's pin end as if one came after the
@@ -210,6 +216,8 @@ All the proofs take Stet's store and time zone library at their word, and cover 
 
 Checked on every call: a learned schedule has at least five filled slots.
 
-Only tested: which schedule is learned and from when, telling a move from drift, overlaps, unfinished,
-failed and stuck runs, trends, the next start, and what survives crashes, disk faults and callers that act together.
-Slots are also compared with cron's. test/run.py runs the built server with 500 jobs.
+Only tested: which schedule is learned and from when, that a day's extra runs leave it as it is, the slack for
+starts that wander, telling a move from drift, overlaps, unfinished, failed and stuck runs, trends, the next
+start, and what survives crashes, disk faults and callers that act together. Slots are also compared with
+cron's. test/run.py runs the built server with 500 jobs, and test/readme.py runs the script above under bash
+and dash, and kills it with each signal.

@@ -2,7 +2,7 @@
 import error
 import settings
 import zone { Zone }
-import server/http { Anyone, NoLimit, Request, Response }
+import server/http { Anyone, Body, NoLimit, Request, Response }
 import server/rules
 import server/verbs { Verbs }
 import ./acknowledged { Acknowledged }
@@ -11,6 +11,7 @@ import ./calendar { day }
 import ./mark { Mark }
 import ./scope { Kind, Kinds }
 import ./state { database, RunKey, State }
+import ./strays { refuse_strays }
 import ./stuck { stuck_spans }
 
 pub fn add_routes(edit router: http.Router<()>) { router.write("POST /alerts/ack", ack) }
@@ -105,7 +106,8 @@ fn save(edit state: State, drafted: Map<Text, Acknowledged>, kinds: Kinds) {
   }
 }
 
-fn ack(_: Anyone<NoLimit>, request: Request, given: Ack) -> Response {
+fn ack(_: Anyone<NoLimit>, request: Request, given: Ack, body: Body) -> Response {
+  refuse_strays(request, body, ["mark", "job"])
   zone = settings.Given<Zone>.get()
   sent = Mark.parse(given.mark) else fail bad_mark()
 

@@ -1,17 +1,19 @@
 // Deleting a job. It's marked first, which hides it at once, and then its runs go a batch at a
 // time.
 import error
-import server/http { Anyone, NoLimit, Request, Response }
+import server/http { Anyone, Body, NoLimit, Request, Response }
 import server/rules
 import server/verbs { Verbs }
 import ./state { database, Name, State }
+import ./strays { refuse_strays }
 
 pub fn add_routes(edit router: http.Router<()>) { router.write("DELETE /jobs/:job", delete) }
 
-fn delete(_: Anyone<NoLimit>, request: Request, job: Name) -> Response {
+fn delete(_: Anyone<NoLimit>, request: Request, job: Name, body: Body) -> Response {
   claim before State.mark_deleted(_, name) { name == job }
   claim before State.remove_job(_, name) { name == job }
 
+  refuse_strays(request, body, [])
   response = database.write(request, rules.no_caller(), (state, _) => {
     if state.is_pinned_leader(job) {
       fail error.conflict("Another job is pinned to follow it.", code: "has_follower")

@@ -17,6 +17,12 @@ import ./pings
 import ./pins
 import ./report
 import ./state { database }
+import ./strays
+
+// No route makes its change until it has checked for parameters that it doesn't take.
+claim before saved_state.Database.write inside http.run_route {
+  strays.refuse_stray_params returned _
+}
 
 fn add_routes(edit router: http.Router<()>) {
   pings.add_routes(edit router)

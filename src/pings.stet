@@ -1,10 +1,11 @@
 // The routes that scripts call as they start and finish, and the list of what they sent.
 import error
 import json { Json }
-import server/http { Anyone, Created, NoLimit, Reply, Request, Response }
+import server/http { Anyone, Body, Created, NoLimit, Reply, Request, Response }
 import server/rules
 import server/verbs { Verbs }
 import ./state { database, max_jobs, ExitCode, Name, RunKey, RunRow, State }
+import ./strays { refuse_strays }
 
 pub fn add_routes(edit router: http.Router<()>) {
   router.write("POST /jobs/:job/start", start)
@@ -42,9 +43,10 @@ pub fn checked_time(given: Moment?, now: Moment) -> Moment {
   at.round_down(1ms)
 }
 
-fn start(_: Anyone<NoLimit>, request: Request, job: Name, ping: Ping) -> Response {
+fn start(_: Anyone<NoLimit>, request: Request, job: Name, ping: Ping, body: Body) -> Response {
   claim before State.add_job(_, name, _) { name == job }
 
+  refuse_strays(request, body, ["run", "at"])
   database.write(request, rules.no_caller(), (state, tx) => {
     record_start(edit state, job, ping.run else tx.new_id(), ping.at, tx.now)
   })
@@ -115,7 +117,15 @@ fn run_to_finish(state: State, job: Name, id: Name?, at: Moment) -> (RunKey, Run
   if is_superseded and at - key.1 > 24h { none } else { (key, row) }
 }
 
-fn finish(_: Anyone<NoLimit>, request: Request, job: Name, ping: Ping, ending: Ending) -> Response {
+fn finish(
+  _: Anyone<NoLimit>,
+  request: Request,
+  job: Name,
+  ping: Ping,
+  ending: Ending,
+  body: Body,
+) -> Response {
+  refuse_strays(request, body, ["run", "at", "exit"])
   exit = ending.checked_exit()
   database.write(request, rules.no_caller(), (state, tx) => {
     record_finish(edit state, job, ping.run, ping.at, exit, tx.now)

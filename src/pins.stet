@@ -3,7 +3,7 @@ import error
 import json { Json }
 import settings
 import zone { Zone }
-import server/http { Anyone, NoLimit, Request, Response }
+import server/http { Anyone, Body, NoLimit, Request, Response }
 import server/rules
 import server/verbs { Verbs }
 import ./board { Board }
@@ -11,6 +11,7 @@ import ./calendar
 import ./pings { checked_time }
 import ./schedule { min_period, Days, Pattern, Schedule, Slack, Tolerance }
 import ./state { database, Name, RunKey, State }
+import ./strays { refuse_stray_params, refuse_strays }
 
 pub fn add_routes(edit router: http.Router<()>) {
   router.write("POST /jobs/:job/pin", pin_learned)
@@ -75,6 +76,7 @@ fn Draft.checked(self, state: State, job: Name) -> Schedule {
 fn pin_given(_: Anyone<NoLimit>, request: Request, job: Name, given: GivenPin) -> Response {
   claim before State.set_pin(_, name, _, _) { name == job }
 
+  refuse_stray_params(request, [])
   zone = settings.Given<Zone>.get()
   now = Clock.now()
   draft = database.read(request, state => {
@@ -88,11 +90,12 @@ fn pin_given(_: Anyone<NoLimit>, request: Request, job: Name, given: GivenPin) -
 
 // A job that's already pinned keeps its pin, so a retry can't swap it for a newer guess. Only the
 // write looks for that pin, since one that the read saw may be gone by then.
-fn pin_learned(_: Anyone<NoLimit>, request: Request, job: Name) -> Response {
+fn pin_learned(_: Anyone<NoLimit>, request: Request, job: Name, body: Body) -> Response {
   claim before State.set_pin(state, name, pin, _) {
     name == job and if state.jobs.row(job)?.pin is some(kept) { pin == kept }
   }
 
+  refuse_strays(request, body, [])
   zone = settings.Given<Zone>.get()
   learned = database.read(request, state => {
     if not state.has_job(job) { fail error.not_found() }
@@ -114,9 +117,10 @@ fn save(edit state: State, job: Name, pin: Schedule, now: Moment) -> Response {
   http.json_of(200, pin)
 }
 
-fn unpin(_: Anyone<NoLimit>, request: Request, job: Name) -> Response {
+fn unpin(_: Anyone<NoLimit>, request: Request, job: Name, body: Body) -> Response {
   claim before State.set_pin(_, name, _, _) { name == job }
 
+  refuse_strays(request, body, [])
   database.write(request, rules.no_caller(), (state, tx) => {
     set_pin(edit state, job, none, tx.now)
     http.empty(204)

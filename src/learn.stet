@@ -89,8 +89,9 @@ fn Sign.steady_runs(
     }
     :extra_runs => try best
     :new_weekday => {
+      latest = try best
       before = try best_schedule(zone, try before_new_weekday(zone, starts), leaders)
-      Schedule { ..try best, days: before.days }
+      Schedule { ..latest, days: before.days }
     }
     :last_day => return before_last_day(best, zone, starts, leaders)
   }

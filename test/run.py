@@ -82,6 +82,10 @@ def history():
             # Half of the rest are daily, and half have no schedule, which takes longest to find.
             start = night - (MINUTE * job if job % 2 else DAY * rng.random())
             runs.append((f"job-{job}", start, start + MINUTE * rng.randrange(1, 60)))
+
+    # One of the daily jobs is retried every five seconds for a whole day.
+    retries = [NOW - DAY * 3 + MINUTE / 12 * retry for retry in range(1440 * 12)]
+    runs += [("job-41", start, start) for start in retries]
     return runs
 
 
@@ -155,6 +159,7 @@ try:
     assert reports["ancient"]["slots"]["missed"] > 2_600_000
     for job in range(1, MAX_JOBS - 4, 2):
         assert reports[f"job-{job}"]["slots"]["filled"] == 20
+    assert reports["job-41"]["slots"]["missed"] == reports["job-43"]["slots"]["missed"]
 
     assert stamp(NOW - MINUTE * 100) in call("GET", "/jobs/poll?limit=1000", 200)["missed"]["latest"]
     call("GET", "/jobs/dump", 200)

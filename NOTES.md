@@ -1,7 +1,11 @@
 # Notes
 
 ## Open questions
-None.
+- Should the latest 24 hours never count toward a schedule? An extra run that's on time for a free slot
+  can't be told from the job's own, so it counts now, and rule 14 can give way to it. Such runs can shift
+  a time that wanders or drifts, or change the days of a job with a short history. A day of them that
+  takes the place of a frequent follower's runs can get it held to the clock. Waiting a day would narrow
+  that, but every job would have to be learned twice for each report.
 
 ## Rules that must always hold
 1. One run never fills two slots.
@@ -55,8 +59,6 @@ None.
   change, or if nothing explains the runs with them.
 - Runs that were left out count after all if their schedule has well under half the findings of the
   other, apart from the day with the most extra runs.
-- An extra run that's on time for a free slot can't be told from the job's own. So it may shift a time
-  that wanders or drifts, and before the tenth day, it may add a day of the week.
 - A schedule explains the runs if it has three filled slots for each unscheduled run, and about two
   for each missed slot. An outage counts for much less than its length.
 - Starts that aren't punctual take twelve repetitions. Each time of day has to be seen three times.

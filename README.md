@@ -145,6 +145,7 @@ With both, an alert has to match both.
   first five days of each month are learned as a daily job that's missed for the rest, and hourly on the
   1st as hourly. Cron's "every other day" is relearned as months turn. Others, such as the 1st and 15th,
   or quarters, are `irregular`.
+- **An extra run that's on time for a free slot is taken for the job's own,** and is learned from like one.
 - **A daily job whose starts wander may be two hours late before it's missed.** It wanders if fewer than
   half of its latest 60 starts are within three minutes of its usual time, and two are over ten minutes
   from it. A random delay of up to about 20 minutes is on the line. Starts that creep by under 90 seconds a

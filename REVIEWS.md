@@ -1,5 +1,7 @@
 # Reviews
 
+Bugs 1 to 4 and 6 have since been fixed, and so have the gaps about ignored parameters and bodies.
+
 ## 2027-01-09, at 15c99e6
 
 I ran the built server with about 40 cron calendars in UTC and Berlin, and some in New York, with lost,

@@ -148,7 +148,7 @@ With both, an alert has to match both.
 - **An extra run that's on time for a free slot is taken for the job's own,** and is learned from like one.
 - **A daily job whose starts wander may be two hours late before it's missed.** It wanders if fewer than
   half of its latest 60 starts are within three minutes of its usual time, and two are over ten minutes
-  from it. A random delay of up to about 20 minutes is on the line. Starts that creep by under 90 seconds a
+  from it. So a random delay of up to 20 minutes may go either way. Starts that creep by under 90 seconds a
   day, or that bunch up with a few stragglers, may be held to 15 minutes or read as drift, with false
   misses. Pin such a job with a `tolerance_seconds` of your own.
 - **A schedule takes five repetitions,** so a monthly job takes five months, unless you send in its

@@ -65,8 +65,7 @@ pub fn learn(zone: Zone, starts: [Moment], leaders: [Leader] = []) -> Schedule? 
   best
 }
 
-// What gives a burst away. It takes several, since a burst can hide the schedule that it's extra
-// to.
+// What gives a burst away. It takes several, since a burst can hide the job's own schedule.
 type Sign =
   | busy_date    // It has far more runs than other days, and may have taken the schedule over.
   | extra_runs   // It's extra to the best schedule so far.

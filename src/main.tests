@@ -5,13 +5,13 @@ import tasks
 import server/scenarios { Reply, anonymous, kill, move_clock, power_loss, start, wait }
 import ./mark { Mark }
 import ./samples { at, cron, utc }
+import ./scenes/steps {
+  ack, alert_lines, alerts, all_of_trio, at_two, delete, due_on, dump_and_upload, failing_backup,
+  get, listed, listed_in, new_mark, nightly, nights, pin, pin_at, post, restart, run_for, send_runs,
+  set_clock, start_at, troubled_trio, with_server, JobName,
+}
 
 with scenarios
-
-fn with_server(scene: fn()) { scenarios.run(main, scene) }
-
-fn get(path: Str) -> Reply { anonymous().get(path) }
-fn post(path: Str) -> Reply { anonymous().post(path, "") }
 
 test "a start survives a crash, and its retry isn't a second run" {
   with_server(() => {
@@ -127,19 +127,10 @@ test "a job that takes longer than it did is reported as slowing" {
   })
 }
 
-fn pin(job: Str, body: Str) -> Reply { anonymous().put("/jobs/{job}/pin", body) }
-
-fn start_in_february(job: Str, times: [Str]) {
-  for time in times {
-    expect post("/jobs/{job}/start?at=2027-02-{time}:00Z").status() == 201
-  }
-}
-
-const at_two = `{"pattern":{"kind":"times_of_day","times":["02:00"]}}`
-
 test "a job is held to a schedule that's pinned by hand, until it's unpinned" {
   with_server(() => {
-    start_in_february("backup", ["25T02:01", "27T02:00", "27T02:03", "28T14:00"])
+    times = ["25 02:01", "27 02:00", "27 02:03", "28 14:00"]
+    start_at("backup", times.map(time => at("2027-02-{time}")))
     expect pin("backup", at_two).int_at("tolerance_seconds") == 900
     kill()
     start([])
@@ -159,7 +150,7 @@ test "a job is held to a schedule that's pinned by hand, until it's unpinned" {
 
 test "times of day are read in TIME_ZONE" {
   scenarios.run(main, settings: ["TIME_ZONE=Asia/Tokyo"], () => {
-    start_in_february("backup", ["27T17:00", "28T17:00"])
+    start_at("backup", [at("2027-02-27 17:00"), at("2027-02-28 17:00")])
     _ = pin("backup", at_two)
     expect get("/jobs/backup").json_at("slots") == `{"past":2,"filled":2,"missed":0}`
   })
@@ -201,16 +192,6 @@ test "a job that falls silent keeps the schedule that was learned, and is missed
   })
 }
 
-// Five nights of a dump that takes a varying time, and an upload a minute after each.
-fn dump_and_upload() {
-  for nights, minutes in [10, 41, 23, 55, 17] {
-    night = "2027-02-{24 + nights}T02"
-    _ = post("/jobs/dump/start?at={night}:00:00Z")
-    _ = post("/jobs/dump/finish?at={night}:{minutes}:00Z")
-    _ = post("/jobs/upload/start?at={night}:{minutes + 1}:00Z")
-  }
-}
-
 test "a follower is missed only once its leader has finished" {
   with_server(() => {
     dump_and_upload()
@@ -235,7 +216,7 @@ test "failures reshape a learned schedule, but not one that was pinned" {
         expect post("/jobs/pinned/pin").text_at("error") == "no_schedule"
       }
 
-      for job in ["pinned", "free"] { start_in_february(job, ["{date}T02:00"]) }
+      for job in ["pinned", "free"] { start_at(job, [at("2027-02-{date} 02:00")]) }
     }
 
     saved = post("/jobs/pinned/pin")
@@ -243,7 +224,7 @@ test "failures reshape a learned schedule, but not one that was pinned" {
 
     // Both jobs now run only every other day, and at the wrong time.
     for date in 16..=28 by 2 {
-      for job in ["pinned", "free"] { start_in_february(job, ["{date}T05:00"]) }
+      for job in ["pinned", "free"] { start_at(job, [at("2027-02-{date} 05:00")]) }
     }
 
     expect get("/jobs/free").json_at("schedule") != saved.body
@@ -253,8 +234,6 @@ test "failures reshape a learned schedule, but not one that was pinned" {
     expect pinned.json_at("slots") == `{"past":20,"filled":5,"missed":15}`
   })
 }
-
-fn delete(path: Str) -> Reply { anonymous().delete(path) }
 
 test "a job can be deleted, unless another is pinned to follow it" {
   with_server(() => {
@@ -285,7 +264,7 @@ test "when a leader is deleted as its follower is pinned, only one of the two ha
 
 test "whatever fails, a job is deleted whole or not at all" {
   with_server(() => {
-    start_in_february("backup", ["27T02:00", "28T02:00"])
+    start_at("backup", [at("2027-02-27 02:00"), at("2027-02-28 02:00")])
     reply = simulate(() => delete("/jobs/backup"))
     kill()
     start([])
@@ -299,7 +278,7 @@ test "whatever fails, a job is deleted whole or not at all" {
 
 test "a finish whose start was lost doesn't go to a run that crashed days ago" {
   with_server(() => {
-    start_in_february("backup", ["20T02:00", "21T02:00"])
+    start_at("backup", [at("2027-02-20 02:00"), at("2027-02-21 02:00")])
     expect post("/jobs/backup/finish?at=2027-02-23T02:00:00Z").status() == 200
     expect post("/jobs/backup/finish?at=2027-02-24T02:00:00Z").status() == 404
     expect get("/jobs/backup").int_at("overlaps.count") == 0
@@ -308,7 +287,7 @@ test "a finish whose start was lost doesn't go to a run that crashed days ago" {
 
 test "pings, pins and a deletion that arrive together each touch only their own job" {
   with_server(() => {
-    for job in ["kept", "pinned", "unpinned", "deleted"] { start_in_february(job, ["27T02:00"]) }
+    for job in ["kept", "pinned", "unpinned", "deleted"] { start_at(job, [at("2027-02-27 02:00")]) }
     saved = pin("kept", at_two).body
     for job in ["unpinned", "deleted"] { _ = pin(job, at_two) }
 
@@ -333,8 +312,6 @@ test "pings, pins and a deletion that arrive together each touch only their own 
   })
 }
 
-// One name begins the other, so that their rows are neighbors in the store.
-type JobName = a | ab
 type RunId = first | second
 
 type Action =
@@ -421,10 +398,7 @@ fn take_action(edit jobs: List<ModelJob>, action: Action) {
       expect delete("/jobs/{job}").status() == expected
       if expected == 204 { jobs[Int(job)] = ModelJob {} }
     }
-    :power_cut => {
-      power_loss()
-      start([])
-    }
+    :power_cut => restart()
   }
 }
 
@@ -453,7 +427,7 @@ test "the server agrees with a plain list of jobs" (actions: Actions) {
 
 test "a pin that was removed doesn't come back when the learned schedule is pinned meanwhile" {
   with_server(() => {
-    start_in_february("backup", ["23T05:00", "24T05:00", "25T05:00", "26T05:00", "27T05:00"])
+    start_at("backup", due_on("0 5 * * *", "2027-02-23", "2027-02-27"))
     removed = pin("backup", at_two).body
     statuses = simulate(only: [], () => tasks.map_index(2, i => {
       if i == 0 { delete("/jobs/backup/pin").status() } else { post("/jobs/backup/pin").status() }
@@ -477,7 +451,7 @@ fn make_call(call: PinCall, job: Str) -> Int {
 
 // Returns the two calls' statuses, and the schedule that they left the job with.
 fn outcome_of(job: Str, runs: Int, is_pinned: Bool, calls: fn() -> List<Int>) -> (List<Int>, Text) {
-  for date in 20..20 + runs { start_in_february(job, ["{date}T05:00"]) }
+  for date in 20..20 + runs { start_at(job, [at("2027-02-{date} 05:00")]) }
   if is_pinned { _ = pin(job, at_two) }
   statuses = calls()
   report = get("/jobs/{job}")
@@ -501,17 +475,6 @@ test "two calls on one job's pin end as if one had come after the other" {
 
     expect together == a_first or together == b_first
   })
-}
-
-fn set_clock(time: Str) { move_clock(at(time) - Clock.now()) }
-
-// Returns when a crontab line is due, from the first date through the last.
-fn due_on(line: Str, first: Str, last: Str) -> List<Moment> {
-  cron(line, utc(), at("{first} 00:00"), at("{last} 23:59"))
-}
-
-fn start_at(job: Str, starts: [Moment]) {
-  for time in starts { expect post("/jobs/{job}/start?at={time}").status() == 201 }
 }
 
 test "a run from before a pin's `since` may fill a slot, but isn't unscheduled" {
@@ -576,8 +539,6 @@ test "a run that reuses the id of one that crashed is a run of its own" {
   })
 }
 
-const all_week = `["mon","tue","wed","thu","fri","sat","sun"]`
-
 test "a job that was moved by half an hour is learned at its new time, and can be pinned to it" {
   with_server(() => {
     set_clock("2026-10-25 12:00")
@@ -625,8 +586,7 @@ test "a finish may give an exit code, which is kept and never changes" {
     first = post("/jobs/job/finish?run=a&exit=3")
     expect first.status() == 200 and first.int_at("exit") == 3
     expect post("/jobs/job/finish?run=b").json_at("exit") == "null"
-    power_loss()
-    start([])
+    restart()
 
     for query in ["run=a&exit=3", "run=a"] {
       again = post("/jobs/job/finish?{query}")
@@ -643,27 +603,6 @@ test "a finish may give an exit code, which is kept and never changes" {
     _ = post("/jobs/job/start")
     expect post("/jobs/job/finish?exit=255").int_at("exit") == 255
   })
-}
-
-// Sends a run's start and then its finish. The start's time serves as its id.
-fn run_for(job: Str, started_at: Moment, length: Duration, exit: Int? = 0) {
-  id = started_at.seconds()
-  expect post("/jobs/{job}/start?run={id}&at={started_at}").status() == 201
-  ending = exit.map(code => "&exit={code}") else ""
-  expect post("/jobs/{job}/finish?run={id}&at={started_at + length}{ending}").status() == 200
-}
-
-fn nights() -> List<Moment> { due_on("0 2 * * *", "2026-12-01", "2027-01-08") }
-
-// A nightly backup, whose last five runs fail after a second.
-fn failing_backup() {
-  for night in nights() {
-    if night < at("2027-01-04 00:00") {
-      run_for("backup", night, 1m)
-    } else {
-      run_for("backup", night, 1s, 2)
-    }
-  }
 }
 
 test "failed runs are listed and fill their slots, but aren't in the trend" {
@@ -692,13 +631,6 @@ test "a failed run overlaps, and gives a follower its slot" {
     expect get("/jobs/upload").json_at("missed.latest")
       == `["2027-03-01T04:30:00.000Z","2027-03-01T03:00:00.000Z"]`
   })
-}
-
-fn alerts() -> Text { get("/alerts").json_at("alerts") }
-
-// Returns the list's lines as text, without the mark's.
-fn alert_lines() -> Text {
-  get("/alerts?format=text").body.lines().filter(line => not line.starts_with("mark ")).join("\n")
 }
 
 test "a job's failures make one alert, as JSON or as text" {
@@ -751,45 +683,22 @@ test "a run that has hung is listed until it finishes" {
   })
 }
 
-// Sends a nightly job's runs, apart from those on some dates.
-fn nightly(job: Str, without: [Str] = []) {
-  for night in nights() {
-    if not without.any(date => night == at("{date} 02:00")) { run_for(job, night, 1m) }
-  }
-}
-
-// `b` fails once. `a` misses a night, and runs twice on another.
-fn troubled_pair() {
-  nightly("b", without: ["2027-01-06"])
-  run_for("b", at("2027-01-06 02:00"), 1m, 1)
-  nightly("a", without: ["2027-01-05"])
-  run_for("a", at("2027-01-07 02:00") + 30s, 1m)
-}
-
 test "alerts are in order of kind and then of job, and an unscheduled run raises none" {
   with_server(() => {
     set_clock("2027-01-08 12:00")
-    troubled_pair()
-    expected = """
+    troubled_trio()
+    others = """
       b failed 1 2027-01-06T02:00:00.000Z
       a missed 1 2027-01-05T02:00:00.000Z
       a overlap 1 2027-01-07T02:00:30.000Z
       a doubled 1 2027-01-07T02:00:30.000Z
       """
-    expect alert_lines() == expected
+    expect alert_lines() == "a failed 1 2027-01-03T02:00:00.000Z\n{others}"
 
     run_for("a", at("2027-01-08 09:00"), 1m, 1)
     expect get("/jobs/a").int_at("unscheduled.count") == 1
-    expect alert_lines() == "a failed 1 2027-01-08T09:00:00.000Z\n{expected}"
+    expect alert_lines() == "a failed 2 2027-01-08T09:00:00.000Z\n{others}"
   })
-}
-
-fn new_mark() -> Text { get("/alerts").text_at("mark") }
-fn ack(mark: Str) { expect post("/alerts/ack?mark={mark}").status() == 204 }
-
-fn restart() {
-  power_loss()
-  start([])
 }
 
 test "acknowledging empties the list for good, and changes no report, ping or pin" {
@@ -851,10 +760,10 @@ test "a failure that arrives after a list isn't covered by its mark, whatever ti
 test "one job can be acknowledged alone, but not an unknown one, or with a bad mark" {
   with_server(() => {
     set_clock("2027-01-08 12:00")
-    troubled_pair()
+    troubled_trio()
     mark = new_mark()
     ack("{mark}&job=a")
-    for job in ["c", "", "a%20b"] {
+    for job in ["d", "", "a%20b"] {
       expect post("/alerts/ack?mark={mark}&job={job}").status() == 404
     }
 
@@ -936,12 +845,6 @@ test "a stuck run stays acknowledged, though it's then allowed longer" {
   })
 }
 
-fn pin_at(job: Str, time: Str, tolerance: Duration) {
-  pattern = json.object().put("kind", "times_of_day").put("times", [time])
-  body = json.object().object("pattern", pattern).put("tolerance_seconds", tolerance.seconds())
-  expect pin(job, body.finish()).status() == 200
-}
-
 // The list is read with 15 minutes of tolerance for 02:00, and today's run never comes.
 test "a slot is acknowledged by the tolerance that it had when the list was read" {
   (read_at, time, tolerance, is_covered) = each(
@@ -986,10 +889,6 @@ test "a job that had no schedule, or followed a job that's gone, has its past sl
   })
 }
 
-fn kinds_in(list: Reply) -> List<Text> {
-  List.filled_by(list.int_at("alerts.size"), alert => list.text_at("alerts.{alert}.kind"))
-}
-
 test "what arrives while a list is read and acknowledged is in that list or the next" {
   with_server(() => {
     set_clock("2027-01-08 02:05")
@@ -1007,14 +906,15 @@ test "what arrives while a list is read and acknowledged is in that list or the 
           wait(delay)
           list = get("/alerts")
           ack(list.text_at("mark"))
-          return kinds_in(list)
+          return listed_in(list)
         }
       }
 
       List<Text>()
     }))
 
-    expect (seen[2] + kinds_in(get("/alerts"))).sorted().join(" ") == "doubled failed overlap"
+    in_either = seen[2] + listed_in(get("/alerts"))
+    expect in_either.sorted().join(", ") == "a failed, a overlap, b doubled"
   })
 }
 
@@ -1030,6 +930,7 @@ type Events = List<Event> where it.size <= 16
 
 // A failure's number is never used again, even by a job with the same name.
 data Failure { job: JobName, number: Int }
+
 data ReadList { mark: Text, failures: List<Failure> }
 
 test "a failure is listed until a list that had it is acknowledged, or its job is deleted" (
@@ -1111,33 +1012,9 @@ test "acknowledgements that arrive together, as a job is replaced, each cover on
   })
 }
 
-// Like `troubled_pair`, but `a` fails once too, and all is well with `c`.
-fn troubled_trio() {
-  set_clock("2027-01-08 12:00")
-  nightly("a", without: ["2027-01-03", "2027-01-05"])
-  run_for("a", at("2027-01-03 02:00"), 1m, 1)
-  run_for("a", at("2027-01-07 02:00") + 30s, 1m)
-  nightly("b", without: ["2027-01-06"])
-  run_for("b", at("2027-01-06 02:00"), 1m, 1)
-  nightly("c")
-}
-
-const all_of_trio = "a failed, b failed, a missed, a overlap, a doubled"
-
-// Returns the job and the kind of each alert in a list.
-fn listed(query: Str = "") -> Text {
-  list = get("/alerts?{query}")
-  List
-    .filled_by(list.int_at("alerts.size"), alert => {
-      "{list.text_at("alerts.{alert}.job")} {list.text_at("alerts.{alert}.kind")}"
-    })
-    .join(", ")
-}
-
-fn mark_for(query: Str) -> Text { get("/alerts?{query}").text_at("mark") }
-
 test "a list can be narrowed to one job that exists, and reading it changes nothing" {
   with_server(() => {
+    set_clock("2027-01-08 12:00")
     troubled_trio()
     whole = alerts()
     expect listed("job=a") == "a failed, a missed, a overlap, a doubled"
@@ -1167,16 +1044,17 @@ test "a follower's miss is in its own list, and not in its leader's" {
       == `[{"job":"upload","kind":"missed","count":1,`
         + `"first":"2027-01-05T02:02:00.000Z","latest":"2027-01-05T02:02:00.000Z"}]`
     expect get("/alerts?job=dump").json_at("alerts") == "[]"
-    ack(mark_for("job=upload"))
+    ack(new_mark("job=upload"))
     expect alerts() == "[]"
   })
 }
 
 test "the mark of one job's list acknowledges no other job, even one that's named with it" {
   with_server(() => {
+    set_clock("2027-01-08 12:00")
     troubled_trio()
-    mark = mark_for("job=a")
-    ack(mark_for("job=c"))
+    mark = new_mark("job=a")
+    ack(new_mark("job=c"))
     ack("{mark}&job=b")
     expect post("/alerts/ack?mark={mark}&job=d").status() == 404
     expect listed() == all_of_trio
@@ -1188,7 +1066,7 @@ test "the mark of one job's list acknowledges no other job, even one that's name
 test "the mark of one job's list does nothing once that job is deleted" {
   with_server(() => {
     for job in ["a", "b"] { run_for(job, at("2027-03-01 02:00"), 1m, 1) }
-    mark = mark_for("job=a")
+    mark = new_mark("job=a")
     expect delete("/jobs/a").status() == 204
     expect get("/alerts?job=a").status() == 404
     ack(mark)
@@ -1200,6 +1078,7 @@ test "the mark of one job's list does nothing once that job is deleted" {
 
 test "a list can be narrowed to some kinds, in any order, and to a job as well" {
   with_server(() => {
+    set_clock("2027-01-08 12:00")
     troubled_trio()
     lines = get("/alerts?kind=failed,stuck&format=text").body.lines().map(line => copy line)
     expect lines.size == 3 and lines[2].starts_with("mark ")
@@ -1239,7 +1118,7 @@ test "a narrowed list's mark is good after a restart" {
     run_for("backup", at("2027-01-08 02:00"), 1m, 2)
     query = "job=backup&kind=failed"
     expect listed(query) == "backup failed"
-    mark = mark_for(query)
+    mark = new_mark(query)
     restart()
     ack(mark)
     expect listed(query) == "" and alerts() == "[]"
@@ -1249,11 +1128,12 @@ test "a narrowed list's mark is good after a restart" {
 test "each kind can be acknowledged alone, and the rest stay as they were" {
   kind = each("failed", "stuck", "missed", "overlap", "doubled")
   with_server(() => {
+    set_clock("2027-01-08 12:00")
     troubled_trio()
     start_at("a", [at("2027-01-08 09:00")])
     whole = alert_lines()
     expect listed("job=a") == "a failed, a stuck, a missed, a overlap, a doubled"
-    ack(mark_for("kind={kind}"))
+    ack(new_mark("kind={kind}"))
     restart()
     expect alert_lines() == whole.lines().filter(line => not line.contains(" {kind} ")).join("\n")
   })
@@ -1361,7 +1241,7 @@ test "narrowed lists that are read and acknowledged together each clear their ow
   with_server(() => {
     begin_trouble()
     queries = ["kind=failed,stuck", "job=a&kind=missed", "job=a&kind=doubled,stuck"]
-    _ = simulate(only: [], () => tasks.map_index(3, i => ack(mark_for(queries[i]))))
+    _ = simulate(only: [], () => tasks.map_index(3, i => ack(new_mark(queries[i]))))
     expect listed() == "ab missed, a overlap, ab overlap, ab doubled"
   })
 }
@@ -1371,16 +1251,10 @@ test "when two kinds of one job are acknowledged at once, neither undoes the oth
     run_for("a", at("2027-03-01 02:00"), 1h, 1)
     start_at("a", [at("2027-03-01 02:30")])
     expect listed() == "a failed, a overlap"
-    marks = [mark_for("kind=failed"), mark_for("kind=overlap")]
+    marks = [new_mark("kind=failed"), new_mark("kind=overlap")]
     _ = simulate(only: [], () => tasks.map_index(2, i => ack(marks[i])))
     expect listed() == ""
   })
-}
-
-// Sends runs of 20 seconds, to be read at noon on 2027-01-09.
-fn send_runs(starts: [Moment], exit: Int = 0) {
-  set_clock("2027-01-09 12:00")
-  for time in starts { run_for("job", time, 20s, exit) }
 }
 
 fn expect_nightly(report: Reply, since: Str) {
@@ -1390,11 +1264,14 @@ fn expect_nightly(report: Reply, since: Str) {
   expect report.text_at("schedule.since") == "{since}T02:00:00.000Z"
 }
 
+const all_week = `["mon","tue","wed","thu","fri","sat","sun"]`
+
 test "a few runs by hand don't silence a job that has stopped" {
   with_server(() => {
-    send_runs(due_on("0 2 * * *", "2026-12-01", "2026-12-20"))
+    set_clock("2027-01-09 12:00")
+    send_runs("job", due_on("0 2 * * *", "2026-12-01", "2026-12-20"))
     by_hand = ["09:05", "09:20", "09:50", "10:40", "11:15", "13:30", "14:10"]
-    send_runs(by_hand.map(time => at("2026-12-21 {time}")))
+    send_runs("job", by_hand.map(time => at("2026-12-21 {time}")))
 
     report = get("/jobs/job")
     expect_nightly(report, "2026-12-01")
@@ -1408,9 +1285,10 @@ test "a night of retries leaves a nightly job as it was, with its one miss" {
   set_time_limit(120s)
   (date, retries) = each(("2026-12-20", 480), ("2027-01-08", 480), ("2026-12-20", 60))
   with_server(() => {
+    set_clock("2027-01-09 12:00")
     due = due_on("0 2 * * *", "2026-10-01", "2027-01-09")
-    send_runs(due.filter(night => night != at("2026-11-10 02:00")))
-    send_runs(List.filled_by(retries, retry => at("{date} 02:01") + 1m * retry), exit: 1)
+    send_runs("job", due.filter(night => night != at("2026-11-10 02:00")))
+    send_runs("job", List.filled_by(retries, retry => at("{date} 02:01") + 1m * retry), exit: 1)
 
     report = get("/jobs/job")
     expect_nightly(report, "2026-10-01")
@@ -1424,9 +1302,10 @@ test "a night of retries leaves a nightly job as it was, with its one miss" {
 
 test "catching up by hand doesn't erase an outage" {
   with_server(() => {
-    send_runs(due_on("0 2 * * *", "2026-11-01", "2026-11-10"))
-    send_runs(due_on("0-18/2 14 * * *", "2026-11-20", "2026-11-20"))
-    send_runs(due_on("0 2 * * *", "2026-11-21", "2027-01-09"))
+    set_clock("2027-01-09 12:00")
+    send_runs("job", due_on("0 2 * * *", "2026-11-01", "2026-11-10"))
+    send_runs("job", due_on("0-18/2 14 * * *", "2026-11-20", "2026-11-20"))
+    send_runs("job", due_on("0 2 * * *", "2026-11-21", "2027-01-09"))
 
     report = get("/jobs/job")
     expect_nightly(report, "2026-11-01")
@@ -1437,8 +1316,9 @@ test "catching up by hand doesn't erase an outage" {
 test "a nightly job that goes on running every hour is hourly from then" {
   set_time_limit(120s)
   with_server(() => {
-    send_runs(due_on("0 2 * * *", "2026-10-01", "2026-12-09"))
-    send_runs(cron("0 * * * *", utc(), at("2026-12-10 00:00"), at("2027-01-09 12:00")))
+    set_clock("2027-01-09 12:00")
+    send_runs("job", due_on("0 2 * * *", "2026-10-01", "2026-12-09"))
+    send_runs("job", cron("0 * * * *", utc(), at("2026-12-10 00:00"), at("2027-01-09 12:00")))
 
     report = get("/jobs/job")
     expect report.int_at("schedule.pattern.every_seconds") == 3600
@@ -1449,9 +1329,10 @@ test "a nightly job that goes on running every hour is hourly from then" {
 
 test "a job with a random delay of up to half an hour is missed on just the nights that it lost" {
   with_server(() => {
+    set_clock("2027-01-09 12:00")
     lost = due_on("0 2 * * *", "2026-10-05", "2026-10-07")
     for n, night in due_on("0 2 * * *", "2026-07-01", "2027-01-09") {
-      if not lost.has(night) { send_runs([night + 1s * (106 * n * n % 1801)]) }
+      if not lost.has(night) { send_runs("job", [night + 1s * (106 * n * n % 1801)]) }
     }
 
     report = get("/jobs/job")
@@ -1465,8 +1346,13 @@ test "a job with a random delay of up to half an hour is missed on just the nigh
 
 test "a punctual job's late run is unscheduled, and its slot is missed" {
   with_server(() => {
+    set_clock("2027-01-09 12:00")
     due = due_on("0 2 * * *", "2026-12-01", "2027-01-09")
-    send_runs(due.map(night => if night == at("2026-12-15 02:00") { night + 20m } else { night }))
+    send_runs("job", due.map(night => if night == at("2026-12-15 02:00") {
+      night + 20m
+    } else {
+      night
+    }))
 
     report = get("/jobs/job")
     expect report.json_at("slots") == `{"past":40,"filled":39,"missed":1}`

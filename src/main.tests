@@ -1,8 +1,7 @@
-// These tests run the real server on a simulated network, disk and clock, which starts on Monday
-// 2027-03-01 just after 09:00 UTC.
+// Scenes of the service as a whole. The rest are in scenes/, by topic.
 import json
 import tasks
-import server/scenarios { Reply, anonymous, kill, move_clock, power_loss, start, wait }
+import server/scenarios { Reply, anonymous, kill, move_clock, start, wait }
 import ./mark { Mark }
 import ./samples { at, cron, utc }
 import ./scenes/steps {
@@ -12,87 +11,6 @@ import ./scenes/steps {
 }
 
 with scenarios
-
-test "a start survives a crash, and its retry isn't a second run" {
-  with_server(() => {
-    first = post("/jobs/backup/start?run=a")
-    expect first.status() == 201
-    kill()
-    start([])
-    retry = post("/jobs/backup/start?run=a")
-    expect retry.status() == 200 and retry.body == first.body
-    expect post("/jobs/backup/start?run=a&at=2027-03-01T08:30:00Z").status() == 409
-    expect post("/jobs/other/start?run=a").status() == 201
-  })
-}
-
-test "a ping with a bad name or time is refused" {
-  with_server(() => {
-    expect post("/jobs/a%20b/start").status() == 404
-    for query in ["run=a%20b", "at=noon", "at=2027-03-01T09:05:00Z", "at=2020-01-01T00:00:00Z"] {
-      expect post("/jobs/backup/start?{query}").status() == 400
-    }
-  })
-}
-
-test "a finish with no id goes to the latest unfinished run of its own job" {
-  with_server(() => {
-    for path in ["a/start?run=crashed", "a/start?run=live", "b/start?run=other"] {
-      _ = post("/jobs/{path}")
-      wait(1s)
-    }
-
-    expect post("/jobs/a/finish").text_at("run") == "live"
-    expect post("/jobs/c/finish").status() == 404
-
-    page = get("/jobs/a/runs?limit=1")
-    expect page.text_at("runs.0.run") == "live"
-    rest = get("/jobs/a/runs?from={page.text_at("next")}")
-    expect rest.text_at("runs.0.run") == "crashed" and rest.json_at("runs.0.finished_at") == "null"
-    expect get("/jobs/c/runs").status() == 404
-  })
-}
-
-test "a run finishes once, and not before it starts" {
-  with_server(() => {
-    _ = post("/jobs/a/start?run=1&at=2027-03-01T02:00:00Z")
-    expect post("/jobs/a/finish?run=1&at=2027-03-01T01:00:00Z").status() == 409
-    expect post("/jobs/a/finish?at=2027-03-01T01:00:00Z").status() == 404
-    first = post("/jobs/a/finish?run=1&at=2027-03-01T02:05:00Z")
-    expect first.text_at("finished_at") == "2027-03-01T02:05:00.000Z"
-    expect post("/jobs/a/finish?run=1").body == first.body
-    expect post("/jobs/a/finish?run=1&at=2027-03-01T02:06:00Z").status() == 409
-    expect post("/jobs/a/start?run=1&at=2027-03-01T02:30:00Z").status() == 409
-    expect post("/jobs/a/start?run=1").status() == 201
-  })
-}
-
-test "copies of a ping that arrive together make one run" {
-  with_server(() => {
-    statuses =
-      simulate(only: [], () => tasks.map_index(3, _ => post("/jobs/a/start?run=1").status()))
-    expect statuses.sorted() == [200, 200, 201]
-    expect get("/jobs/a/runs").int_at("runs.size") == 1
-  })
-}
-
-test "finishes that arrive together each finish a run of their own" {
-  with_server(() => {
-    for id in 0..3 { _ = post("/jobs/a/start?run={id}") }
-    ids = simulate(only: [], () => tasks.map_index(3, _ => post("/jobs/a/finish").text_at("run")))
-    expect ids.sorted().join(",") == "0,1,2"
-  })
-}
-
-test "whatever fails, an accepted ping is kept and a retried one is kept once" {
-  with_server(() => {
-    first = simulate(() => post("/jobs/a/start?run=1"))
-    retry = post("/jobs/a/start?run=1")
-    expect retry.status() is 200 | 201
-    if first.end is :status(201) { expect retry.status() == 200 and retry.body == first.body }
-    expect get("/jobs/a/runs").int_at("runs.size") == 1
-  })
-}
 
 test "a report has a job's overlaps and unfinished runs, newest first" {
   with_server(() => {
@@ -273,15 +191,6 @@ test "whatever fails, a job is deleted whole or not at all" {
     if reply.end is :status(204) { expect is_gone }
     expect post("/jobs/backup/start").status() == 201
     expect get("/jobs/backup").int_at("runs") == if is_gone { 1 } else { 3 }
-  })
-}
-
-test "a finish whose start was lost doesn't go to a run that crashed days ago" {
-  with_server(() => {
-    start_at("backup", [at("2027-02-20 02:00"), at("2027-02-21 02:00")])
-    expect post("/jobs/backup/finish?at=2027-02-23T02:00:00Z").status() == 200
-    expect post("/jobs/backup/finish?at=2027-02-24T02:00:00Z").status() == 404
-    expect get("/jobs/backup").int_at("overlaps.count") == 0
   })
 }
 
@@ -505,40 +414,6 @@ test "a pinned job's next start can be on a weekend, though it isn't missed on o
   })
 }
 
-test "a run that reuses the id of one that crashed is a run of its own" {
-  with_server(() => {
-    set_clock("2027-01-08 01:00")
-    crash = at("2026-12-05 02:00")
-    for night in due_on("0 2 * * *", "2026-12-01", "2027-01-07") {
-      _ = post("/jobs/backup/start?at={night}{if night == crash { "&run=4711" } else { "" }}")
-      if night != crash { _ = post("/jobs/backup/finish?at={night + 1m}") }
-    }
-
-    set_clock("2027-01-08 02:00")
-    started = post("/jobs/backup/start?run=4711")
-    expect started.status() == 201
-    wait(1m)
-    finished = post("/jobs/backup/finish?run=4711")
-    expect finished.status() == 200
-      and finished.text_at("started_at") == started.text_at("started_at")
-
-    if each(false, true) {
-      kill()
-      start([])
-    }
-
-    set_clock("2027-01-08 12:00")
-    backup = get("/jobs/backup")
-    expect backup.int_at("runs") == 39 and backup.int_at("slots.missed") == 0
-    expect backup.int_at("overlaps.count") == 0
-    expect backup.json_at("unfinished.latest") == `["2026-12-05T02:00:00.000Z"]`
-    runs = get("/jobs/backup/runs")
-    expect runs.json_at("runs.0") == finished.body
-    expect runs.json_at("runs.34")
-      == `{"run":"4711","started_at":"2026-12-05T02:00:00.000Z","finished_at":null,"exit":null}`
-  })
-}
-
 test "a job that was moved by half an hour is learned at its new time, and can be pinned to it" {
   with_server(() => {
     set_clock("2026-10-25 12:00")
@@ -569,39 +444,6 @@ test "a job that was moved by hours is learned at its new time, on its own days"
     expect moved.json_at("schedule.pattern.times") == json.encode(["0{hour}:00:00"])
     expect moved.json_at("schedule.days") == all_week and moved.int_at("slots.filled") == filled
     expect moved.text_at("next_start") == "2027-01-09T0{hour}:00:00.000Z"
-  })
-}
-
-test "a finish may give an exit code, which is kept and never changes" {
-  with_server(() => {
-    for id in ["a", "b"] {
-      expect post("/jobs/job/start?run={id}").json_at("exit") == "null"
-    }
-
-    for exit in ["256", "-1", "x", "", "1.5", "1.0", "1e1", "0x1", "%201", "1&exit=2"] {
-      expect post("/jobs/job/finish?run=a&exit={exit}").status() == 400
-    }
-
-    expect get("/jobs/job").int_at("unfinished.count") == 2
-    first = post("/jobs/job/finish?run=a&exit=3")
-    expect first.status() == 200 and first.int_at("exit") == 3
-    expect post("/jobs/job/finish?run=b").json_at("exit") == "null"
-    restart()
-
-    for query in ["run=a&exit=3", "run=a"] {
-      again = post("/jobs/job/finish?{query}")
-      expect again.status() == 200 and again.body == first.body
-    }
-
-    for query in ["run=a&exit=0", "run=b&exit=1", "run=b&exit=0"] {
-      expect post("/jobs/job/finish?{query}").status() == 409
-    }
-
-    runs = get("/jobs/job/runs")
-    expect runs.json_at("runs.0.exit") == "null" and runs.json_at("runs.1") == first.body
-
-    _ = post("/jobs/job/start")
-    expect post("/jobs/job/finish?exit=255").int_at("exit") == 255
   })
 }
 
@@ -1357,92 +1199,5 @@ test "a punctual job's late run is unscheduled, and its slot is missed" {
     report = get("/jobs/job")
     expect report.json_at("slots") == `{"past":40,"filled":39,"missed":1}`
     expect report.json_at("unscheduled.latest") == `["2026-12-15T02:20:00.000Z"]`
-  })
-}
-
-test "an acknowledgement with a parameter that it doesn't take clears nothing" {
-  with_server(() => {
-    run_for("backup", at("2027-03-01 02:00"), 20s, 1)
-    mark = new_mark()
-    for (name, value) in [("kind", "overlap"), ("jobs", "backup")] {
-      refused = post("/alerts/ack?mark={mark}&{name}={value}")
-      expect refused.status() == 400 and refused.text_at("message").contains(name)
-      expect alert_lines() == "backup failed 1 2027-03-01T02:00:00.000Z"
-    }
-
-    ack(mark)
-    expect alerts() == "[]"
-  })
-}
-
-test "an exit code that's sent the wrong way is refused, and so are other stray parameters" {
-  with_server(() => {
-    _ = post("/jobs/a/start")
-    expect post("/jobs/a/finish?code=1").status() == 400
-    expect anonymous().post("/jobs/a/finish", "exit=1", :form).status() == 400
-    expect anonymous().post("/jobs/a/finish", `{"exit":1}`).status() == 400
-    expect get("/jobs/a").int_at("unfinished.count") == 1
-
-    expect anonymous().post("/jobs/a/finish?exit=1", "", :form).status() == 200
-    expect get("/jobs/a").int_at("failed.count") == 1
-    expect post("/jobs/b/start?exit=0").status() == 400 and get("/jobs/b").status() == 404
-    expect delete("/jobs/a?run=1").status() == 400 and get("/jobs/a").status() == 200
-    expect get("/alerts?colour=red").status() == 200
-  })
-}
-
-// Every call that changes something. Each works as it stands, and `takes` has its parameters.
-table Write | method: Str | path: Str         | takes: Str {
-  start     | "POST"      | "/jobs/new/start" | "run at"
-  finish    | "POST"      | "/jobs/a/finish"  | "run at exit"
-  pin       | "POST"      | "/jobs/a/pin"     | ""
-  pin_given | "PUT"       | "/jobs/a/pin"     | ""
-  unpin     | "DELETE"    | "/jobs/b/pin"     | ""
-  delete    | "DELETE"    | "/jobs/a"         | ""
-  ack       | "POST"      | "/alerts/ack"     | "mark job"
-}
-
-fn all_that_is_shown() -> Text { get("/jobs").body + get("/jobs/a/runs").body + alerts() }
-
-test "a call that changes something takes all that it's sent, or is refused and changes nothing" {
-  set_time_limit(120s)
-  write = each(Write.all)
-  with_server(() => {
-    start_at("a", due_on("0 2 * * *", "2027-02-20", "2027-03-01"))
-    run_for("b", at("2027-03-01 02:00"), 20s, 1)
-    _ = pin("b", at_two)
-    before = all_that_is_shown()
-    path = "{write.path}?{if write is :ack { "mark={new_mark()}&" } else { "" }}"
-    body = if write is :pin_given { at_two } else { "" }
-
-    // These are the other routes' parameters, near misses, and names that look like nothing.
-    names =
-      "run at exit mark job kind limit days since pattern Run exit%5B%5D runs %C3%A9 x".words()
-    for name in names.filter(name => not write.takes.words().has(name)) {
-      for value in ["=1", "=", ""] {
-        refused = anonymous().call(write.method, "{path}{name}{value}", body)
-        expect refused.status() == 400
-        expect refused.text_at("field").percent_encode() == name
-      }
-    }
-
-    var bodies: List<Text> = ["exit=1", `{"exit":1}`, "\{}", " ", "\n"]
-    if write is :pin_given {
-      bodies.push(at_two.replace(`"pattern"`, `"tolerance":60,"pattern"`))
-      bodies.push(at_two.replace(`"times":`, `"day":1,"times":`))
-      bodies.push(at_two.replace(`"times":`, `"times":["03:00"],"times":`))
-      bodies.push(at_two + at_two)
-    } else {
-      bodies.push(at_two)
-    }
-
-    for stray in bodies {
-      expect anonymous().call(write.method, path, stray).status() == 400
-    }
-
-    expect anonymous().call(write.method, "{path}=1", body).status() == 400
-    expect all_that_is_shown() == before
-    expect anonymous().call(write.method, path, body).status() is 200 | 201 | 204
-    expect all_that_is_shown() != before
   })
 }

@@ -4,7 +4,8 @@ import tasks
 import server/scenarios { kill, start, wait }
 import ../samples { at }
 import ./steps {
-  at_two, delete, dump_and_upload, get, pin, post, restart, start_at, with_server, JobName,
+  at_two, delete, dump_and_upload, get, pin, post, restart, set_clock, start_at, with_server,
+  JobName,
 }
 
 with scenarios
@@ -20,6 +21,26 @@ test "a job can be deleted, unless another is pinned to follow it" {
 
     _ = post("/jobs/dump/start")
     expect get("/jobs/dump").int_at("runs") == 1
+  })
+}
+
+test "jobs that are pinned to follow each other can't be deleted until one is unpinned" {
+  with_server(() => {
+    set_clock("2027-01-09 12:00")
+    for job in ["a", "b"] { _ = post("/jobs/{job}/start") }
+    for (job, leader) in [("a", "b"), ("b", "a")] {
+      pattern = json.object().put("kind", "after_job").put("job", leader).put("delay_seconds", 60)
+      expect pin(job, json.object().object("pattern", pattern).finish()).status() == 200
+    }
+
+    for job in ["a", "b"] {
+      expect get("/jobs/{job}").json_at("next_start") == "null"
+      expect delete("/jobs/{job}").status() == 409
+    }
+
+    expect delete("/jobs/a/pin").status() == 204
+    expect delete("/jobs/a").status() == 409
+    for job in ["b", "a"] { expect delete("/jobs/{job}").status() == 204 }
   })
 }
 

@@ -15,6 +15,36 @@ test "a ping with a bad name or time is refused" {
   })
 }
 
+test "a time may have an offset and a fraction, and an empty id or time is none" {
+  with_server(() => {
+    set_clock("2027-01-09 12:00")
+    started = post("/jobs/a/start?run=x&at=2027-01-08T03:00:00.1239%2B01:00")
+    expect started.status() == 201 and started.text_at("started_at") == "2027-01-08T02:00:00.123Z"
+    expect post("/jobs/a/start?run=x&at=2027-01-08T03:00:00.1239+01:00").status() == 400
+
+    blanks = [post("/jobs/b/start?run=&at="), post("/jobs/b/start?run=&at=")]
+    for blank in blanks {
+      expect blank.status() == 201
+        and blank.text_at("started_at").starts_with("2027-01-09T12:00:00.")
+    }
+
+    expect blanks[0].text_at("run") != blanks[1].text_at("run")
+    expect get("/jobs/b").int_at("runs") == 2
+  })
+}
+
+test "a name or an id may have 100 letters, and a time may be a minute ahead" {
+  with_server(() => {
+    set_clock("2027-01-09 12:00")
+    longest = "a".repeat(100)
+    expect post("/jobs/{longest}/start?run={longest}").status() == 201
+    expect post("/jobs/{longest}a/start?run={longest}").status() == 404
+    expect post("/jobs/{longest}/start?run={longest}a").status() == 400
+    expect post("/jobs/a/start?run=1&at=2027-01-09T12:00:50Z").status() == 201
+    expect post("/jobs/a/start?run=2&at=2027-01-09T12:01:10Z").status() == 400
+  })
+}
+
 test "a run finishes once, and not before it starts" {
   with_server(() => {
     _ = post("/jobs/a/start?run=1&at=2027-03-01T02:00:00Z")

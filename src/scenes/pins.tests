@@ -1,9 +1,11 @@
 // Pinning a schedule, by hand or as it was learned, and removing the pin.
 import json
 import tasks
-import server/scenarios { anonymous, kill, start }
+import server/scenarios { Reply, anonymous, kill, start }
 import ../samples { at }
-import ./steps { at_two, delete, due_on, get, pin, post, set_clock, start_at, with_server }
+import ./steps {
+  at_two, delete, due_on, get, pin, post, send_runs, set_clock, start_at, with_server,
+}
 
 with scenarios
 
@@ -45,6 +47,43 @@ test "a pin that makes no sense is refused" {
     ]
 
     for body in bodies { expect pin("backup", body).status() == 400 }
+  })
+}
+
+fn pin_interval(job: Str, seconds: Int, anchor: Moment, tolerance: Int? = none) -> Reply {
+  pattern =
+    json.object().put("kind", "interval").put("every_seconds", seconds).put("anchor", anchor)
+  var body = json.object().object("pattern", pattern)
+  if tolerance is some(given) { body = body.put("tolerance_seconds", given) }
+  pin(job, body.finish())
+}
+
+test "an interval's tolerance goes by its length, and one that's given is under half of that" {
+  with_server(() => {
+    set_clock("2027-01-09 12:00")
+    anchor = at("2027-01-08 02:00")
+    send_runs("job", [anchor])
+    for (seconds, tolerance) in [(60, 15), (600, 60), (3600, 300), (86_400, 900)] {
+      pinned = pin_interval("job", seconds, anchor)
+      expect pinned.int_at("tolerance_seconds") == tolerance
+      expect pinned.text_at("since") == "{anchor - 1s * tolerance}"
+    }
+
+    expect pin_interval("job", 3600, anchor, tolerance: 1799).status() == 200
+    expect pin_interval("job", 3600, anchor, tolerance: 1800).status() == 400
+  })
+}
+
+test "a job that's pinned to the 31st isn't due in a shorter month" {
+  with_server(() => {
+    set_clock("2027-01-09 12:00")
+    send_runs("job", [at("2026-08-31 04:00"), at("2026-10-31 04:00")])
+    expect pin("job", `{"pattern":{"kind":"day_of_month","day":31,"time":"04:00"}}`).status() == 200
+
+    report = get("/jobs/job")
+    expect report.json_at("slots") == `{"past":3,"filled":2,"missed":1}`
+    expect report.json_at("missed.latest") == `["2026-12-31T04:00:00.000Z"]`
+    expect report.text_at("next_start") == "2027-01-31T04:00:00.000Z"
   })
 }
 

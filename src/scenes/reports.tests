@@ -1,7 +1,10 @@
 // What a report says of a job's runs, and of a follower's slots.
 import server/scenarios
 import ../samples { at }
-import ./steps { dump_and_upload, failing_backup, get, pin, post, run_for, set_clock, with_server }
+import ./steps {
+  alerts, due_on, dump_and_upload, failing_backup, get, pin, post, run_for, send_runs, set_clock,
+  with_server,
+}
 
 with scenarios
 
@@ -35,6 +38,30 @@ test "a job that takes longer than it did is reported as slowing" {
 
     expect get("/jobs/backup").json_at("duration")
       == `{"direction":"slowing","earlier_seconds":120,"recent_seconds":300}`
+  })
+}
+
+test "a job that takes less time than it did is speeding up, and has no alert" {
+  with_server(() => {
+    set_clock("2027-01-09 12:00")
+    send_runs("job", due_on("0 2 * * *", "2026-12-31", "2027-01-04"), 300s)
+    send_runs("job", due_on("0 2 * * *", "2027-01-05", "2027-01-09"), 120s)
+    expect get("/jobs/job").json_at("duration")
+      == `{"direction":"speeding_up","earlier_seconds":300,"recent_seconds":120}`
+    expect alerts() == "[]"
+  })
+}
+
+test "a creep that has gone on for a year is steady, since a trend looks back just 100 runs" {
+  set_time_limit(120s)
+  with_server(() => {
+    set_clock("2027-01-09 12:00")
+    for earlier, night in due_on("0 2 * * *", "2026-01-10", "2027-01-09") {
+      run_for("job", night, 60s + 10s * earlier)
+    }
+
+    expect get("/jobs/job").json_at("duration")
+      == `{"direction":"steady","earlier_seconds":2960,"recent_seconds":3680}`
   })
 }
 

@@ -3,7 +3,7 @@ import time { TimeOfDay }
 import ./calendar { every_day, weekdays }
 import ./ledger { find_extras, Slot }
 import ./schedule { Pattern, Schedule, Slack }
-import ./stats { gaps, mean_deviation, median, spread }
+import ./stats { gaps, is_whole, mean_deviation, median, spread }
 
 pub const min_repetitions = 5
 
@@ -135,7 +135,7 @@ pub fn Fit.period(self) -> Duration? {
 // Returns an interval's period, unless it's a whole number of minutes, as a scheduler's is.
 pub fn Fit.odd_period(self) -> Duration? {
   period = try @period()
-  if period.round_down(1m) == period { none } else { period }
+  if is_whole(period, 1m) { none } else { period }
 }
 
 pub fn Fit.is_punctual(self) -> Bool {
@@ -163,13 +163,7 @@ fn complexity(schedule: Schedule) -> Int {
     :times_of_day(daily) => 2 * min(daily.times.size, 2 + 2 * even_stretches(daily.times))
     :interval(interval) => {
       period = interval.every_seconds
-      if period.round_down(1m) == period {
-        5
-      } else if period.round_down(1s) == period {
-        6
-      } else {
-        8
-      }
+      if is_whole(period, 1m) { 5 } else if is_whole(period, 1s) { 6 } else { 8 }
     }
     :month_end(_) | :last_weekday(_) | :day_of_month(_) => 3
     :after_job(_) => 6

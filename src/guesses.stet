@@ -9,7 +9,7 @@ import ./schedule {
   Period, Slack, Times, TimesOfDay,
 }
 import ./state { Name }
-import ./stats { commonest, gaps, median, peaks, round_to, spread }
+import ./stats { commonest, gaps, is_whole, median, peaks, round_to, spread, wrapped }
 
 // `starts` are in order. Of two guesses that are otherwise as good, the earlier is better.
 pub fn clock_patterns(zone: Zone, starts: [Moment], slack: Slack) -> List<Pattern> {
@@ -47,7 +47,7 @@ pub fn clock_times_of(zone: Zone, starts: [Moment]) -> List<Duration> {
 
 // Returns how far into a period each run started, counting from the first.
 pub fn phases_of(starts: [Moment], period: Duration) -> List<Duration> {
-  starts.map(start => (start - starts[0]) - (start - starts[0]).round_down(period))
+  starts.map(start => wrapped(start - starts[0], period))
 }
 
 // Missed runs lengthen gaps and extra runs shorten them, so the quartiles are tried with the
@@ -56,18 +56,18 @@ fn typical_gaps(sorted_gaps: [Duration]) -> List<Duration> {
   var typical = List<Duration>()
   for quarters in [2, 1, 3] {
     gap = sorted_gaps.get(sorted_gaps.size * quarters / 4) else continue
-    if not typical.any(other => is_near(gap, other)) { typical.push(gap) }
+    if not typical.any(other => is_similar_gap(gap, other)) { typical.push(gap) }
   }
 
   typical
 }
 
-fn is_near(gap: Duration, period: Duration) -> Bool { (gap - period).abs() <= period / 4 }
+fn is_similar_gap(gap: Duration, period: Duration) -> Bool { (gap - period).abs() <= period / 4 }
 
 // Returns the round numbers that `gap` could be, roundest first, and then the period as it
 // measures.
 fn periods_near(gap: Duration, between: [Duration], starts: [Moment]) -> List<Period> {
-  noise = 1s + spread(between.filter(other => is_near(other, gap))) * 3
+  noise = 1s + spread(between.filter(other => is_similar_gap(other, gap))) * 3
   var periods = [day, 1h, 5m, 1m, 1s].map(unit => round_to(gap, unit))
   periods.retain(period => (period - gap).abs() <= noise)
   periods.dedup()
@@ -206,7 +206,7 @@ fn interval_of(period: Period, starts: [Moment], slack: Slack) -> Pattern? {
   peak = try peaks(phases_of(starts, period), period, width).max_by(peak => peak.count)
   exact = first + peak.center - Moment.epoch()
   anchor = Moment.epoch()
-    + if period.round_down(1m) == period { tidied(exact, width) } else { round_to(exact, 1ms) }
+    + if is_whole(period, 1m) { tidied(exact, width) } else { round_to(exact, 1ms) }
   :interval(Interval { every_seconds: period, anchor })
 }
 

@@ -3,7 +3,7 @@
 import zone { Zone }
 import ./calendar { day }
 import ./guesses { clock_times_of, least_move, measured_period, phases_of, usual_gaps }
-import ./stats { peaks }
+import ./stats { peaks, wrapped }
 
 // The runs from position `first` on start `shift` later than they used to.
 pub data Move { first: Int, shift: Duration }
@@ -27,7 +27,7 @@ pub fn possible_moves(zone: Zone, starts: [Moment]) -> List<Move> {
     moves_in(phases, cycle, width).filter(move => {
       // When the clocks change, a job that stays put in one of the two is shifted in the other.
       jump = offset_at(zone, starts[move.first + 1]) - offset_at(zone, starts[move.first - 2])
-      [jump, -jump].all(shift => not is_near(move.shift, shift, cycle, width))
+      [jump, -jump].all(shift => not is_same_phase(move.shift, shift, cycle, width))
     })
   })
 }
@@ -39,7 +39,7 @@ fn offset_at(zone: Zone, at: Moment) -> Duration { 1s * zone.offset_at(at).secon
 // days off.
 fn moves_in(phases: [Duration], cycle: Duration, width: Duration) -> List<Move> {
   last_uses = peaks(phases[..phases.size.ceil_div(2)], cycle, width).filter_map(peak => {
-    phases.find_last_where(phase => is_near(phase, peak.center, cycle, width))
+    phases.find_last_where(phase => is_same_phase(phase, peak.center, cycle, width))
   })
 
   given_up = 1 + (last_uses.min() else return [])
@@ -78,11 +78,15 @@ fn lines_up(
 // `usual` is in order, and isn't empty.
 fn is_among(phase: Duration, usual: [Duration], cycle: Duration, width: Duration) -> Bool {
   from = wrapped(phase - width, cycle)
-  is_near(phase, usual[usual.partition_point(other => other < from) % usual.size], cycle, width)
+  is_same_phase(
+    phase,
+    usual[usual.partition_point(other => other < from) % usual.size],
+    cycle,
+    width,
+  )
 }
 
-fn is_near(phase: Duration, other: Duration, cycle: Duration, width: Duration) -> Bool {
+// Whether two phases are within `width` of each other, either way round the cycle.
+fn is_same_phase(phase: Duration, other: Duration, cycle: Duration, width: Duration) -> Bool {
   wrapped(phase - other + width, cycle) <= width * 2
 }
-
-fn wrapped(phase: Duration, cycle: Duration) -> Duration { phase - phase.round_down(cycle) }

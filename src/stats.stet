@@ -43,6 +43,20 @@ pub fn round_to(value: Duration, unit: Duration) -> Duration {
   (value + unit / 2).round_down(unit)
 }
 
+// Returns where a value falls in a repeating cycle, from 0 up to `cycle`.
+pub fn wrapped(value: Duration, cycle: Duration) -> Duration {
+  require cycle > 0s
+
+  value - value.round_down(cycle)
+}
+
+// Whether the value is a whole number of units, such as minutes.
+pub fn is_whole(value: Duration, unit: Duration) -> Bool {
+  require unit > 0s
+
+  wrapped(value, unit) == 0s
+}
+
 pub data Peak { center: Duration, count: Int }
 
 const min_peak = 3
@@ -65,10 +79,7 @@ pub fn peaks(values: [Duration], cycle: Duration, width: Duration) -> List<Peak>
     previous = value
   }
 
-  bunches.map(bunch => {
-    center = median(bunch)
-    Peak { center: center - center.round_down(cycle), count: bunch.size }
-  })
+  bunches.map(bunch => Peak { center: wrapped(median(bunch), cycle), count: bunch.size })
 }
 
 // Cuts the circle at its widest gap, so that a bunch around midnight stays whole.

@@ -6,7 +6,6 @@ import zone { Zone }
 import server/http { Anyone, Request, Response }
 import server/saved_state
 import server/verbs { Verbs }
-import ./account { account_of, Account }
 import ./board { Board }
 import ./mark { Mark }
 import ./scope { all_kinds, parse_kinds, Kind, Scope }
@@ -44,10 +43,9 @@ fn alerts_on(state: State, board: Board, job: Str, now: Moment) -> List<Alert> {
 
   history = board.history(job)
   acknowledged = state.acknowledged_of(job)
-  var account = Account {}
-  if board.verdict(job).schedule() is some(schedule) {
-    account =
-      account_of(schedule, board.zone, board.leader_finishes(schedule.pattern), history.starts, now)
+  held_to = board.verdict(job).schedule()
+  var account = board.account(job, held_to, now)
+  if held_to is some(schedule) {
     account.missed.retain(due => not acknowledged.covers_miss(due, schedule.tolerance_seconds))
     account.doubled.retain(started_at => not acknowledged.covers_doubled(started_at))
   }

@@ -1,5 +1,6 @@
 // All the jobs at one moment, and the schedule that each is held to.
 import zone { Zone }
+import ./account { account_of, Account }
 import ./fit { min_repetitions }
 import ./guesses { Leader }
 import ./history { History }
@@ -28,6 +29,12 @@ pub fn Board.leader_finishes(self, pattern: Pattern) -> [Moment] {
   claim if pattern is :after_job(after) { result == @histories[after.job].finishes }
 
   if pattern is :after_job(after) { @history(after.job).finishes } else { [] }
+}
+
+// Sets a job's runs against the schedule that it's held to. With no schedule there are no findings.
+pub fn Board.account(self, job: Str, schedule: Schedule?, now: Moment) -> Account {
+  held_to = schedule else return Account {}
+  account_of(held_to, @zone, @leader_finishes(held_to.pattern), @history(job).starts, now)
 }
 
 fn Board.leaders_for(self, job: Str) -> List<Leader> {

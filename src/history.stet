@@ -45,6 +45,11 @@ pub fn History.overlaps(self) -> List<Overlap> {
   overlaps
 }
 
+// Returns the runs that finished without failing.
+pub fn History.successes(self) -> List<Run> {
+  @runs.filter(run => run.finished_at is not none and not run.has_failed)
+}
+
 // Returns the starts of the runs that are still going, or that crashed.
 pub fn History.unfinished(self) -> List<Moment> {
   @runs.filter(run => run.finished_at is none).map(run => run.started_at)

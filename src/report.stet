@@ -129,12 +129,7 @@ fn report_on(
 
   history = board.history(job)
   verdict = verdicts[job]
-  account = if verdict.schedule() is some(schedule) {
-    account_of(schedule, board.zone, board.leader_finishes(schedule.pattern), history.starts, now)
-  } else {
-    Account {}
-  }
-
+  account = board.account(job, verdict.schedule(), now)
   Report {
     job,
     basis: basis_of(verdict),

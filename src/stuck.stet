@@ -10,7 +10,7 @@ pub data StuckRun { started_at: Moment, allowed_until: Moment }
 // Returns the runs that are stuck, in order. Each is measured only against runs that started before
 // it, so a job that has since become quicker or slower doesn't change the verdict on an old one.
 pub fn stuck_runs(history: History, now: Moment) -> List<StuckRun> {
-  successes = history.runs.filter(run => run.finished_at is not none and not run.has_failed)
+  successes = history.successes()
   durations = successes.filter_map(run => run.duration())
   history.unfinished().filter_map(started_at => {
     earlier = successes.partition_point(run => run.started_at < started_at)

@@ -12,16 +12,16 @@ pub Trend is Json
 
 const recent_runs = 5
 
-// Compares the latest five finished runs with the older half of the latest hundred, or of the
+// Compares the latest five successes with the older half of the latest hundred, or of the
 // latest thirty days if that's more. A baseline that far back also catches a slow creep. Failed
 // runs are left out, or a job that gives up at once would seem to be speeding up.
 pub fn trend_of(history: History) -> Trend? {
-  finished = history.runs.filter(run => run.finished_at is not none and not run.has_failed)
-  if finished.size < 2 * recent_runs { return none }
+  successes = history.successes()
+  if successes.size < 2 * recent_runs { return none }
 
-  month_ago = finished[finished.size - 1].started_at - day * 30
-  count = max(100, finished.count(run => run.started_at >= month_ago))
-  durations = finished.last_items(count).filter_map(run => run.duration())
+  month_ago = successes[successes.size - 1].started_at - day * 30
+  count = max(100, successes.count(run => run.started_at >= month_ago))
+  durations = successes.last_items(count).filter_map(run => run.duration())
   baseline = durations[..durations.size / 2]
   earlier = median(baseline)
   recent = median(durations.last_items(recent_runs))

@@ -97,11 +97,8 @@ pub spec fn is_idle_weekend(zone: Zone, starts: [Moment], due: Moment) -> Bool {
 // afterward, so that one run by hand on a Saturday doesn't turn every earlier weekend into misses.
 fn without_idle_weekends(slots: [Slot], zone: Zone, starts: [Moment]) -> List<Slot> {
   proved require starts.is_sorted()
-  claim if starts.all(start => not is_weekend(zone, start)) {
-    every slot in result { slot.outcome is :filled(_) or not is_weekend(zone, slot.due) }
-  }
 
-  // It excuses nothing else, so a job that has run on a weekend is held to every later one.
+  // It excuses just those, so a job that has run on a weekend is held to every later one.
   claim result == slots.filter(
     slot => slot.outcome is :filled(_) or not is_idle_weekend(zone, starts, slot.due)
   )

@@ -6,7 +6,7 @@ import ./calendar { date_at, day, days_to_month_end, is_weekend, weekday_of, Wee
 import ./ledger { Slot }
 import ./schedule {
   min_period, AfterJob, DayOfMonth, DaysBefore, Delay, Interval, LastWeekday, MonthEnd, Pattern,
-  Period, Slack, Times, TimesOfDay,
+  Period, Schedule, Slack, Times, TimesOfDay,
 }
 import ./state { Name }
 import ./stats { commonest, gaps, is_whole, median, peaks, round_to, spread, wrapped }
@@ -219,6 +219,12 @@ fn tidied(exact: Duration, tolerance: Duration) -> Duration {
 
 // Another job, which this one might follow. Its finishes are in order.
 pub data Leader { job: Str, finishes: [Moment] }
+
+// Returns the finishes that a learned schedule's slots follow, if it has a leader.
+pub fn finishes_for(schedule: Schedule, leaders: [Leader]) -> [Moment] {
+  job = schedule.pattern.leader() else return []
+  leaders.first_where(leader => leader.job == job)?.finishes else panic("it was learned from these")
+}
 
 // Returns the usual delay after the leader, unless that varies by more than `max_spread`. Every
 // pair of jobs comes through here, so it only looks at the latest runs.

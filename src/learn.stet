@@ -7,7 +7,8 @@ import ./bursts {
 import ./calendar { day, every_day, weekdays }
 import ./fit { evidence_of_move, is_much_sharper, min_repetitions, ranked, Fit }
 import ./guesses {
-  clock_patterns, delay_after, least_move, longest_rest, measured_period, usual_days, Leader,
+  clock_patterns, delay_after, finishes_for, least_move, longest_rest, measured_period, usual_days,
+  Leader,
 }
 import ./ledger { all_slots, audit, find_extras, settle, totals_of, Slot }
 import ./moves { possible_moves, Move }
@@ -17,6 +18,7 @@ import ./stats { gaps, round_to }
 // A schedule is learned from the latest runs: enough to see a pattern, and for a frequent job,
 // enough to see three of each weekday.
 const usual_window = 60
+
 const usual_span = day * 22
 const largest_window = usual_span / min_period
 const smallest_window = 10
@@ -95,7 +97,7 @@ fn Sign.steady_runs(
     :last_day => return before_last_day(best, zone, starts, leaders)
   }
 
-  ever = Schedule { ..usual, since: starts[0] - usual.tolerance_seconds }
+  ever = usual.reaching_back_to(starts[0])
   finishes = steady_finishes(zone, finishes_for(usual, leaders))
   without_bursts(starts, audit(ever, zone, finishes, starts, try starts.last()))
 }
@@ -136,11 +138,6 @@ fn stands_against(
   not Faults(usual, zone, finishes, starts).show_change_to(other_faults)
 }
 
-fn finishes_for(schedule: Schedule, leaders: [Leader]) -> [Moment] {
-  job = schedule.pattern.leader() else return []
-  leaders.first_where(leader => leader.job == job)?.finishes else panic("it was learned from these")
-}
-
 // Returns the schedule that best explains the runs, counting every one.
 fn best_schedule(zone: Zone, starts: [Moment], leaders: [Leader]) -> Schedule? {
   if starts.is_empty() { return none }
@@ -157,8 +154,8 @@ fn best_schedule(zone: Zone, starts: [Moment], leaders: [Leader]) -> Schedule? {
     jitter = fits.first()?.jitter
     follower = best_follower(zone, window, leaders, jitter)
       else if side is some(moved) { best_follower(zone, moved.runs, leaders, jitter) } else { none }
-    if follower is some((schedule, leader)) {
-      return dated(schedule, zone, leaders[leader].finishes, starts)
+    if follower is some(schedule) {
+      return dated(schedule, zone, finishes_for(schedule, leaders), starts)
     }
 
     if not fits.is_empty() { return longest_standing(fits, zone, starts) }
@@ -220,40 +217,39 @@ fn side_of_move(zone: Zone, window: [Moment], unmoved: Fit?) -> Side? {
 }
 
 fn errors_on(fit: Fit, zone: Zone, starts: [Moment]) -> Int {
-  schedule = Schedule { ..fit.schedule, since: starts[0] - fit.schedule.tolerance_seconds }
+  schedule = fit.schedule.reaching_back_to(starts[0])
   slots = all_slots(schedule, zone, [], starts, starts[starts.size - 1], 0s)
   Fit(schedule, fit.slack, slots, starts).errors()
 }
 
-// Returns the best schedule that follows another job, and that job's position. It has to predict
-// the starts far more closely than the clock does. Fewer misses aren't enough, or two jobs on a
-// machine that goes down would each be said to follow the other, and neither would be missed.
+// Returns the best schedule that follows another job. It has to predict the starts far more closely
+// than the clock does. Fewer misses aren't enough, or two jobs on a machine that goes down would
+// each be said to follow the other, and neither would be missed.
 fn best_follower(
   zone: Zone,
   window: [Moment],
   leaders: [Leader],
   clock_jitter: Duration?,
-) -> (Schedule, Int)? {
+) -> Schedule? {
   if clock_jitter is some(jitter) and not is_much_sharper(0s, jitter) { return none }
   max_spread = if clock_jitter is some(jitter) { jitter / 2 } else { Slack.tight.tolerance(day) }
 
-  var guesses = List<(AfterJob, Int)>()
-  for position, leader in leaders {
-    if delay_after(leader, window, max_spread) is some(after) { guesses.push((after, position)) }
+  var guesses = List<(AfterJob, [Moment])>()
+  for leader in leaders {
+    after = delay_after(leader, window, max_spread) else continue
+    guesses.push((after, leader.finishes))
   }
 
   // In a chain of jobs, each is put after the nearest.
   guesses.sort_by(((after, _)) => after.delay_seconds)
-  var fits = guesses.flat_map(((after, position)) => {
-    finishes = leaders[position].finishes
+  var fits = guesses.flat_map(((after, finishes)) => {
     from = finishes.partition_point(finish => window[0] - finish > day * 2)
     to = finishes.partition_point(finish => finish <= window[window.size - 1])
     fits_of(:after_job(after), :tight, zone, steady_finishes(zone, finishes[from..to]), window)
   })
 
   if clock_jitter is some(jitter) { fits.retain(fit => is_much_sharper(fit.jitter, jitter)) }
-  best = (try ranked(fits).first()).schedule
-  (best, try leaders.find_where(leader => best.pattern.leader() is some(job) and job == leader.job))
+  ranked(fits).first()?.schedule
 }
 
 // Returns the schedules with this pattern that explain the runs.
@@ -372,7 +368,7 @@ const evidence_of_change = 10
 // Returns the schedule as of the first slot that the job filled, or if its first runs mostly went
 // against it, as of the first slot after those.
 fn backdated(schedule: Schedule, zone: Zone, finishes: [Moment], starts: [Moment]) -> Schedule? {
-  whole = Schedule { ..schedule, since: (try starts.first()) - schedule.tolerance_seconds }
+  whole = schedule.reaching_back_to(try starts.first())
   slots = audit(whole, zone, finishes, starts, try starts.last())
   unscheduled = find_extras(slots, starts, whole).unscheduled
   total = totals_of(slots).filled
@@ -400,7 +396,7 @@ fn dated(latest: Schedule, zone: Zone, finishes: [Moment], starts: [Moment]) -> 
   tolerance = schedule.tolerance_seconds
   var first = 0
   loop {
-    rest = Schedule { ..schedule, since: starts[first] - tolerance }
+    rest = schedule.reaching_back_to(starts[first])
     change = first_change(rest, zone, finishes, starts[first..])
     schedule.since = max(schedule.since, change else schedule.since)
 

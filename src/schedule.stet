@@ -40,6 +40,11 @@ pub Pattern is Json { tag = :member("kind") }
 pub data Schedule { pattern: Pattern, days: Days, tolerance_seconds: Tolerance, since: Moment }
 pub Schedule is Json
 
+// Returns the schedule with every slot that a run at `start`, or any later, could be on time for.
+pub fn Schedule.reaching_back_to(self, start: Moment) -> Schedule {
+  Schedule { ..self, since: start - @tolerance_seconds }
+}
+
 // Returns the job whose finishes the slots follow.
 pub fn Pattern.leader(self) -> Name? {
   if self is :after_job(after) { after.job } else { none }

@@ -2,9 +2,10 @@
 // them, so that a schedule can be learned without them.
 import zone { Zone }
 import ./calendar { date_at, day }
+import ./comparison { Comparison }
 import ./fit { evidence_of_move }
-import ./ledger { all_slots, find_extras, Slot }
-import ./schedule { Schedule }
+import ./ledger { Slot }
+import ./stats { count_before }
 
 // A schedule is safe from bursts once its slots have been filled on this many dates.
 const settled_dates = 10
@@ -27,7 +28,7 @@ pub fn has_enough_dates(zone: Zone, times: [Moment]) -> Bool {
 }
 
 fn count_in_day(times: [Moment], from: Moment) -> Int {
-  times.partition_point(time => time <= from + day) - times.partition_point(time => time < from)
+  times.partition_point(time => time <= from + day) - count_before(times, from)
 }
 
 // Extra runs that come again may be another schedule's. So a burst has to have over twice as many
@@ -107,33 +108,21 @@ pub fn before_new_weekday(zone: Zone, starts: [Moment]) -> [Moment]? {
   none
 }
 
-// Where a schedule and the runs disagree, each in order of time. No weekend is excused.
-pub type Faults { since: Moment, missed: List<Moment>, extras: List<Moment> }
-
-pub fn Faults.new(schedule: Schedule, zone: Zone, finishes: [Moment], starts: [Moment]) -> Faults {
-  slots = all_slots(schedule, zone, finishes, starts, starts[starts.size - 1], 0s)
-  extras = find_extras(slots, starts, schedule)
-  Faults {
-    since: schedule.since,
-    missed: slots.filter(slot => slot.outcome is :missed).map(slot => slot.due),
-    extras: (extras.doubled + extras.unscheduled).sorted(),
-  }
-}
-
 // Whether a rival has well under half as many faults, leaving out the day with the most extra runs.
 // That takes a real change. They're also counted from just around that day, since the rival may
 // reach back to before the change.
-pub fn Faults.show_change_to(self, rival: Faults) -> Bool {
-  since = max(@since, rival.since)
-  extras = @extras[@extras.partition_point(time => time < since)..]
+pub fn shows_change(usual: Comparison, rival: Comparison) -> Bool {
+  since = max(usual.since, rival.since)
+  extras = (usual.doubled + usual.unscheduled).filter(time => since <= time).sorted()
   worst = extras.max_by(time => count_in_day(extras, time)) else since
   [since, max(since, worst - day)].any(from => {
-    @count(from, worst) >= 2 * rival.count(from, worst) + evidence_of_move
+    faults_from(usual, from, worst) >= 2 * faults_from(rival, from, worst) + evidence_of_move
   })
 }
 
-fn Faults.count(self, from: Moment, spared: Moment) -> Int {
-  [@missed[..], @extras[..]].sum(times => {
-    times.size - times.partition_point(time => time < from) - count_in_day(times, spared)
+// Counts the faults since `from`, less those in the day that begins at `spared`.
+fn faults_from(comparison: Comparison, from: Moment, spared: Moment) -> Int {
+  [comparison.missed[..], comparison.doubled[..], comparison.unscheduled[..]].sum(times => {
+    times.size - count_before(times, from) - count_in_day(times, spared)
   })
 }

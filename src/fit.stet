@@ -1,7 +1,8 @@
 // How well a schedule explains some runs, and how simple it is.
 import time { TimeOfDay }
 import ./calendar { every_day, weekdays }
-import ./ledger { find_extras, Slot }
+import ./comparison { Comparison }
+import ./ledger { Slot }
 import ./schedule { Pattern, Schedule, Slack }
 import ./stats { gaps, is_whole, mean_deviation, median, spread }
 
@@ -14,33 +15,22 @@ const min_ragged_repetitions = 12
 pub data Fit {
   schedule: Schedule,
   slack: Slack,
-  filled: Int,
-  doubled: Int,
-  unscheduled: Int,
-  outages: List<Int>,  // the length of each stretch of missed slots
+  comparison: Comparison,
   jitter: Duration,    // how much the lateness of the runs varies
   wander: Duration,    // how much it changes from one run to the next
   is_scattered: Bool,  // whether it varies too much for a tight tolerance to be safe
 }
 
 pub fn Fit.new(schedule: Schedule, slack: Slack, slots: [Slot], starts: [Moment]) -> Fit {
-  var outages = List<Int>(), lateness = List<Duration>(), missed = 0
+  var lateness = List<Duration>()
   for slot in slots {
-    if slot.outcome is :missed { missed += 1 }
-    :filled(run) = slot.outcome else continue
-    lateness.push(starts[run] - slot.due)
-    if missed > 0 { outages.push(replace(edit missed, 0)) }
+    if slot.outcome is :filled(run) { lateness.push(starts[run] - slot.due) }
   }
 
-  if missed > 0 { outages.push(missed) }
-  extras = find_extras(slots, starts, schedule)
   Fit {
     schedule,
     slack,
-    filled: lateness.size,
-    doubled: extras.doubled.size,
-    unscheduled: extras.unscheduled.size,
-    outages,
+    comparison: Comparison.of_slots(:fitting, schedule, slots, starts),
     jitter: mean_deviation(lateness),
     wander: wander_of(lateness),
     is_scattered: is_scattered(lateness, schedule.pattern),
@@ -69,18 +59,8 @@ fn wander_of(lateness: [Duration]) -> Duration {
   (total - largest) / max(lateness.size - 2, 1)
 }
 
-// An outage has one cause however long it lasts, so it costs 1 more each time that it doubles.
-fn outage_cost(length: Int) -> Int {
-  var cost = 0, left = length
-  while left > 0 {
-    cost += 1
-    left /= 2
-  }
-
-  cost
-}
-
-pub fn Fit.errors(self) -> Int { @doubled + @unscheduled + @outages.sum(outage_cost) }
+fn Fit.filled(self) -> Int { @comparison.filled.size }
+pub fn Fit.faults(self) -> Int { @comparison.faults() }
 
 // A run at the wrong time says more against a schedule than a missing one does. The longest outage
 // counts as a single miss, since a job doesn't lose its schedule by being broken for a while.
@@ -90,8 +70,8 @@ pub fn Fit.explains(self, spacing: Duration) -> Bool {
   if @slack is :loose and not wanders { return false }
 
   needed = if @jitter <= max(spacing / 50, 2s) { min_repetitions } else { min_ragged_repetitions }
-  excused = if @outages.max() is some(longest) { outage_cost(longest) - 1 } else { 0 }
-  @filled >= needed and 3 * @unscheduled + 2 * (@outages.sum(outage_cost) - excused) <= @filled
+  missed = @comparison.missed.size - max(@comparison.worst_outage - 1, 0)
+  @filled() >= needed and 3 * @comparison.unscheduled.size + 2 * missed <= @filled()
 }
 
 pub fn is_much_sharper(jitter: Duration, than: Duration) -> Bool { (jitter + 1s) * 3 < than }
@@ -102,10 +82,10 @@ pub fn ranked(fits: [Fit]) -> List<Fit> {
   fits.filter(fit => not fits.any(other => other.outclasses(fit))).sorted_by(fit => fit.cost())
 }
 
-// Among enough runs, a late one may suit the blunter fit by chance, and save it two errors.
+// Among enough runs, a late one may suit the blunter fit by chance, and save it two faults.
 fn Fit.outclasses(self, other: Fit) -> Bool {
-  leeway = if @filled >= 2 * min_ragged_repetitions { 2 } else { 0 }
-  @errors() <= other.errors() + leeway
+  leeway = if @filled() >= 2 * min_ragged_repetitions { 2 } else { 0 }
+  @faults() <= other.faults() + leeway
     and (is_much_sharper(@jitter, other.jitter) or @gives_needed_slack(other))
 }
 
@@ -118,14 +98,14 @@ fn Fit.gives_needed_slack(self, other: Fit) -> Bool {
     and @jitter * 3 < other.jitter * 4
 }
 
-// The lowest cost wins. It's in units of one error, so a schedule that's more complex than another
+// The lowest cost wins. It's in units of one fault, so a schedule that's more complex than another
 // has to earn that by explaining more.
 fn Fit.cost(self) -> Int { complexity(@schedule) + @inexactness() }
 
 fn Fit.inexactness(self) -> Int {
   // Slack blunts every slot, so it has to be needed by a good share of the runs.
-  bluntness = if @slack is :loose { 4 + @filled / 10 } else { 0 }
-  bluntness + @errors()
+  bluntness = if @slack is :loose { 4 + @filled() / 10 } else { 0 }
+  bluntness + @faults()
 }
 
 pub fn Fit.period(self) -> Duration? {
@@ -142,7 +122,7 @@ pub fn Fit.is_punctual(self) -> Bool {
   @slack is :tight and @jitter * 8 <= @schedule.tolerance_seconds
 }
 
-// How many errors it takes to show that a job was moved.
+// How many faults it takes to show that a job was moved.
 pub const evidence_of_move = 3
 
 pub fn Fit.is_beyond_doubt(self) -> Bool {

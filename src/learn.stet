@@ -2,18 +2,20 @@
 // so a job that falls silent keeps its schedule.
 import zone { Zone }
 import ./bursts {
-  before_new_weekday, has_enough_dates, on_calm_dates, steady_finishes, without_bursts, Faults,
+  before_new_weekday, has_enough_dates, on_calm_dates, shows_change, steady_finishes,
+  without_bursts,
 }
 import ./calendar { day, every_day, weekdays }
+import ./comparison { Comparison }
 import ./fit { evidence_of_move, is_much_sharper, min_repetitions, ranked, Fit }
 import ./guesses {
   clock_patterns, delay_after, finishes_for, least_move, longest_rest, measured_period, usual_days,
   Leader,
 }
-import ./ledger { all_slots, audit, find_extras, settle, totals_of, Slot }
+import ./ledger { audit, settle, totals_of, Slot }
 import ./moves { possible_moves, Move }
 import ./schedule { min_period, AfterJob, Pattern, Schedule, Slack }
-import ./stats { gaps, round_to }
+import ./stats { count_before, gaps, round_to }
 
 // A schedule is learned from the latest runs: enough to see a pattern, and for a frequent job,
 // enough to see three of each weekday.
@@ -131,11 +133,10 @@ fn stands_against(
   starts: [Moment],
   leaders: [Leader],
 ) -> Bool {
-  finishes = finishes_for(usual, leaders)
-  if not has_enough_dates(zone, Record(usual, zone, finishes, starts).filled) { return false }
+  kept = Comparison(:bursts, usual, zone, finishes_for(usual, leaders), starts)
+  if not has_enough_dates(zone, kept.filled) { return false }
   other = rival else return true
-  other_faults = Faults(other, zone, finishes_for(other, leaders), starts)
-  not Faults(usual, zone, finishes, starts).show_change_to(other_faults)
+  not shows_change(kept, Comparison(:bursts, other, zone, finishes_for(other, leaders), starts))
 }
 
 // Returns the schedule that best explains the runs, counting every one.
@@ -172,7 +173,7 @@ fn clock_fits(zone: Zone, window: [Moment]) -> List<Fit> {
       fits.append(fits_of(pattern, slack, zone, [], window))
     }
 
-    if fits.any(fit => fit.errors() == 0) and not fits.any(fit => fit.is_scattered) { break }
+    if fits.any(fit => fit.faults() == 0) and not fits.any(fit => fit.is_scattered) { break }
   }
 
   ranked(fits)
@@ -193,8 +194,8 @@ fn side_of_move(zone: Zone, window: [Moment], unmoved: Fit?) -> Side? {
     fit = fits.first() else continue
     if not fit.is_punctual() { continue }
 
-    // Shifting an unreliable job's runs can mend a few errors by chance, but not most of them.
-    mends_most = errors_on(fit, zone, window) > 2 * errors_on(fit, zone, undone)
+    // Shifting an unreliable job's runs can mend a few faults by chance, but not most of them.
+    mends_most = faults_on(fit, zone, window) > 2 * faults_on(fit, zone, undone)
     if fit.clearly_beats(to_beat, mends_most) {
       to_beat = fit
       best = (move, fits)
@@ -212,14 +213,12 @@ fn side_of_move(zone: Zone, window: [Moment], unmoved: Fit?) -> Side? {
   alone = clock_fits(zone, since)
   has_changed = lined_up.first() is some(same)
     and alone.first() is some(other)
-    and errors_on(same, zone, since) - errors_on(other, zone, since) >= evidence_of_move
+    and faults_on(same, zone, since) - faults_on(other, zone, since) >= evidence_of_move
   Side { runs: since, fits: if has_changed { alone } else { lined_up } }
 }
 
-fn errors_on(fit: Fit, zone: Zone, starts: [Moment]) -> Int {
-  schedule = fit.schedule.reaching_back_to(starts[0])
-  slots = all_slots(schedule, zone, [], starts, starts[starts.size - 1], 0s)
-  Fit(schedule, fit.slack, slots, starts).errors()
+fn faults_on(fit: Fit, zone: Zone, starts: [Moment]) -> Int {
+  Comparison(:fitting, fit.schedule.reaching_back_to(starts[0]), zone, [], starts).faults()
 }
 
 // Returns the best schedule that follows another job. It has to predict the starts far more closely
@@ -283,7 +282,7 @@ fn fits_of(
 
   slots = slots_in(spans, window, daily, zone, finishes)
   var fits: List<Fit> = [Fit(daily, slack, slots, window)]
-  if not fits[0].outages.is_empty() {
+  if not fits[0].comparison.missed.is_empty() {
     // A rarer job has so few slots on each day of the week that any misses could be put down to it.
     usual = if spacing < longest_rest { usual_days(zone, slots) } else { [] }
     for days in [weekdays, usual] {
@@ -313,7 +312,7 @@ fn active_spans(
   spans + [(from, window[window.size - 1] + tolerance)]
 }
 
-// Unlike `audit`, this excuses no weekends, so a schedule has to say if it leaves them out.
+// Returns the slots in the spans. As is right for fitting, no weekend is excused.
 fn slots_in(
   spans: [(Moment, Moment)],
   window: [Moment],
@@ -338,7 +337,7 @@ fn longest_standing(ranking: [Fit], zone: Zone, starts: [Moment]) -> Schedule? {
   filled = repetitions(best, zone, [], starts)
   to_beat = filled + max(min(filled, earlier_runs) / 4, min_repetitions)
   for fit in fits[1..] {
-    if fit.errors() > fits[0].errors() or fit.schedule.tolerance_seconds > best.tolerance_seconds {
+    if fit.faults() > fits[0].faults() or fit.schedule.tolerance_seconds > best.tolerance_seconds {
       continue
     }
 
@@ -365,27 +364,29 @@ fn has_false_drift(fit: Fit, others: [Fit], starts: [Moment]) -> Bool {
 // How much the earlier history has to say against a schedule to show that the job had another then.
 const evidence_of_change = 10
 
+// Returns the filled slots that a schedule could count from, and still have enough repetitions.
+fn possible_beginnings(comparison: Comparison) -> [Moment] {
+  comparison.filled[..max(comparison.filled.size - min_repetitions + 1, 0)]
+}
+
 // Returns the schedule as of the first slot that the job filled, or if its first runs mostly went
 // against it, as of the first slot after those.
 fn backdated(schedule: Schedule, zone: Zone, finishes: [Moment], starts: [Moment]) -> Schedule? {
-  whole = schedule.reaching_back_to(try starts.first())
-  slots = audit(whole, zone, finishes, starts, try starts.last())
-  unscheduled = find_extras(slots, starts, whole).unscheduled
-  total = totals_of(slots).filled
-
-  var since: Moment? = none, strongest = evidence_of_change - 1, filled = 0, outages = 0, missed = 0
-  for slot in slots {
-    if slot.outcome is :missed { missed += 1 }
-    if slot.outcome is not :filled(_) or total - filled < min_repetitions { continue }
-
-    outages += min(replace(edit missed, 0), 2)
-    against = 2 * unscheduled.partition_point(start => start < slot.due) + outages - filled
-    if since is none or against > strongest { since = slot.due }
-    strongest = max(strongest, against)
-    filled += 1
+  whole = Comparison(:dating, schedule.reaching_back_to(try starts.first()), zone, finishes, starts)
+  beginnings = possible_beginnings(whole)
+  var since = try beginnings.first(), strongest = evidence_of_change - 1
+  for filled, due in beginnings {
+    // This scores the history before the slot. An unscheduled run counts twice, since it shows that
+    // the job was running to some other plan, while a miss may only be a failure. Each filled slot
+    // speaks for the schedule, so a job that's just unreliable doesn't lose its early misses.
+    against = 2 * count_before(whole.unscheduled, due) + count_before(whole.missed, due) - filled
+    if against > strongest {
+      since = due
+      strongest = against
+    }
   }
 
-  Schedule { ..schedule, since: try since }
+  Schedule { ..schedule, since }
 }
 
 // Returns the schedule as of when the job began to keep it. An earlier one that shared many slots
@@ -410,56 +411,38 @@ fn dated(latest: Schedule, zone: Zone, finishes: [Moment], starts: [Moment]) -> 
 
 // Returns the first slot after the job left some other schedule for this one.
 fn first_change(schedule: Schedule, zone: Zone, finishes: [Moment], starts: [Moment]) -> Moment? {
-  record = Record(schedule, zone, finishes, starts)
-  if record.faults.size < evidence_of_change { return none }
+  latest = Comparison(:dating, schedule, zone, finishes, starts)
+  if latest.faults() < evidence_of_change { return none }
 
   // The other schedule may have been kept for any length of time, so several are tried. Each has to
   // explain its own runs better than those so far, before it's set against the whole history.
-  var others = List<Record>(), count = smallest_window
+  var others = List<Comparison>(), count = smallest_window
   while count <= min(starts.size, 2 * window_size(starts)) {
     window = starts[..count]
     count *= 2
     end = window[window.size - 1]
-    to_beat = (others.last() else record).faults_before(end)
+    to_beat = (others.last() else latest).faults_before(end)
     if to_beat == 0 { continue }
     other = clock_fits(zone, window).first()?.schedule else continue
-    if Record(other, zone, [], window).faults.size < to_beat {
-      others.push(Record(other, zone, [], starts))
+    if Comparison(:dating, other, zone, [], window).faults() < to_beat {
+      others.push(Comparison(:dating, other, zone, [], starts))
     }
   }
 
-  others.filter_map(other => record.change_from(other)).max_by(change => change.evidence)?.at
+  others.filter_map(other => change_between(other, latest)).max_by(change => change.evidence)?.at
 }
-
-// When a schedule's slots were filled, and when it was wrong, each in order of time. It's wrong at
-// each unscheduled run, and at the first two slots of each outage.
-data Record { filled: List<Moment>, faults: List<Moment> }
-
-fn Record.new(schedule: Schedule, zone: Zone, finishes: [Moment], starts: [Moment]) -> Record {
-  slots = audit(schedule, zone, finishes, starts, starts[starts.size - 1])
-  var filled = List<Moment>(), faults = find_extras(slots, starts, schedule).unscheduled, missed = 0
-  for slot in slots {
-    missed = if slot.outcome is :missed { missed + 1 } else { 0 }
-    if 1 <= missed <= 2 { faults.push(slot.due) }
-    if slot.outcome is :filled(_) { filled.push(slot.due) }
-  }
-
-  Record { filled, faults: faults.sorted() }
-}
-
-fn Record.faults_before(self, at: Moment) -> Int { @faults.partition_point(fault => fault < at) }
 
 data Change { at: Moment, evidence: Int }
 
 const min_evidence_since = 3
 
-// Returns the slot by which the earlier schedule had done best against this one. It has to do worse
-// from then on, or one that's merely more lenient would hide every late run.
-fn Record.change_from(self, earlier: Record) -> Change? {
-  candidates = @filled[..max(@filled.size - min_repetitions + 1, 0)]
-  at = try candidates.max_by(due => @faults_before(due) - earlier.faults_before(due))
-  evidence = @faults_before(at) - earlier.faults_before(at)
-  evidence_since = evidence + earlier.faults.size - @faults.size
+// Returns the slot by which the earlier schedule had done best against the latest. It has to do
+// worse from then on, or one that's merely more lenient would hide every late run.
+fn change_between(earlier: Comparison, latest: Comparison) -> Change? {
+  at = try possible_beginnings(latest)
+    .max_by(due => latest.faults_before(due) - earlier.faults_before(due))
+  evidence = latest.faults_before(at) - earlier.faults_before(at)
+  evidence_since = evidence + earlier.faults() - latest.faults()
   if evidence >= evidence_of_change and evidence_since >= min_evidence_since {
     Change { at, evidence }
   } else {

@@ -1,7 +1,7 @@
 import random
 import time
 import ./account { account_of }
-import ./ledger { Totals }
+import ./ledger { find_extras, Totals }
 import ./samples { at, cron, utc, zone_named }
 import ./schedule { Interval }
 

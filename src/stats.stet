@@ -32,6 +32,11 @@ pub fn commonest(values: [Int]) -> Int {
   values.max_by(value => counts[value]) else panic("there's at least one value")
 }
 
+// `moments` are in order.
+pub fn count_before(moments: [Moment], at: Moment) -> Int {
+  moments.partition_point(moment => moment < at)
+}
+
 // Returns the time from each moment to the next.
 pub fn gaps(moments: [Moment]) -> List<Duration> {
   List.filled_by(max(moments.size - 1, 0), at => moments[at + 1] - moments[at])

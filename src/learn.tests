@@ -1,32 +1,42 @@
+// Which pattern is learned, and the helpers that the other tests of learning share.
 import random
 import time
-import ./account { account_of }
+import ./account { account_of, Account }
 import ./ledger { find_extras, Totals }
-import ./samples { at, cron, utc, zone_named }
-import ./schedule { Interval }
+import ./samples { at, cron, delayed, later, monday, repeating, utc, zone_named }
 
-const monday = at("2027-01-04 00:00")
-
-fn repeating(period: Duration, count: Int, from: Moment = monday) -> List<Moment> {
-  List.filled_by(count, run => from + period * run)
-}
-
-fn delayed(starts: [Moment], most: Duration, seed: u64 = 1) -> List<Moment> {
-  var rng = random.new(seed), late = List<Moment>()
-  for start in starts { late.push(start + 1ms * rng.below(most.ms())) }
-  late.sorted()
-}
-
-fn learned(starts: [Moment], zone: Zone = utc()) -> Schedule {
+pub fn learned(starts: [Moment], zone: Zone = utc()) -> Schedule {
   learn(zone, starts) else panic("no schedule was learned")
 }
 
-fn period_of(starts: [Moment]) -> Duration? {
+pub fn period_of(starts: [Moment]) -> Duration? {
   if learned(starts).pattern is :interval(interval) { interval.every_seconds } else { none }
 }
 
-fn totals(starts: [Moment], zone: Zone = utc()) -> Totals {
+pub fn totals(starts: [Moment], zone: Zone = utc()) -> Totals {
   totals_of(audit(learned(starts, zone), zone, [], starts, starts[starts.size - 1]))
+}
+
+pub fn follows(starts: [Moment], leaders: [Leader]) -> Text? {
+  :after_job(after) = (try learn(utc(), starts, leaders)).pattern else return none
+  "{after.job} by {after.delay_seconds}"
+}
+
+// Returns what a report would say just after the last run.
+pub fn account_for(starts: [Moment]) -> Account {
+  account_of(learned(starts), utc(), [], starts, starts[starts.size - 1])
+}
+
+// Whether a schedule expects just what a crontab line does, from `from` until `ahead` later.
+pub fn expects(
+  schedule: Schedule?,
+  line: Str,
+  from: Moment,
+  ahead: Duration = day * 14,
+  zone: Zone = utc(),
+) -> Bool {
+  schedule is some(found)
+    and found.slots(zone, [], from, from + ahead) == cron(line, zone, from, from + ahead)
 }
 
 test "an interval is learned from five runs, and not from four" (seed: u64) {
@@ -81,17 +91,10 @@ test "runs at one instant have no schedule" {
 }
 
 // Learns from the runs of a crontab line, and checks the prediction against the runs that follow.
-fn predicts(
-  line: Str,
-  history: Duration,
-  ahead: Duration,
-  zone: Zone,
-  most_late: Duration = 4s,
-) -> Bool {
+fn predicts(line: Str, history: Duration, ahead: Duration, zone: Zone) -> Bool {
   now = monday + history
-  schedule = learned(delayed(cron(line, zone, monday, now), most_late), zone)
-  predicted = schedule.slots(zone, [], now + 30s, now + ahead + 30s)
-  predicted == cron(line, zone, now + 30s, now + ahead + 30s)
+  schedule = learned(delayed(cron(line, zone, monday, now), 4s), zone)
+  expects(schedule, line, now + 30s, ahead, zone)
 }
 
 test "daily and weekly patterns are learned, and hold through clock changes" {
@@ -175,15 +178,6 @@ test "a punctual job that's late twice isn't given more slack" {
   var starts = repeating(day, 30)
   for run in [10, 20] { starts[run] += 40m }
   expect learned(starts).tolerance_seconds == 15m and totals(starts).missed == 2
-}
-
-fn later(moments: [Moment], delay: Duration) -> List<Moment> {
-  moments.map(moment => moment + delay)
-}
-
-fn follows(starts: [Moment], leaders: [Leader]) -> Text? {
-  :after_job(after) = (try learn(utc(), starts, leaders)).pattern else return none
-  "{after.job} by {after.delay_seconds}"
 }
 
 test "a job follows the finishes of another, however that one is timed" {
@@ -388,7 +382,7 @@ test "however a schedule changes, the new one isn't held against the runs from b
   var latest = cron(order[2], utc(), from, from + day * (240 + rng.below(7)))
   skipped = latest.remove(latest.size - 2 - rng.below(20))
   starts = delayed(ran + latest, 3s, seed)
-  account = account_of(learned(starts), utc(), [], starts, starts[starts.size - 1])
+  account = account_for(starts)
   findings = account.missed + account.unscheduled
   expect findings.filter(finding => finding >= from) == [skipped]
   expect account.slots.filled >= latest.size
@@ -408,7 +402,7 @@ test "a time that failed for a month, and was then mended, was still missed" {
 test "a job whose starts wandered at first is still told of a late run afterward" {
   var starts = delayed(repeating(day, 30), 90m) + repeating(day, 90, from: monday + day * 30 + 45m)
   starts[100] += 40m
-  account = account_of(learned(starts), utc(), [], starts, starts[119])
+  account = account_for(starts)
   expect account.unscheduled.last() == starts[100]
 }
 
@@ -492,11 +486,10 @@ test "a moved job's slots count from the move, and just the run that it lost is 
   var since = repeating(day, 16 + rng.below(60), from: move)
   lost = since.remove(1 + rng.below(since.size - 2))
   starts = delayed(repeating(day, nights) + since, 3s, seed)
-  expect account_of(learned(starts), utc(), [], starts, starts[starts.size - 1])
-    == account.Account {
-      slots: Totals { past: since.size + 1, filled: since.size, missed: 1 },
-      missed: [lost],
-    }
+  expect account_for(starts) == Account {
+    slots: Totals { past: since.size + 1, filled: since.size, missed: 1 },
+    missed: [lost],
+  }
 }
 
 // Whether a job is expected by its second crontab line, some days after it left the first.
@@ -504,8 +497,7 @@ fn is_relearned(before: Str, after: Str, days: Int) -> Bool {
   change = monday + day * 100
   now = change + day * days
   starts = cron(before, utc(), monday, change - 1s) + cron(after, utc(), change, now)
-  learned(delayed(starts, 3s)).slots(utc(), [], now, now + day * 14)
-    == cron(after, utc(), now, now + day * 14)
+  expects(learned(delayed(starts, 3s)), after, now)
 }
 
 test is_relearned {
@@ -652,13 +644,6 @@ test "a follower outlasts a day of extra runs, whether its own or its leader's" 
   if extra.size >= 10 { expect learn(utc(), own, retried) == kept }
 }
 
-// Whether a schedule expects just what a crontab line does, for two weeks from `now`.
-fn expects(schedule: Schedule?, line: Str, now: Moment) -> Bool {
-  (from, through) = (now + 30s, now + day * 14 + 30s)
-  schedule is some(found)
-    and found.slots(utc(), [], from, through) == cron(line, utc(), from, through)
-}
-
 test "leaving out extra runs delays a real change by a day at most" (seed: u64) {
   set_time_limit(120s)
   (before, after, hours) = each(
@@ -679,10 +664,10 @@ test "leaving out extra runs delays a real change by a day at most" (seed: u64) 
   due = cron(before, utc(), monday, change - 1s) + cron(after, utc(), change, now + day)
   starts = delayed(due, 3s, seed)
   counting_all = best_schedule(utc(), starts, [])
-  if expects(best_schedule(utc(), starts.filter(start => start <= now), []), after, now)
-      and expects(counting_all, after, now + day) {
+  if expects(best_schedule(utc(), starts.filter(start => start <= now), []), after, now + 30s)
+      and expects(counting_all, after, now + day + 30s) {
     schedule = learned(starts)
-    expect expects(schedule, after, now + day) and schedule.since == counting_all?.since
+    expect expects(schedule, after, now + day + 30s) and schedule.since == counting_all?.since
   }
 }
 
@@ -699,7 +684,7 @@ test "however far its starts wander, a job is missed on just the runs that it lo
   for step in 1..=12 {
     most_late = longest * step / 12
     starts = delayed(due, most_late, seed)
-    account = account_of(learned(starts), utc(), [], starts, starts[starts.size - 1])
+    account = account_for(starts)
     expect account.slots.filled == due.size and account.missed.size == lost.size
     for at, missed in account.missed { expect (missed - lost[at]).abs() <= most_late + 1m }
   }
@@ -713,6 +698,6 @@ test "a job that keeps within five minutes is told of each late run" (seed: u64)
     late.push(starts[run])
   }
 
-  account = account_of(learned(starts), utc(), [], starts, starts[starts.size - 1])
+  account = account_for(starts)
   expect account.unscheduled == late
 }

@@ -1,4 +1,5 @@
 // Helpers that the other tests share.
+import random
 import time
 import tzdata
 import zone { Zone }
@@ -21,4 +22,21 @@ pub fn cron(line: Str, place: Zone, from: Moment, through: Moment) -> List<Momen
   }
 
   times
+}
+
+pub const monday = at("2027-01-04 00:00")
+
+pub fn repeating(period: Duration, count: Int, from: Moment = monday) -> List<Moment> {
+  List.filled_by(count, run => from + period * run)
+}
+
+// Delays each start by a random time of under `most`.
+pub fn delayed(starts: [Moment], most: Duration, seed: u64 = 1) -> List<Moment> {
+  var rng = random.new(seed), late = List<Moment>()
+  for start in starts { late.push(start + 1ms * rng.below(most.ms())) }
+  late.sorted()
+}
+
+pub fn later(moments: [Moment], delay: Duration) -> List<Moment> {
+  moments.map(moment => moment + delay)
 }

@@ -3,7 +3,6 @@
 import zone { Zone }
 import ./calendar { date_at, day }
 import ./comparison { Comparison }
-import ./fit { evidence_of_move }
 import ./ledger { Slot }
 import ./stats { count_before }
 
@@ -108,6 +107,9 @@ pub fn before_new_weekday(zone: Zone, starts: [Moment]) -> [Moment]? {
   none
 }
 
+// So that a fault or two can't make a burst pass for a change of schedule.
+const margin_for_change = 3
+
 // Whether a rival has well under half as many faults, leaving out the day with the most extra runs.
 // That takes a real change. They're also counted from just around that day, since the rival may
 // reach back to before the change.
@@ -116,7 +118,7 @@ pub fn shows_change(usual: Comparison, rival: Comparison) -> Bool {
   extras = (usual.doubled + usual.unscheduled).filter(time => since <= time).sorted()
   worst = extras.max_by(time => count_in_day(extras, time)) else since
   [since, max(since, worst - day)].any(from => {
-    faults_from(usual, from, worst) >= 2 * faults_from(rival, from, worst) + evidence_of_move
+    faults_from(usual, from, worst) >= 2 * faults_from(rival, from, worst) + margin_for_change
   })
 }
 

@@ -60,6 +60,7 @@ fn wander_of(lateness: [Duration]) -> Duration {
 }
 
 fn Fit.filled(self) -> Int { @comparison.filled.size }
+
 pub fn Fit.faults(self) -> Int { @comparison.faults() }
 
 // A run at the wrong time says more against a schedule than a missing one does. The longest outage
@@ -102,7 +103,7 @@ fn Fit.gives_needed_slack(self, other: Fit) -> Bool {
 // has to earn that by explaining more.
 fn Fit.cost(self) -> Int { complexity(@schedule) + @inexactness() }
 
-fn Fit.inexactness(self) -> Int {
+pub fn Fit.inexactness(self) -> Int {
   // Slack blunts every slot, so it has to be needed by a good share of the runs.
   bluntness = if @slack is :loose { 4 + @filled() / 10 } else { 0 }
   bluntness + @faults()
@@ -116,25 +117,6 @@ pub fn Fit.period(self) -> Duration? {
 pub fn Fit.odd_period(self) -> Duration? {
   period = try @period()
   if is_whole(period, 1m) { none } else { period }
-}
-
-pub fn Fit.is_punctual(self) -> Bool {
-  @slack is :tight and @jitter * 8 <= @schedule.tolerance_seconds
-}
-
-// How many faults it takes to show that a job was moved.
-pub const evidence_of_move = 3
-
-pub fn Fit.is_beyond_doubt(self) -> Bool {
-  @inexactness() < evidence_of_move and @odd_period() is none
-}
-
-// For a fit that assumes a move. Being simpler isn't enough, or a slow drift could pass for one.
-pub fn Fit.clearly_beats(self, rival: Fit?, mends_most: Bool) -> Bool {
-  other = rival else return mends_most
-  gain = other.inexactness() - @inexactness()
-  (gain >= evidence_of_move and mends_most)
-    or (gain >= 0 and is_much_sharper(@jitter, other.jitter))
 }
 
 fn complexity(schedule: Schedule) -> Int {

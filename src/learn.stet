@@ -8,13 +8,12 @@ import ./bursts {
 import ./calendar { day, every_day }
 import ./comparison { Comparison }
 import ./dating { dated }
-import ./fit { evidence_of_move, min_repetitions, Fit }
-import ./guesses { finishes_for, least_move, measured_period, Leader }
+import ./fit { min_repetitions, Fit }
+import ./guesses { finishes_for, Leader }
 import ./ledger { audit, totals_of }
-import ./moves { possible_moves, Move }
+import ./moves { has_false_drift, side_of_move }
 import ./schedule { Schedule }
 import ./search { best_follower, clock_fits, smallest_window, window_size }
-import ./stats { round_to }
 
 // Returns how many slots the runs have filled.
 pub fn repetitions(schedule: Schedule, zone: Zone, finishes: [Moment], starts: [Moment]) -> Int {
@@ -143,48 +142,6 @@ fn best_schedule(zone: Zone, starts: [Moment], leaders: [Leader]) -> Schedule? {
   }
 }
 
-// The runs on one side of a move, and the schedules that they kept, best first.
-data Side { runs: [Moment], fits: List<Fit> }
-
-// Finds whether the job kept one schedule punctually and then the same at another time, unless
-// `unmoved` explains that as well. The schedule is learned from the runs on both sides, lined up,
-// so that it keeps its days. It's at the new time once a quarter of the runs are.
-fn side_of_move(zone: Zone, window: [Moment], unmoved: Fit?) -> Side? {
-  if unmoved is some(fit) and fit.is_beyond_doubt() { return none }
-  var to_beat = unmoved, best: (Move, List<Fit>)? = none
-  for move in possible_moves(zone, window) {
-    undone = move.undone(window)
-    fits = clock_fits(zone, undone)
-    fit = fits.first() else continue
-    if not fit.is_punctual() { continue }
-
-    // Shifting an unreliable job's runs can mend a few faults by chance, but not most of them.
-    mends_most = faults_on(fit, zone, window) > 2 * faults_on(fit, zone, undone)
-    if fit.clearly_beats(to_beat, mends_most) {
-      to_beat = fit
-      best = (move, fits)
-    }
-  }
-
-  (move, old_fits) = try best
-  since = window[move.first..]
-  if since.size < min_repetitions or since.size * 4 < window.size {
-    return Side { runs: window[..move.first], fits: old_fits }
-  }
-
-  // Its days may have changed along with its time.
-  lined_up = clock_fits(zone, move.undone(window).map(start => start + move.shift))
-  alone = clock_fits(zone, since)
-  has_changed = lined_up.first() is some(same)
-    and alone.first() is some(other)
-    and faults_on(same, zone, since) - faults_on(other, zone, since) >= evidence_of_move
-  Side { runs: since, fits: if has_changed { alone } else { lined_up } }
-}
-
-fn faults_on(fit: Fit, zone: Zone, starts: [Moment]) -> Int {
-  Comparison(:fitting, fit.schedule.reaching_back_to(starts[0]), zone, [], starts).faults()
-}
-
 // Some schedules, such as every six hours and four times a day, only differ when the clocks change.
 // So the best fit gives way to one that's as good for the latest runs and explains more of the
 // rest.
@@ -210,14 +167,4 @@ fn longest_standing(ranking: [Fit], zone: Zone, starts: [Moment]) -> Schedule? {
   }
 
   best
-}
-
-// A period that's a hair off a round one can just reach the runs on both sides of a small move.
-// It's false if the round one fits too, and moves apart, the runs have hardly slipped from that.
-fn has_false_drift(fit: Fit, others: [Fit], starts: [Moment]) -> Bool {
-  period = fit.odd_period() else return false
-  round = round_to(period, 1m)
-  if not others.any(other => other.period() == round) { return false }
-  measured = measured_period(round, starts) else round
-  (measured - round).abs() * ((starts[starts.size - 1] - starts[0]) / round) <= least_move(round)
 }

@@ -1,20 +1,94 @@
-// Proposes when a job may have been moved to another time, and by how much. As with a guess at a
-// pattern, a bad one only costs time.
+// Finds whether a job was moved to another time, and tells that from drift.
 import zone { Zone }
 import ./calendar { day }
+import ./comparison { Comparison }
+import ./fit { is_much_sharper, min_repetitions, Fit }
 import ./guesses { clock_times_of, least_move, measured_period, phases_of, usual_gaps }
-import ./stats { peaks, wrapped }
+import ./search { clock_fits }
+import ./stats { peaks, round_to, wrapped }
+
+// How many faults it takes to show that a job was moved.
+const evidence_of_move = 3
+
+// The runs on one side of a move, and the schedules that they kept, best first.
+pub data Side { runs: [Moment], fits: List<Fit> }
+
+// Finds whether the job kept one schedule punctually and then the same at another time, unless
+// `unmoved` explains that as well. The schedule is learned from the runs on both sides, lined up,
+// so that it keeps its days. It's at the new time once a quarter of the runs are.
+pub fn side_of_move(zone: Zone, window: [Moment], unmoved: Fit?) -> Side? {
+  if unmoved is some(fit) and is_beyond_doubt(fit) { return none }
+  var to_beat = unmoved, best: (Move, List<Fit>)? = none
+  for move in possible_moves(zone, window) {
+    undone = move.undone(window)
+    fits = clock_fits(zone, undone)
+    fit = fits.first() else continue
+    if not is_punctual(fit) { continue }
+
+    // Shifting an unreliable job's runs can mend a few faults by chance, but not most of them.
+    mends_most = faults_on(fit, zone, window) > 2 * faults_on(fit, zone, undone)
+    if clearly_beats(fit, to_beat, mends_most) {
+      to_beat = fit
+      best = (move, fits)
+    }
+  }
+
+  (move, old_fits) = try best
+  since = window[move.first..]
+  if since.size < min_repetitions or since.size * 4 < window.size {
+    return Side { runs: window[..move.first], fits: old_fits }
+  }
+
+  // Its days may have changed along with its time.
+  lined_up = clock_fits(zone, move.undone(window).map(start => start + move.shift))
+  alone = clock_fits(zone, since)
+  has_changed = lined_up.first() is some(same)
+    and alone.first() is some(other)
+    and faults_on(same, zone, since) - faults_on(other, zone, since) >= evidence_of_move
+  Side { runs: since, fits: if has_changed { alone } else { lined_up } }
+}
+
+fn faults_on(fit: Fit, zone: Zone, starts: [Moment]) -> Int {
+  Comparison(:fitting, fit.schedule.reaching_back_to(starts[0]), zone, [], starts).faults()
+}
+
+fn is_beyond_doubt(fit: Fit) -> Bool {
+  fit.inexactness() < evidence_of_move and fit.odd_period() is none
+}
+
+fn is_punctual(fit: Fit) -> Bool {
+  fit.slack is :tight and fit.jitter * 8 <= fit.schedule.tolerance_seconds
+}
+
+// For a fit that assumes a move. Being simpler isn't enough, or a slow drift could pass for one.
+fn clearly_beats(moved: Fit, rival: Fit?, mends_most: Bool) -> Bool {
+  other = rival else return mends_most
+  gain = other.inexactness() - moved.inexactness()
+  (gain >= evidence_of_move and mends_most)
+    or (gain >= 0 and is_much_sharper(moved.jitter, other.jitter))
+}
+
+// A period that's a hair off a round one can just reach the runs on both sides of a small move.
+// It's false if the round one fits too, and moves apart, the runs have hardly slipped from that.
+pub fn has_false_drift(fit: Fit, others: [Fit], starts: [Moment]) -> Bool {
+  period = fit.odd_period() else return false
+  round = round_to(period, 1m)
+  if not others.any(other => other.period() == round) { return false }
+  measured = measured_period(round, starts) else round
+  (measured - round).abs() * ((starts[starts.size - 1] - starts[0]) / round) <= least_move(round)
+}
 
 // The runs from position `first` on start `shift` later than they used to.
-pub data Move { first: Int, shift: Duration }
+data Move { first: Int, shift: Duration }
 
 // Returns the runs as they'd have been if the job had stayed where it was.
-pub fn Move.undone(self, starts: [Moment]) -> List<Moment> {
+fn Move.undone(self, starts: [Moment]) -> List<Moment> {
   (starts[..@first] + starts[@first..].map(start => start - @shift)).sorted()
 }
 
-// Looks at where the runs fall in the day, and in the job's own period. `starts` are in order.
-pub fn possible_moves(zone: Zone, starts: [Moment]) -> List<Move> {
+// Proposes moves, by where the runs fall in the day and in the job's own period. As with a guess at
+// a pattern, a bad one only costs time. `starts` are in order.
+fn possible_moves(zone: Zone, starts: [Moment]) -> List<Move> {
   between = usual_gaps(starts)
   gap = between.get(between.size / 2) else return []
   width = least_move(gap)

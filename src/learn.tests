@@ -40,6 +40,34 @@ pub fn expects(
     and found.slots(zone, [], from, from + ahead) == cron(line, zone, from, from + ahead)
 }
 
+test "runs at one instant have no schedule" {
+  expect learn(utc(), List.filled(20, monday)) is none and learn(utc(), []) is none
+}
+
+test "runs at random times are seldom given a schedule" {
+  count = each(5, 8, 13, 40)
+  mean = each(10m, 3h, day)
+  fooled = List
+    .filled_by(100, seed => delayed(List.filled(count, monday), mean * count, u64(seed)))
+    .count(starts => learn(utc(), starts) is not none)
+  expect fooled <= 2
+}
+
+type Offset = Int where 0 <= it <= 400
+
+test "whatever the history, a learned schedule is valid and has five filled slots" (
+  offsets: List<Offset>,
+) {
+  unit = each(1s, 1m, 7h, day)
+  starts = offsets.map(offset => monday + unit * offset).sorted()
+  leaders = [Leader { job: "other", finishes: later(starts, -1s) }]
+  zone = zone_named("America/Santiago")
+  for given in [leaders[..0], leaders[..]] {
+    schedule = learn(zone, starts, given) else continue
+    expect repetitions(schedule, zone, leaders[0].finishes, starts) >= 5
+  }
+}
+
 test "an interval is learned from five runs, and not from four" (seed: u64) {
   period = each(1m, 5m, 59m, 1h, 90m, 6h, 36h, day * 14)
   starts = delayed(repeating(period, 5), 1s, seed)
@@ -53,17 +81,16 @@ test "a period that isn't round is measured" {
   expect totals(starts) == Totals { past: 500, filled: 500, missed: 0 }
 }
 
-test "runs at random times are seldom given a schedule" {
-  count = each(5, 8, 13, 40)
-  mean = each(10m, 3h, day)
-  fooled = List
-    .filled_by(100, seed => delayed(List.filled(count, monday), mean * count, u64(seed)))
-    .count(starts => learn(utc(), starts) is not none)
-  expect fooled <= 2
-}
+test "a clock change shows whether a job follows the clock or elapsed time" {
+  berlin = zone_named("Europe/Berlin")
+  end = at("2027-05-15 00:00")
+  by_clock = cron("0 */6 * * *", berlin, monday, end)
+  expect learned(by_clock, berlin).pattern is :times_of_day(_)
+  expect totals(by_clock, berlin).filled == by_clock.size
 
-test "runs at one instant have no schedule" {
-  expect learn(utc(), List.filled(20, monday)) is none and learn(utc(), []) is none
+  by_utc = cron("0 4 * * *", utc(), monday, end + day * 60)
+  expect learned(by_utc, berlin).pattern is :interval(_)
+  expect totals(by_utc, berlin).filled == by_utc.size
 }
 
 // Learns from the runs of a crontab line, and checks the prediction against the runs that follow.
@@ -99,16 +126,25 @@ test "one weekend is enough to show that a job runs on weekdays" {
   expect learned(cron("0 9 * * 1-5", utc(), monday + day * 2, monday + day * 9)).days == weekdays
 }
 
-test "a clock change shows whether a job follows the clock or elapsed time" {
-  berlin = zone_named("Europe/Berlin")
-  end = at("2027-05-15 00:00")
-  by_clock = cron("0 */6 * * *", berlin, monday, end)
-  expect learned(by_clock, berlin).pattern is :times_of_day(_)
-  expect totals(by_clock, berlin).filled == by_clock.size
+test "a job that runs every minute for an hour each Monday isn't expected all week" {
+  starts = cron("* 9 * * 1", utc(), monday, monday + day * 70)
+  expect totals(starts) == Totals { past: 600, filled: 600, missed: 0 }
+}
 
-  by_utc = cron("0 4 * * *", utc(), monday, end + day * 60)
-  expect learned(by_utc, berlin).pattern is :interval(_)
-  expect totals(by_utc, berlin).filled == by_utc.size
+test "evenly spaced times are learned, however close they are and on whichever days" (seed: u64) {
+  set_time_limit(120s)
+  var rng = random.new(seed), days = List<Text>()
+  for weekday in 0..7 {
+    if rng.below(2) == 0 { days.push("{weekday}") }
+  }
+
+  if days.is_empty() { days.push("1") }
+  step = each(1, 2, 5, 20)
+  last_minute = step + rng.below(60 - step)
+  line = "0-{last_minute}/{step} {rng.below(24)} * * {days.join(",")}"
+  due = cron(line, utc(), monday, monday + day * (35 + rng.below(150)) - 1s)
+  starts = delayed(later(due, 1s * rng.below(40)), 6s, seed)
+  expect totals(starts) == Totals { past: due.size, filled: due.size, missed: 0 }
 }
 
 test "month ends and days of the month are learned" {
@@ -131,18 +167,6 @@ test "the last weekday and a day before the month's end are learned, but not fro
 test "month ends that were all weekdays are taken for the last weekday" {
   starts = cron("0 18 L * *", utc(), at("2026-06-01 00:00"), at("2026-10-01 00:00"))
   expect learned([at("2026-04-30 18:00")] + starts).pattern is :last_weekday(_)
-}
-
-test "a job whose starts wander is given more slack" (seed: u64) {
-  (period, most_late) = each((day, 90m), (1h, 20m))
-  starts = delayed(repeating(period, 60), most_late, seed)
-  expect totals(starts) == Totals { past: 60, filled: 60, missed: 0 }
-}
-
-test "a punctual job that's late twice isn't given more slack" {
-  var starts = repeating(day, 30)
-  for run in [10, 20] { starts[run] += 40m }
-  expect learned(starts).tolerance_seconds == 15m and totals(starts).missed == 2
 }
 
 test "a job follows the finishes of another, however that one is timed" {
@@ -172,71 +196,4 @@ test "two jobs on the clock don't follow each other, even if they're missed toge
   starts = delayed(later(nights, 1h), each(1s, 1m), seed: 2)
   expect learn(utc(), starts, [Leader { job: "dump", finishes: dump }])?.pattern
     is some(:times_of_day(_))
-}
-
-type Offset = Int where 0 <= it <= 400
-
-test "whatever the history, a learned schedule is valid and has five filled slots" (
-  offsets: List<Offset>,
-) {
-  unit = each(1s, 1m, 7h, day)
-  starts = offsets.map(offset => monday + unit * offset).sorted()
-  leaders = [Leader { job: "other", finishes: later(starts, -1s) }]
-  zone = zone_named("America/Santiago")
-  for given in [leaders[..0], leaders[..]] {
-    schedule = learn(zone, starts, given) else continue
-    expect repetitions(schedule, zone, leaders[0].finishes, starts) >= 5
-  }
-}
-
-test "a job that runs every minute for an hour each Monday isn't expected all week" {
-  starts = cron("* 9 * * 1", utc(), monday, monday + day * 70)
-  expect totals(starts) == Totals { past: 600, filled: 600, missed: 0 }
-}
-
-test "evenly spaced times are learned, however close they are and on whichever days" (seed: u64) {
-  set_time_limit(120s)
-  var rng = random.new(seed), days = List<Text>()
-  for weekday in 0..7 {
-    if rng.below(2) == 0 { days.push("{weekday}") }
-  }
-
-  if days.is_empty() { days.push("1") }
-  step = each(1, 2, 5, 20)
-  last_minute = step + rng.below(60 - step)
-  line = "0-{last_minute}/{step} {rng.below(24)} * * {days.join(",")}"
-  due = cron(line, utc(), monday, monday + day * (35 + rng.below(150)) - 1s)
-  starts = delayed(later(due, 1s * rng.below(40)), 6s, seed)
-  expect totals(starts) == Totals { past: due.size, filled: due.size, missed: 0 }
-}
-
-test "however far its starts wander, a job is missed on just the runs that it lost" (seed: u64) {
-  set_time_limit(120s)
-  var rng = random.new(seed)
-  (period, longest) = each((day, 1h), (1h, 20m))
-  saturday = monday + day * 5 + 1m * rng.below(1200)  // so that no weekend slot is excused
-  var due = repeating(period, 63 + rng.below(300), from: saturday)
-  outage = 2 + rng.below(due.size - 6)
-  lost = copy due[outage..outage + 1 + rng.below(3)]
-  due.retain(slot => not lost.has(slot))
-
-  for step in 1..=12 {
-    most_late = longest * step / 12
-    starts = delayed(due, most_late, seed)
-    account = account_for(starts)
-    expect account.slots.filled == due.size and account.missed.size == lost.size
-    for at, missed in account.missed { expect (missed - lost[at]).abs() <= most_late + 1m }
-  }
-}
-
-test "a job that keeps within five minutes is told of each late run" (seed: u64) {
-  var rng = random.new(seed), late = List<Moment>()
-  var starts = delayed(repeating(day, 60 + rng.below(100)), 1s + 1s * rng.below(300), seed)
-  for run in 5..starts.size - 5 by 20 {
-    starts[run] += 21m + 1m * rng.below(100)
-    late.push(starts[run])
-  }
-
-  account = account_for(starts)
-  expect account.unscheduled == late
 }

@@ -21,23 +21,24 @@ pub table Purpose | excuses_idle_weekends: Bool | counts_doubled: Bool | outages
 
 pub type OutageCost = each_doubling | every_slot | first_two
 
-// Whether the slot that brings an outage to this length is a fault.
-fn OutageCost.counts(self, length: Int) -> Bool {
+// Returns how many of an outage's first slots are faults.
+fn OutageCost.of(self, length: Int) -> Int {
   match self {
-    :each_doubling => length.is_power_of_two()
-    :every_slot => true
-    :first_two => length <= 2
+    :each_doubling => length.bit_width()
+    :every_slot => length
+    :first_two => min(length, 2)
   }
 }
 
-// Each list is in order of time. Apart from `filled`, they have just the faults.
+// Each list is in order of time. `missed`, `doubled` and `unscheduled` have just the faults.
 pub data Comparison {
   since: Moment,
-  filled: List<Moment>,
-  missed: List<Moment>,
-  doubled: List<Moment>,
-  unscheduled: List<Moment>,
-  worst_outage: Int,  // the most that one outage has in `missed`
+  filled: List<Moment> = [],
+  lateness: List<Duration> = [],  // of the run in each filled slot
+  missed: List<Moment> = [],
+  doubled: List<Moment> = [],
+  unscheduled: List<Moment> = [],
+  worst_outage: Int = 0,  // the most that one outage has in `missed`
 }
 
 // Compares all of the schedule's slots, as of the last run. `finishes` are the leader's, if any.
@@ -65,34 +66,26 @@ pub fn Comparison.of_slots(
   slots: [Slot],
   starts: [Moment],
 ) -> Comparison {
-  var filled = List<Moment>(), missed = List<Moment>(), length = 0, cost = 0, worst_outage = 0
-  for slot in slots {
-    match slot.outcome {
-      :filled(_) => {
-        filled.push(slot.due)
-        length = 0
-        cost = 0
-      }
-      :missed => {
-        length += 1
-        if not purpose.outages.counts(length) { continue }
-        missed.push(slot.due)
-        cost += 1
-        worst_outage = max(worst_outage, cost)
-      }
-      :pending => {}
-    }
+  Extras { doubled, unscheduled } = find_extras(slots, starts, schedule)
+  var comparison = Comparison { since: schedule.since, unscheduled }, unfilled_from = 0
+  if purpose.counts_doubled { comparison.doubled = doubled }
+  for at, slot in slots {
+    :filled(run) = slot.outcome else continue
+    if unfilled_from < at { comparison.add_outage(purpose, slots[unfilled_from..at]) }
+    unfilled_from = at + 1
+    comparison.filled.push(slot.due)
+    comparison.lateness.push(starts[run] - slot.due)
   }
 
-  Extras { doubled, unscheduled } = find_extras(slots, starts, schedule)
-  Comparison {
-    since: schedule.since,
-    filled,
-    missed,
-    doubled: if purpose.counts_doubled { doubled } else { [] },
-    unscheduled,
-    worst_outage,
-  }
+  comparison.add_outage(purpose, slots[unfilled_from..])
+  comparison
+}
+
+// Any of `unfilled` that are still pending come after those that were missed.
+fn Comparison.add_outage(edit self, purpose: Purpose, unfilled: [Slot]) {
+  cost = purpose.outages.of(unfilled.partition_point(slot => slot.outcome is :missed))
+  for slot in unfilled[..cost] { @missed.push(slot.due) }
+  @worst_outage = max(@worst_outage, cost)
 }
 
 pub fn Comparison.faults(self) -> Int { @missed.size + @doubled.size + @unscheduled.size }

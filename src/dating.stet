@@ -13,19 +13,20 @@ const evidence_of_change = 10
 // with it looks to `backdated` like a job that often failed. So this goes from each such schedule
 // to the next, by learning from its first runs.
 pub fn dated(latest: Schedule, zone: Zone, finishes: [Moment], starts: [Moment]) -> Schedule? {
-  var schedule = try backdated(latest, zone, finishes, starts)
-  tolerance = schedule.tolerance_seconds
-  var first = 0
+  var compared =
+    Comparison(:dating, latest.reaching_back_to(try starts.first()), zone, finishes, starts)
+  var since = try backdated(compared), first = 0
   loop {
-    rest = schedule.reaching_back_to(starts[first])
-    change = first_change(rest, zone, finishes, starts[first..])
-    schedule.since = max(schedule.since, change else schedule.since)
+    change = first_change(compared, zone, starts[first..])
+    since = max(since, change else since)
 
     // If the first runs kept no schedule, it goes on from where `backdated` found that they ended.
-    from = change else schedule.since
-    next = starts.partition_point(start => from - start > tolerance)
-    if next <= first { return schedule }
+    from = change else since
+    next = starts.partition_point(start => from - start > latest.tolerance_seconds)
+    if next <= first { return Schedule { ..latest, since } }
     first = next
+    compared =
+      Comparison(:dating, latest.reaching_back_to(starts[first]), zone, finishes, starts[first..])
   }
 }
 
@@ -34,10 +35,9 @@ fn possible_beginnings(comparison: Comparison) -> [Moment] {
   comparison.filled[..max(comparison.filled.size - min_repetitions + 1, 0)]
 }
 
-// Returns the schedule as of the first slot that the job filled, or if its first runs mostly went
-// against it, as of the first slot after those.
-fn backdated(schedule: Schedule, zone: Zone, finishes: [Moment], starts: [Moment]) -> Schedule? {
-  whole = Comparison(:dating, schedule.reaching_back_to(try starts.first()), zone, finishes, starts)
+// Returns the first slot that the job filled, or if its first runs mostly went against the
+// schedule, the first slot after those.
+fn backdated(whole: Comparison) -> Moment? {
   beginnings = possible_beginnings(whole)
   var since = try beginnings.first(), strongest = evidence_of_change - 1
   for filled, due in beginnings {
@@ -51,12 +51,11 @@ fn backdated(schedule: Schedule, zone: Zone, finishes: [Moment], starts: [Moment
     }
   }
 
-  Schedule { ..schedule, since }
+  since
 }
 
-// Returns the first slot after the job left some other schedule for this one.
-fn first_change(schedule: Schedule, zone: Zone, finishes: [Moment], starts: [Moment]) -> Moment? {
-  latest = Comparison(:dating, schedule, zone, finishes, starts)
+// Returns the first slot after the job left some other schedule for the latest.
+fn first_change(latest: Comparison, zone: Zone, starts: [Moment]) -> Moment? {
   if latest.faults() < evidence_of_change { return none }
 
   // The other schedule may have been kept for any length of time, so several are tried. Each has to

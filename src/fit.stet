@@ -22,18 +22,14 @@ pub data Fit {
 }
 
 pub fn Fit.new(schedule: Schedule, slack: Slack, slots: [Slot], starts: [Moment]) -> Fit {
-  var lateness = List<Duration>()
-  for slot in slots {
-    if slot.outcome is :filled(run) { lateness.push(starts[run] - slot.due) }
-  }
-
+  comparison = Comparison.of_slots(:fitting, schedule, slots, starts)
   Fit {
     schedule,
     slack,
-    comparison: Comparison.of_slots(:fitting, schedule, slots, starts),
-    jitter: mean_deviation(lateness),
-    wander: wander_of(lateness),
-    is_scattered: is_scattered(lateness, schedule.pattern),
+    jitter: mean_deviation(comparison.lateness),
+    wander: wander_of(comparison.lateness),
+    is_scattered: is_scattered(comparison.lateness, schedule.pattern),
+    comparison,
   }
 }
 

@@ -9,6 +9,7 @@ import ./stats { count_before }
 // differs on purpose:
 // - `fitting` chooses among patterns, so a pattern has to say if it leaves weekends out, and has to
 //   account for a second run. An outage has one cause, so it counts for much less than its length.
+//   A very long one is also cut short, where `slots_in` of search.stet lists the slots.
 // - `bursts` asks if extra runs were a real change. They may be on a weekend, or double a slot. And
 //   a schedule that they've taken over shows as one long outage, so that counts in full.
 // - `dating` decides from when a report judges the job, so it goes by the report's slots. A doubled

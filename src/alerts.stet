@@ -8,8 +8,9 @@ import server/saved_state
 import server/verbs { Verbs }
 import ./board { Board }
 import ./mark { Mark }
+import ./names { Name }
 import ./scope { all_kinds, parse_kinds, Kind, Scope }
-import ./state { database, Name, RunKey, State }
+import ./state { database, RunKey, State }
 import ./stuck { stuck_runs }
 
 pub fn add_routes(edit router: http.Router<()>) { router.read("GET /alerts", list) }

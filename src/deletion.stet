@@ -4,7 +4,8 @@ import error
 import server/http { Anyone, Body, NoLimit, Request, Response }
 import server/rules
 import server/verbs { Verbs }
-import ./state { database, Name, State }
+import ./names { Name }
+import ./state { database, State }
 import ./strays { refuse_strays }
 
 pub fn add_routes(edit router: http.Router<()>) { router.write("DELETE /jobs/:job", delete) }

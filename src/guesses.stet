@@ -4,11 +4,11 @@ import time { TimeOfDay }
 import zone { Zone }
 import ./calendar { date_at, day, days_to_month_end, is_weekend, weekday_of, Weekday }
 import ./ledger { Slot }
+import ./names { Name }
 import ./schedule {
   min_period, AfterJob, DayOfMonth, DaysBefore, Delay, Interval, LastWeekday, MonthEnd, Pattern,
   Period, Schedule, Slack, Times, TimesOfDay,
 }
-import ./state { Name }
 import ./stats { commonest, gaps, is_whole, median, peaks, round_to, spread, wrapped }
 
 // `starts` are in order. Of two guesses that are otherwise as good, the earlier is better.

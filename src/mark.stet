@@ -1,7 +1,7 @@
 // Names a list of alerts, by when it was read and what it was narrowed to.
 import codec
+import ./names { Name }
 import ./scope { parse_kinds, Kind, Scope }
-import ./state { Name }
 
 // Puts what's stored in the order that it arrived, whatever times the pings gave. A stamp is the
 // time of arrival, or just after the one before if the clock hasn't moved on. A plain count would

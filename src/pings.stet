@@ -4,7 +4,9 @@ import json { Json }
 import server/http { Anyone, Body, Created, NoLimit, Reply, Request, Response }
 import server/rules
 import server/verbs { Verbs }
-import ./state { database, max_jobs, ExitCode, Name, RunKey, RunRow, State }
+import ./inputs { checked_time, PageSize }
+import ./names { Name }
+import ./state { database, max_jobs, ExitCode, RunKey, RunRow, State }
 import ./strays { refuse_strays }
 
 pub fn add_routes(edit router: http.Router<()>) {
@@ -25,22 +27,11 @@ fn Ending.checked_exit(self) -> ExitCode? {
 }
 
 data RunReply { run: Text, started_at: Moment, finished_at: Moment?, exit: ExitCode? }
+
 RunReply is Json { writes_null = true }
 
 fn RunReply.of(key: RunKey, row: RunRow) -> RunReply {
   RunReply { run: key.2, started_at: key.1, finished_at: row.finished_at, exit: row.exit }
-}
-
-// Reports walk every slot since a job's first run, so one wrong year mustn't make billions of them.
-const max_age = 24h * 366 * 5
-const max_clock_skew = 1m
-
-// Returns the time that a caller gave, or else the present, to the millisecond that replies show.
-pub fn checked_time(given: Moment?, now: Moment) -> Moment {
-  at = given else now
-  if at > now + max_clock_skew { fail error.bad_request("That time is in the future.") }
-  if at < now - max_age { fail error.bad_request("That time is over five years ago.") }
-  at.round_down(1ms)
 }
 
 fn start(_: Anyone<NoLimit>, request: Request, job: Name, ping: Ping, body: Body) -> Response {
@@ -162,11 +153,9 @@ fn record_finish(
   http.json_of(200, RunReply.of(key, finished))
 }
 
-pub type PageSize = Int where 1 <= it <= 1000
-
 data WantedRuns is http.Query { from: Text = "", limit: PageSize = 50 }
-
 data RunPage { runs: List<RunReply>, next: Text? }
+
 RunPage is Json { writes_null = true }
 
 fn list_runs(_: Anyone, request: Request, job: Name, wanted: WantedRuns) -> RunPage {

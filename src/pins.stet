@@ -8,9 +8,10 @@ import server/rules
 import server/verbs { Verbs }
 import ./board { Board }
 import ./calendar
-import ./pings { checked_time }
+import ./names { Name }
+import ./inputs { checked_time }
 import ./schedule { min_period, Days, Pattern, Schedule, Slack, Tolerance }
-import ./state { database, Name, RunKey, State }
+import ./state { database, RunKey, State }
 import ./strays { refuse_stray_params, refuse_strays }
 
 pub fn add_routes(edit router: http.Router<()>) {

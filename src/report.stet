@@ -10,10 +10,11 @@ import ./board { Board, Verdict }
 import ./calendar { is_weekend }
 import ./forecast { next_start }
 import ./history { Overlap }
+import ./inputs { PageSize }
 import ./ledger { Totals }
-import ./pings { PageSize }
+import ./names { Name }
 import ./schedule { Schedule }
-import ./state { database, Name }
+import ./state { database }
 import ./trend { trend_of, Trend }
 
 pub fn add_routes(edit router: http.Router<()>) {

@@ -5,7 +5,7 @@ import json { Json }
 import time { Date, TimeOfDay }
 import zone { Zone }
 import ./calendar { day, Weekday }
-import ./state { Name }
+import ./names { Name }
 import ./stats { gaps, median }
 
 pub const min_period = 1m

@@ -1,5 +1,5 @@
 // Which alerts a list is about, and so which its mark acknowledges.
-import ./state { Name }
+import ./names { Name }
 
 // Alerts are listed in this order.
 pub type Kind = failed | stuck | missed | overlap | doubled

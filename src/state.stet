@@ -10,14 +10,6 @@ import ./mark { first_stamp, Stamp }
 import ./schedule { Schedule }
 import ./scope { Kind, Kinds }
 
-const name_bytes =
-  ascii_set_where(c => c is 'a'..='z' | 'A'..='Z' | '0'..='9' | '-' | '_' | '.' | ':')
-
-// The name of a job or the id of a run.
-pub type Name = Text
-  where 1 <= it.size <= 100 and it.bytes.all(byte => name_bytes.has(byte)),
-    "must be 1 to 100 letters, digits, dots, colons, dashes or underscores"
-
 // A run's job, start and id, so that a job's runs are stored in the order that they started.
 pub type RunKey = (Text, Moment, Text)
 
@@ -58,7 +50,6 @@ RunIndexes is store.Indexes<RunKey, RunRow> {
 }
 
 pub const max_jobs = 500
-
 pub data Job { pin: Schedule? = none, is_deleted: Bool = false, stamp: Stamp = first_stamp }
 
 // What a job's pin was until it was changed, so that a mark can be read by the schedule of its
@@ -74,9 +65,7 @@ pub type State {
 }
 
 pub State is store.Tables
-
 pub const database = saved_state.Database<State>.new()
-
 pub fn State.empty() -> State { State {} }
 
 pub fn State.new_stamp(edit self, now: Moment) -> Stamp {

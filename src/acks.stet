@@ -8,7 +8,8 @@ import server/verbs { Verbs }
 import ./acknowledged { Acknowledged }
 import ./board { Board }
 import ./calendar { day }
-import ./mark { Mark }
+import ./failures { is_open_failure }
+import ./mark { Mark, Stamp }
 import ./scope { Kind, Kinds }
 import ./state { database, RunKey, State }
 import ./strays { refuse_strays }
@@ -46,13 +47,30 @@ fn recent_slots(board: Board, job: Str, now: Moment) -> List<RecentSlot> {
   slots.map(due => RecentSlot { due, is_past: now - due > schedule.tolerance_seconds })
 }
 
+// Returns the earliest time of the job's pings since this stamp, leaving out history that was sent
+// late.
+fn first_ping_after(state: State, job: Str, stamp: Stamp) -> Moment? {
+  var times = List<Moment>()
+  for stored in state.runs.all().under(job) {
+    row = stored.value()
+    for (time, arrived) in [
+      (some(stored.key().1), row.start_stamp),
+      (row.finished_at, row.finish_stamp),
+    ] {
+      if arrived > stamp and time is some(at) and at >= arrived.round_down(1ms) { times.push(at) }
+    }
+  }
+
+  times.min()
+}
+
 // Returns what had happened to a job by a mark, of every kind. `listed` is the board that the
 // mark's list was made from.
 fn acknowledged_by(mark: Mark, state: State, listed: Board, job: Str) -> Acknowledged {
   slots = recent_slots(listed, job, mark.read_at)
 
   // A ping that was still being saved wasn't in the list, though its time had come.
-  unsaved = state.first_ping_after(job, mark.stamp).map(at => at - 1us)
+  unsaved = first_ping_after(state, job, mark.stamp).map(at => at - 1us)
   through = min(mark.read_at, unsaved else mark.read_at)
   Acknowledged {
     stamp: mark.stamp,
@@ -85,7 +103,7 @@ fn draft(state: State, zone: Zone, mark: Mark, named: Text?) -> Map<Text, Acknow
 fn save(edit state: State, drafted: Map<Text, Acknowledged>, kinds: Kinds) {
   // A failure stays open if it arrived after the list, or the list left out its job or its kind.
   claim every key: RunKey {
-    if (old state).is_open_failure(key) and not state.is_open_failure(key) {
+    if is_open_failure(old state, key) and not is_open_failure(state, key) {
       kinds.has(:failed)
         and drafted.get(key.0) is some(acknowledged)
         and state.runs.row(key) is some(row)

@@ -7,6 +7,7 @@ import server/http { Anyone, Request, Response }
 import server/saved_state
 import server/verbs { Verbs }
 import ./board { Board }
+import ./failures { is_open_failure, open_failures }
 import ./mark { Mark }
 import ./names { Name }
 import ./scope { all_kinds, parse_kinds, Kind, Scope }
@@ -37,7 +38,7 @@ fn alert_of(job: Str, kind: Kind, times: [Moment]) -> Alert? {
 // `board` is the state's own.
 fn alerts_on(state: State, board: Board, job: Str, now: Moment) -> List<Alert> {
   claim every key: RunKey {
-    if key.0 == job and state.is_open_failure(key) {
+    if key.0 == job and is_open_failure(state, key) {
       result.any(alert => alert.spans(job, :failed, key.1))
     }
   }
@@ -54,7 +55,7 @@ fn alerts_on(state: State, board: Board, job: Str, now: Moment) -> List<Alert> {
   stuck = stuck_runs(history, now).filter(run => not acknowledged.covers_stuck(run))
   overlaps = history.overlaps().filter(overlap => not acknowledged.covers_overlap(overlap))
   Kind.all.filter_map(kind => match kind {
-    :failed => alert_of(job, kind, state.open_failures(job))
+    :failed => alert_of(job, kind, open_failures(state, job))
     :stuck => alert_of(job, kind, stuck.map(run => run.started_at))
     :missed => alert_of(job, kind, account.missed)
     :overlap => alert_of(job, kind, overlaps.map(overlap => overlap.started_at))
@@ -66,7 +67,7 @@ fn alerts_in(state: State, zone: Zone, now: Moment) -> List<Alert> {
   // No failure that hasn't been acknowledged is left out, whatever the time or the job has done
   // since.
   claim every key: RunKey {
-    if state.has_job(key.0) and state.is_open_failure(key) {
+    if state.has_job(key.0) and is_open_failure(state, key) {
       result.any(alert => alert.spans(key.0, :failed, key.1))
     }
   }
@@ -88,7 +89,7 @@ fn alerts_within(scope: Scope, state: State, zone: Zone, now: Moment) -> List<Al
     if (scope.job is none or scope.job == key.0)
         and scope.kinds.has(:failed)
         and state.has_job(key.0)
-        and state.is_open_failure(key) {
+        and is_open_failure(state, key) {
       result.any(alert => alert.spans(key.0, :failed, key.1))
     }
   }

@@ -168,57 +168,6 @@ pub fn State.acknowledge(edit self, job: Text, more: Acknowledged, kinds: Kinds)
   @acknowledged.put(job, @acknowledged_of(job).merged(more, kinds))
 }
 
-// Whether the run has an exit code above 0, which arrived after the latest list that was
-// acknowledged for its job.
-pub spec fn State.is_open_failure(self, key: RunKey) -> Bool {
-  @runs.row(key) is some(row)
-    and row.exit is some(1..=255)
-    and row.finish_stamp > (@acknowledged.row(key.0)?.stamp else first_stamp)
-}
-
-// Returns the starts of the job's failures that haven't been acknowledged.
-pub fn State.open_failures(self, job: Str) -> List<Moment> {
-  claim every key: RunKey {
-    if key.0 == job and @is_open_failure(key) { result.has(key.1) }
-  }
-
-  claim every start in result {
-    any key: RunKey { key.0 == job and key.1 == start and @is_open_failure(key) }
-  }
-
-  acknowledged = @acknowledged_of(job).stamp
-  var starts = List<Moment>()
-  for stored in @runs.all().under(job) {
-    invariant every key: RunKey {
-      if key.0 == job and @is_open_failure(key) {
-        _rest.rows_left().get(key) == @runs.row(key) or starts.has(key.1)
-      }
-    }
-
-    row = stored.value()
-    if row.has_failed() and row.finish_stamp > acknowledged { starts.push(stored.key().1) }
-  }
-
-  starts
-}
-
-// Returns the earliest time of the job's pings since this stamp, leaving out history that was sent
-// late.
-pub fn State.first_ping_after(self, job: Str, stamp: Stamp) -> Moment? {
-  var times = List<Moment>()
-  for stored in @runs.all().under(job) {
-    row = stored.value()
-    for (time, arrived) in [
-      (some(stored.key().1), row.start_stamp),
-      (row.finished_at, row.finish_stamp),
-    ] {
-      if arrived > stamp and time is some(at) and at >= arrived.round_down(1ms) { times.push(at) }
-    }
-  }
-
-  times.min()
-}
-
 // Returns a job's runs, as they're stored.
 fn State.runs_of(self, job: Str) -> List<Run> {
   claim result.size == @runs.count_under(job)

@@ -11,6 +11,7 @@ import ./calendar { day }
 import ./failures { is_open_failure }
 import ./mark { Mark, Stamp }
 import ./scope { Kind, Kinds }
+import ./snapshot { board_of }
 import ./state { database, RunKey, State }
 import ./strays { refuse_strays }
 import ./stuck { stuck_spans }
@@ -95,7 +96,7 @@ fn draft(state: State, zone: Zone, mark: Mark, named: Text?) -> Map<Text, Acknow
   }
 
   jobs = covered_jobs(state, mark, named)
-  listed = state.board_at(zone, mark.stamp)
+  listed = board_of(state, zone, as_of: mark.stamp)
   Map.of(jobs, job => (job, acknowledged_by(mark, state, listed, job)))
 }
 

@@ -11,6 +11,7 @@ import ./failures { is_open_failure, open_failures }
 import ./mark { Mark }
 import ./names { Name }
 import ./scope { all_kinds, parse_kinds, Kind, Scope }
+import ./snapshot { board_of }
 import ./state { database, RunKey, State }
 import ./stuck { stuck_runs }
 
@@ -72,7 +73,7 @@ fn alerts_in(state: State, zone: Zone, now: Moment) -> List<Alert> {
     }
   }
 
-  board = state.board(zone)
+  board = board_of(state, zone)
   alerts = board.histories.keys().flat_map(job => alerts_on(state, board, job, now))
   alerts.sorted_by(alert => (Int(alert.kind), alert.job[..]))
 }

@@ -11,6 +11,7 @@ import ./calendar
 import ./names { Name }
 import ./inputs { checked_time }
 import ./schedule { min_period, Days, Pattern, Schedule, Slack, Tolerance }
+import ./snapshot { board_of }
 import ./state { database, RunKey, State }
 import ./strays { refuse_stray_params, refuse_strays }
 
@@ -81,7 +82,7 @@ fn pin_given(_: Anyone<NoLimit>, request: Request, job: Name, given: GivenPin) -
   zone = settings.Given<Zone>.get()
   now = Clock.now()
   draft = database.read(request, state => {
-    Draft(state, job, given.schedule_for(state.board(zone), job, now))
+    Draft(state, job, given.schedule_for(board_of(state, zone), job, now))
   })
 
   database.write(request, rules.no_caller(), (state, tx) => {
@@ -100,7 +101,7 @@ fn pin_learned(_: Anyone<NoLimit>, request: Request, job: Name, body: Body) -> R
   zone = settings.Given<Zone>.get()
   learned = database.read(request, state => {
     if not state.has_job(job) { fail error.not_found() }
-    unpinned = Board { ..state.board(zone), pins: Map() }
+    unpinned = Board { ..board_of(state, zone), pins: Map() }
     unpinned.verdict(job).schedule().map(schedule => Draft(state, job, schedule))
   })
 

@@ -14,6 +14,7 @@ import ./inputs { PageSize }
 import ./ledger { Totals }
 import ./names { Name }
 import ./schedule { Schedule }
+import ./snapshot { board_of }
 import ./state { database }
 import ./trend { trend_of, Trend }
 
@@ -177,7 +178,7 @@ fn list(_: Anyone, request: Request, wanted: Wanted) -> Reports {
   zone = settings.Given<Zone>.get()
   now = Clock.now()
   database.read(request, state => {
-    board = state.board(zone)
+    board = board_of(state, zone)
     Reports { jobs: reports_on(board, board.histories.keys(), now, wanted) }
   })
 }
@@ -187,6 +188,6 @@ fn show(_: Anyone, request: Request, job: Name, wanted: Wanted) -> Report {
   now = Clock.now()
   database.read(request, state => {
     if not state.has_job(job) { fail error.not_found() }
-    reports_on(state.board(zone), [job], now, wanted)[0]
+    reports_on(board_of(state, zone), [job], now, wanted)[0]
   })
 }

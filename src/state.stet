@@ -1,11 +1,8 @@
 // The stored data, and the rules that every change to it follows. Only pings, pins and
 // acknowledgements are stored. Everything else is worked out from them when it's read.
-import zone { Zone }
 import server/saved_state { Tx }
 import server/store
 import ./acknowledged { Acknowledged }
-import ./board { Board }
-import ./history { History, Run }
 import ./mark { first_stamp, Stamp }
 import ./schedule { Schedule }
 import ./scope { Kind, Kinds }
@@ -23,19 +20,6 @@ pub data RunRow {
 }
 
 pub fn RunRow.has_failed(self) -> Bool { @exit is some(code) and code > 0 }
-
-fn RunRow.run(self, started_at: Moment) -> Run {
-  claim result.started_at == started_at and result.finished_at == @finished_at
-  claim result.has_failed == (@exit is some(1..=255))
-
-  Run { started_at, finished_at: @finished_at, has_failed: @has_failed() }
-}
-
-// Returns the run as it was stored at this stamp, if it had started.
-fn RunRow.run_at(self, started_at: Moment, stamp: Stamp) -> Run? {
-  if @start_stamp > stamp { return none }
-  if @finish_stamp > stamp { Run { started_at, finished_at: none } } else { @run(started_at) }
-}
 
 pub data RunIndexes {
   id: store.Index<(Text, Text)>,            // by job and id
@@ -166,68 +150,6 @@ pub fn State.acknowledge(edit self, job: Text, more: Acknowledged, kinds: Kinds)
   claim identical(self, State { ..old self, acknowledged: @acknowledged })
 
   @acknowledged.put(job, @acknowledged_of(job).merged(more, kinds))
-}
-
-// Returns a job's runs, as they're stored.
-fn State.runs_of(self, job: Str) -> List<Run> {
-  claim result.size == @runs.count_under(job)
-  claim every key: RunKey {
-    if key.0 == job and @runs.row(key) is some(row) { result.has(row.run(key.1)) }
-  }
-
-  claim every run in result {
-    any key: RunKey {
-      key.0 == job and @runs.row(key) is some(row) and row.run(key.1) == run
-    }
-  }
-
-  var runs = List<Run>()
-  for stored in @runs.all().under(job) {
-    invariant every key: RunKey {
-      if key.0 == job and @runs.row(key) is some(row) {
-        _rest.rows_left().get(key) == row or runs.has(row.run(key.1))
-      }
-    }
-
-    runs.push(stored.value().run(stored.key().1))
-  }
-
-  runs
-}
-
-pub fn State.board(self, zone: Zone) -> Board {
-  // It has each job that isn't deleted, with that job's own pin and runs.
-  claim identical(result.zone, zone)
-  claim every job: Text {
-    result.histories.has(job) == @has_job(job)
-      and result.pins.get(job) == if @has_job(job) { @jobs.row(job)?.pin } else { none }
-  }
-
-  claim every job, history in result.histories { is_permutation(history.runs, @runs_of(job)) }
-
-  var histories = Map<Text, History>(), pins = Map<Text, Schedule>()
-  for (job, stored) in @jobs.all().to_list() {
-    if stored.is_deleted { continue }
-    if stored.pin is some(pin) { pins[job] = pin }
-    histories[job] = History(@runs_of(job))
-  }
-
-  Board { zone, histories, pins }
-}
-
-// Returns the board as it was at this stamp, without the jobs that have been deleted since.
-pub fn State.board_at(self, zone: Zone, stamp: Stamp) -> Board {
-  var histories = Map<Text, History>(), pins = Map<Text, Schedule>()
-  for (job, stored) in @jobs.all().to_list() {
-    if not @had_job(job, stamp) { continue }
-    replaced = @replaced_pins.all().under(job).after((job, stamp)).limit(1).values()
-    pinned = if replaced.first() is some(earlier) { earlier.pin } else { stored.pin }
-    if pinned is some(pin) { pins[job] = pin }
-    histories[job] =
-      History(@runs.all().under(job).filter_map(run => run.value().run_at(run.key().1, stamp)))
-  }
-
-  Board { zone, histories, pins }
 }
 
 pub State is saved_state.Stored {

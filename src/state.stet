@@ -1,5 +1,7 @@
-// The stored data, and the rules that every change to it follows. Only pings, pins and
-// acknowledgements are stored. Everything else is worked out from them when it's read.
+// The stored data, and the ways to edit it. Only pings, pins and acknowledgements are stored.
+// Everything else is worked out from them when it's read.
+part state_rules
+
 import server/saved_state { Tx }
 import server/store
 import ./acknowledged { Acknowledged }
@@ -75,16 +77,6 @@ pub fn State.is_pinned_leader(self, name: Str) -> Bool {
     .any(job => not job.is_deleted and job.pin?.pattern.leader() is some(leader) and leader == name)
 }
 
-spec fn State.has_all_leaders(self) -> Bool {
-  every name: Text {
-    if @has_job(name) and @jobs.row(name)?.pin?.pattern.leader() is some(leader) {
-      @has_job(leader)
-    }
-  }
-}
-
-pub proof fn new_state_has_all_leaders() { claim State {}.has_all_leaders() }
-
 // These four are the only ways to edit a job's row, and package.stet says which modules may call
 // them. Each leaves every other job, and every run, as it was.
 pub fn State.add_job(edit self, name: Text, stamp: Stamp) {
@@ -150,96 +142,4 @@ pub fn State.acknowledge(edit self, job: Text, more: Acknowledged, kinds: Kinds)
   claim identical(self, State { ..old self, acknowledged: @acknowledged })
 
   @acknowledged.put(job, @acknowledged_of(job).merged(more, kinds))
-}
-
-pub State is saved_state.Stored {
-  fn rules(before: State, after: State, edit tx: Tx) {
-    State { jobs, runs, replaced_pins: _, acknowledged, last_stamp } = after
-
-    is_kept = runs.all_changes(before.runs, (key, old_row, new_row) => {
-      was = old_row else return true
-      row = new_row else return before.jobs.get(key.0)?.is_deleted == true
-      was.finished_at is none or was == row
-    })
-
-    kept_pings = tx.keeps_rule("a ping is never rewritten, and goes only with its job", is_kept)
-    proved require kept_pings
-
-    is_in_order = runs.all_changes(before.runs, (key, _, row) => {
-      finished_at = row?.finished_at else return true
-      key.1 <= finished_at
-    })
-
-    kept_order = tx.keeps_rule("no run finishes before it starts", is_in_order)
-    proved require kept_order
-
-    // So no list that was read before a failure arrived has a mark that covers it.
-    are_stamped = before.last_stamp <= last_stamp
-      and runs.all_changes(before.runs, (_, _, new_row) => {
-        row = new_row else return true
-        not row.has_failed() or before.last_stamp < row.finish_stamp <= last_stamp
-      })
-
-    kept_stamps = tx.keeps_rule("a failure is stamped later than all before it", are_stamped)
-    proved require kept_stamps
-
-    // So a failure that arrives later isn't covered by an acknowledgement that's already stored.
-    is_of_past = acknowledged.all_changes(before.acknowledged, (job, was, row) => {
-      stamp = row?.stamp else return not jobs.has(job)
-      after.has_job(job) and (stamp <= before.last_stamp or stamp == (was?.stamp else first_stamp))
-    })
-
-    kept_past =
-      tx.keeps_rule("only what has arrived is acknowledged, until its job goes", is_of_past)
-    proved require kept_past
-
-    is_only_ack = acknowledged.all_changes(before.acknowledged, (_, _, row) => row is none)
-      or (runs.all_changes(before.runs, (_, _, _) => false)
-        and jobs.all_changes(before.jobs, (_, _, _) => false))
-
-    kept_rest = tx.keeps_rule("acknowledging changes no ping or pin", is_only_ack)
-    proved require kept_rest
-
-    have_jobs = runs.all_changes(before.runs, (key, _, row) => row is none or jobs.has(key.0))
-      and jobs.all_changes(
-        before.jobs,
-        (name, _, job) => job is not none or runs.count_under(name) == 0,
-      )
-
-    kept_jobs = tx.keeps_rule("every run has its job", have_jobs)
-    proved require kept_jobs
-
-    // A deleted job is hidden while its runs are removed, so a ping for it would be lost, and
-    // bringing it back would show a history with holes.
-    is_final = runs.all_changes(before.runs, (key, _, row) => row is none or after.has_job(key.0))
-      and jobs.all_changes(before.jobs, (_, was, job) => {
-        was?.is_deleted != true or job?.is_deleted != false
-      })
-
-    kept_final = tx.keeps_rule("a deleted job takes no pings, and doesn't come back", is_final)
-    proved require kept_final
-
-    pins_are_kept = runs.all_changes(before.runs, (_, _, _) => false)
-      or jobs.all_changes(before.jobs, (_, was, job) => was?.pin == job?.pin)
-
-    kept_pins = tx.keeps_rule("a ping never changes a pin", pins_are_kept)
-    proved require kept_pins
-
-    is_one_job = jobs.all_changes(before.jobs, (name, _, _) => {
-      jobs.all_changes(before.jobs, (other, _, _) => other == name)
-    })
-
-    kept_apart = tx.keeps_rule("a change to one job leaves the others alone", is_one_job)
-    proved require kept_apart
-
-    have_leaders = jobs.all_changes(before.jobs, (name, _, job) => {
-      if not after.has_job(name) { return not after.is_pinned_leader(name) }
-      after.has_job(job?.pin?.pattern.leader() else return true)
-    })
-
-    tx.guard_rule("a pin only follows a job that exists", have_leaders)
-    if not tx.skips_proof {
-      proved require if before.has_all_leaders() { after.has_all_leaders() and have_leaders }
-    }
-  }
 }

@@ -1,15 +1,96 @@
 # cadence
 
-An HTTP service that learns when your background jobs run. Each script sends a ping as it starts and
-finishes. The service picks the simplest schedule that explains them, and reports missed, doubled,
-overlapping and slowing runs, and the next expected start. One short list says what needs attention now.
+This HTTP service is for a developer who has dozens of scheduled scripts, and no record of when they should
+run. Each script sends a ping as it starts and finishes. The service picks the simplest schedule that
+explains those pings, and reports missed, doubled, overlapping and slowing runs, and the next expected start.
+One short list of alerts says what needs attention now.
 
-## Running it
+## A first example
+
+Build the server and start it, with no data yet:
 
     stet build
+    tmp/main
+
+In another terminal, send it the pings of a daily backup that began ten days ago and lost one run. A real
+script leaves out `at`, but with it you needn't wait ten days. This needs curl and GNU date.
+
+```sh
+server=127.0.0.1:8080
+now=$(date +%s)
+for ago in 10 9 8 7 6 5 4 2 1 0; do
+  minute=$(date -u -d @$((now - ago * 86400)) +%FT%H:%M)
+  curl -fsS -o /dev/null -X POST "$server/jobs/backup/start?at=$minute:00Z"
+  curl -fsS -o /dev/null -X POST "$server/jobs/backup/finish?at=$minute:20Z&exit=0"
+done
+curl -fsS "$server/jobs/backup"
+```
+
+The last line prints the job's report, which is wrapped here. The service has learned the schedule, and found
+the missed run. This was run at 08:40 UTC on 9 January 2027, so your times will differ.
+
+```text
+{"job":"backup","basis":"learned",
+ "schedule":{"pattern":{"kind":"times_of_day","times":["08:40:00"]},
+   "days":["mon","tue","wed","thu","fri","sat","sun"],
+   "tolerance_seconds":900,"since":"2026-12-30T08:40:00.000Z"},
+ "runs":10,"last_start":"2027-01-09T08:40:00.000Z","next_start":"2027-01-10T08:40:00.000Z",
+ "slots":{"past":11,"filled":10,"missed":1},
+ "missed":{"count":1,"latest":["2027-01-06T08:40:00.000Z"]},
+ "doubled":{"count":0,"latest":[]},"unscheduled":{"count":0,"latest":[]},
+ "overlaps":{"count":0,"latest":[]},"unfinished":{"count":0,"latest":[]},
+ "failed":{"count":0,"latest":[]},
+ "duration":{"direction":"steady","earlier_seconds":20,"recent_seconds":20}}
+```
+
+A *slot* is a time at which the schedule expects a start. The missed one is also on the list of alerts:
+
+```sh
+list=$(curl -fsS "$server/alerts?format=text")
+echo "$list"
+```
+
+Each alert has a line with its job, kind, count and latest time. The last line has a *mark*, which stands for
+this list.
+
+```text
+backup missed 1 2027-01-06T08:40:00.000Z
+mark 8006649f08226b38-8006649f08229613
+```
+
+An alert stays until you acknowledge it, by sending that mark back. After that the list is empty.
+
+```sh
+curl -fsS -w '%{http_code}\n' -X POST "$server/alerts/ack?mark=${list##*mark }"
+curl -fsS "$server/alerts"
+```
+
+```text
+204
+{"alerts":[],"mark":"8006649f08226b38-8006649f0822aaf5"}
+```
+
+You can *pin* the schedule that was learned, so that later failures can't reshape it. If you know a job's
+schedule already, you can pin it by hand once the job has started a run.
+
+```sh
+curl -fsS -o /dev/null -w '%{http_code}\n' -X POST "$server/jobs/backup/pin"
+curl -fsS -o /dev/null -w '%{http_code}\n' -X POST "$server/jobs/report/start"
+curl -fsS -o /dev/null -w '%{http_code}\n' -X PUT "$server/jobs/report/pin" \
+  --json '{"pattern": {"kind": "times_of_day", "times": ["09:00"]}, "days": ["mon", "thu"]}'
+```
+
+```text
+200
+201
+200
+```
+
+## Running it for your own jobs
+
     TIME_ZONE=Europe/Berlin tmp/main
 
-It listens on 127.0.0.1:8080 (`HOST`, `PORT`) and keeps its data in data/ (`DATA`). Times of day,
+The server listens on 127.0.0.1:8080 (`HOST`, `PORT`) and keeps its data in data/ (`DATA`). Times of day,
 weekends and month ends are read in `TIME_ZONE`, which is UTC unless you set it. **Nobody signs in,**
 so anyone who can reach it can read and change everything. Keep it on a private network.
 
@@ -30,36 +111,16 @@ Keep the first trap, or bash reports a killed run as a success. A signal that re
 takes effect once its current command has ended. Any that isn't listed, such as KILL, leaves the run
 unfinished.
 
-In your crontab, to be mailed the list each morning, and its failed and stuck runs each hour, unless
+These lines in your crontab mail you the list each morning, and its failed and stuck runs each hour, unless
 there's nothing to list:
 
     MAILTO=you@example.com
     0 8 * * * curl -fsS "127.0.0.1:8080/alerts?format=text"
     0 * * * * curl -fsS "127.0.0.1:8080/alerts?kind=failed,stuck&format=text"
 
-The mail has a line for each alert, with its job, kind, count and latest time, and then a mark:
-
-    backup failed 5 2027-01-08T02:00:00.000Z
-    mark 80066484e2a1c700-80066489eaef8000
-
-Once you've dealt with them, acknowledge that list, or they're mailed again. A mark covers only the jobs
-and kinds that its list was asked for, so the hourly mail's leaves the rest for the morning. Add
-`&job=backup` to cover just one job.
-
-    curl -X POST "127.0.0.1:8080/alerts/ack?mark=80066484e2a1c700-80066489eaef8000"
-
-To see it learn at once, send ten nights of history with one left out, and then pin the result:
-
-    for ago in 10 9 8 7 6 5 4 2 1; do
-      curl -X POST "127.0.0.1:8080/jobs/backup/start?at=$(date -u -d "-$ago days" +%F)T02:00:00Z"
-    done
-    curl 127.0.0.1:8080/jobs/backup
-    curl -X POST 127.0.0.1:8080/jobs/backup/pin
-
-If you know a schedule already, pin it by hand:
-
-    curl -X PUT 127.0.0.1:8080/jobs/report/pin \
-      --json '{"pattern": {"kind": "times_of_day", "times": ["09:00"]}, "days": ["mon", "thu"]}'
+Once you've dealt with a mail's alerts, acknowledge its mark, or they're mailed again. A mark covers only the
+jobs and kinds that its list was asked for, so the hourly mail's leaves the rest for the morning. Add
+`&job=backup` to the acknowledgement to cover just one job.
 
 ## Routes
 
@@ -75,6 +136,7 @@ If you know a schedule already, pin it by hand:
 | `DELETE /jobs/:job` | Deletes a job and its history |
 | `GET /alerts` | Lists the `alerts` that you haven't acknowledged, and gives a `mark`. `job` and `kind` narrow it, and `format=text` is for mail |
 | `POST /alerts/ack` | Acknowledges what had happened when the list with this `mark` was read, for all of that list or one `job` |
+| `GET /healthz` | Answers `ok` while the server is up |
 
 A ping may have `run`, an id that pairs a finish with its start and makes a retry harmless, and `at`,
 an RFC 3339 time to use in place of the present (write a `+` as `%2B`). An id can be used again by a
@@ -160,7 +222,10 @@ NOTES.md has the finer rules.
 
 ## What's proved, and what's tested
 
-Proved, of a schedule's slots:
+The compiler proves some rules for every input, and the rest are only tested. `stet prove` checks the
+proofs, and `stet test --scripts` runs the tests.
+
+These things are proved of a schedule's slots:
 - They are just the times that its pattern names, on its days and from `since`, each listed once.
   That none is left out assumes a zone within a day of UTC, which is tested at every zone's clock
   changes. A time that happens twice is due the first time. When a skipped time is due is only tested.
@@ -169,7 +234,7 @@ Proved, of a schedule's slots:
   weekend run. None is missed while there's still time.
 - A slot that had a run on time is filled, unless an earlier slot took that run.
 
-Proved, of a report:
+These are proved of a report:
 - Its `slots`, `missed`, `doubled` and `unscheduled` come from the schedule that it shows, and from
   all of the job's stored pings, and its leader's. `limit` and `skip` choose the right part of those lists.
 - `filled` and `missed` add up to `past`, and `slots.missed` is the `count` of the `missed` list.
@@ -183,7 +248,7 @@ All of that is about the schedule that the report shows now. Unless it's pinned,
 that schedule, move its `since` or leave the job with none. Earlier misses can then drop out of the report
 and the alerts, though you never acknowledged them.
 
-Proved, of every route that writes:
+These are proved of every route that writes:
 - No ping changes a pin or deletes a job. Pinning, unpinning and deleting touch only the job in the
   path, and pinning the learned schedule keeps an existing pin.
 - No stored ping is rewritten, or removed before its job is deleted, and a finished run's exit code never
@@ -198,7 +263,7 @@ That a valid ping or pin is accepted, and saved as it was sent, is only tested, 
 is which run a reused id stands for, and that two calls on one job's pin end as if one came after the
 other.
 
-Proved, of alerts:
+These are proved of alerts:
 - A stored failure stays in its job's `failed` alert, between `first` and `latest`, however old it is and
   whatever the job does next. It only goes if you delete the job, or acknowledge a mark from after the
   failure arrived.
@@ -215,10 +280,13 @@ The proofs of reports and alerts stop at the functions that the routes call. Tha
 parameters, passes on the right job, kinds, mark, zone and time, and writes out the answer, is only tested.
 All the proofs take Stet's store and time zone library at their word, and cover only calls that return.
 
-Checked on every call: a learned schedule has at least five filled slots.
+That a learned schedule has at least five filled slots is checked on every call.
 
-Only tested: which schedule is learned and from when, that a day's extra runs leave it as it is, the slack for
-starts that wander, telling a move from drift, overlaps, unfinished, failed and stuck runs, trends, the next
-start, and what survives crashes, disk faults and callers that act together. Slots are also compared with
-cron's. test/run.py runs the built server with 500 jobs, and test/readme.py runs the script above under bash
-and dash, and kills it with each signal.
+Learning itself is only tested. That includes which schedule is learned and from when, that a day's extra runs
+leave it as it is, the slack for starts that wander, and telling a move from drift. Overlaps, trends, the next
+start, and unfinished, failed and stuck runs are only tested too, and so is what survives crashes, disk faults
+and callers that act together.
+
+The tests also compare slots with cron's, and those in src/scenes/ run the whole server on a simulated network,
+disk and clock. test/run.py runs the built server with 500 jobs. test/readme.py runs this page's first example,
+and runs its script under bash and dash and kills it with each signal.

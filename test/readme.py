@@ -1,5 +1,7 @@
 #!/usr/bin/env python3
-"""Runs README.md's script against the built server, under bash and dash, and reads what was stored."""
+"""Runs README.md's first example against the built server, and compares what it prints. Then runs
+README.md's script under bash and dash, and reads what was stored.
+"""
 import itertools
 import json
 import os
@@ -11,6 +13,7 @@ import subprocess
 import textwrap
 import time
 import urllib.request
+from datetime import datetime
 from pathlib import Path
 
 URL = os.environ["URL"]
@@ -37,6 +40,25 @@ def start_server():
             time.sleep(0.1)
     server.kill()
     raise SystemExit("the server didn't start")
+
+
+def blocks(language):
+    return "".join(re.findall(rf"^```{language}\n(.*?)^```", README, re.M | re.S))
+
+
+def timeless(output):
+    """Counts each time from the job's last start, and leaves out marks and white space."""
+    last_start = re.search(r'"last_start":"(.*?)\.000Z"', output)[1]
+    since = lambda time: str(datetime.fromisoformat(time[1]) - datetime.fromisoformat(last_start))
+    output = re.sub(r"([\d-]{10}T[\d:]{8})\.000Z", since, output)
+    output = output.replace(f'["{last_start[11:]}"]', "[its time of day]")
+    return re.sub(r"\s|[0-9a-f]{16}-[0-9a-f]{16}", "", output)
+
+
+def example_prints_what_is_shown():
+    commands = blocks("sh").replace("127.0.0.1:8080", URL)
+    printed = subprocess.check_output(["dash", "-ec", commands], text=True)
+    assert timeless(printed) == timeless(blocks("text")), printed
 
 
 def write_script(work):
@@ -105,6 +127,7 @@ if not all(map(shutil.which, ["bash", "dash", "curl", "timeout"])):
 
 server = start_server()
 try:
+    example_prints_what_is_shown()
     for shell in SHELLS:
         ends_by_itself(shell)
         is_ended_by_timeout(shell)

@@ -203,6 +203,8 @@ With both, an alert has to match both.
   which may get the wrong length, while the first stays unfinished and no overlap is shown.
 - **Pin your jobs again after you change `TIME_ZONE`.** A pin is read in the current zone, so its times of
   day move, and the job's past runs show as misses. Remove the pin first, or pin by hand.
+- **A job on the local clock that's pinned as an interval gets false misses once the clocks change.** Pin it
+  to its `times_of_day` instead.
 - **A calendar that has no pattern here may be learned as something near it, with false misses.** The
   first five days of each month are learned as a daily job that's missed for the rest, and hourly on the
   1st as hourly. Cron's "every other day" is relearned as months turn. Others, such as the 1st and 15th,
@@ -213,10 +215,17 @@ With both, an alert has to match both.
   from it. So a random delay of up to 20 minutes may go either way. Starts that creep by under 90 seconds a
   day, or that bunch up with a few stragglers, may be held to 15 minutes or read as drift, with false
   misses. Pin such a job with a `tolerance_seconds` of your own.
+- **A `sleep` loop gets false misses,** and each frequent one slows every list until it's pinned.
+- **A follower isn't learned if its delay is longer than the time between its leader's runs.** Pin it by hand.
+- **A follower may be said to follow its sibling,** which is another follower of the same leader. It then
+  isn't missed when both stop. If you only begin to ping its leader later, its earlier misses can drop out.
 - **A schedule takes five repetitions,** so a monthly job takes five months, unless you send in its
   history or pin it by hand.
 - **A run that hangs overlaps nothing until it finishes.** Until then it's unfinished, and in time stuck.
 - **No weekend slot is missed until a job has run on a weekend,** even if it's pinned to one.
+- **A trend looks back just 100 runs, or 30 days if that's more,** so a very slow creep is `steady`. A job
+  that's always busier by day is `slowing` each afternoon.
+- **The script above doesn't begin its work while the server hangs,** since it waits for its start ping.
 
 NOTES.md has the finer rules.
 

@@ -152,12 +152,8 @@ fn lines_up(
 // `usual` is in order, and isn't empty.
 fn is_among(phase: Duration, usual: [Duration], cycle: Duration, width: Duration) -> Bool {
   from = wrapped(phase - width, cycle)
-  is_same_phase(
-    phase,
-    usual[usual.partition_point(other => other < from) % usual.size],
-    cycle,
-    width,
-  )
+  next = usual[usual.partition_point(other => other < from) % usual.size]
+  is_same_phase(phase, next, cycle, width)
 }
 
 // Whether two phases are within `width` of each other, either way round the cycle.

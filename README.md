@@ -88,6 +88,9 @@ curl -fsS -o /dev/null -w '%{http_code}\n' -X PUT "$server/jobs/report/pin" \
 
 ## Running it for your own jobs
 
+If you ran the example, stop that server and delete data/, so that its jobs go. Then start the server in
+your own time zone:
+
     TIME_ZONE=Europe/Berlin tmp/main
 
 The server listens on 127.0.0.1:8080 (`HOST`, `PORT`) and keeps its data in data/ (`DATA`). Times of day,
